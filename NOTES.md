@@ -1,0 +1,15 @@
+# Notes
+
+## Open questions
+- Does everyone move in one turn, or one player? Here one player moves, and then the chambers advance.
+- The spec gives no way to skip a turn. Here a player may pass, so that one who is broke, silent or gone doesn't stop the match.
+- How private is a reading? Here the others learn that you took one, but not where, of what, or what it said.
+
+## Rules that must always hold
+1. The plumbing is fixed before the first turn, and nothing that we bet or measure changes what the geysers do.
+2. A geyser erupts exactly when its chamber has enough water and heat.
+3. A slip that I claim is mine alone, for good.
+4. My slip is settled once, and pays exactly if its geyser erupts in its round.
+5. An earlier bet on a slip pays more than a later one.
+6. My readings are true, and nobody else sees them.
+7. Nobody can move for me, spend coins that they don't have, or hold up the match.
