@@ -1,0 +1,114 @@
+// The state that all connections share: who is here, and what each has yet to be told.
+import shared_state { SharedState, Table, Tx, Visitor }
+import tasks
+import ./command { Command, Name }
+
+const max_outbox_size = 64 << 10  // A client that falls further behind than this is disconnected.
+const output_added = tasks.Notify.new()
+
+pub shared port Shared = SharedState<Park>
+
+// One for each connection, and never used again.
+pub type GuestId = Int
+
+// What a guest has yet to be sent. If `is_last` is set, the connection ends after that.
+pub data Outbox { text: Text = "", is_last: Bool = false }
+
+type Place = gate | bench
+data Guest { place: Place = :gate, outbox: Outbox = Outbox {} }
+data Waiter { guest: GuestId, name: Name }
+
+pub type Park {
+  guests: Table<GuestId, Guest> = Table(),
+  next_guest: GuestId = 0,
+  bench: List<Waiter> = [],  // Those who wait for the next match, in the order that they joined.
+}
+
+table Refusal    | advice: Str {
+  already_joined | "You've already joined."
+  name_taken     | "Someone on the bench has that name."
+}
+
+fn Park.visit_tables(edit self, edit visitor: Visitor) { @guests.visit(edit visitor) }
+
+pub fn new() -> SharedState<Park> { shared_state.new(Park {}, Park.visit_tables) }
+
+// Wakes a guest's connection when there's something to send.
+pub fn output_for(guest: GuestId) -> tasks.Notify { output_added.derive(guest) }
+
+pub fn Park.has_output(self, guest: GuestId) -> Bool {
+  not @guests.at(guest).outbox.text.is_empty()
+}
+
+pub fn Park.has_joined(self, guest: GuestId) -> Bool { @guests.at(guest).place is not :gate }
+
+pub fn Park.take_outbox(edit self, guest: GuestId) -> Outbox {
+  replace(edit @guests.at_to_edit(guest).outbox, Outbox {})
+}
+
+pub fn Park.arrive(edit self, edit tx: Tx) -> GuestId {
+  guest = @next_guest
+  @next_guest += 1
+  @guests.put(guest, Guest {})
+  @tell(edit tx, guest, "Welcome to Betting on the Geysers. Type join NAME to play.")
+  guest
+}
+
+pub fn Park.depart(edit self, edit tx: Tx, guest: GuestId) {
+  match @guests.at(guest).place {
+    :gate => {}
+    :bench => @leave_bench(edit tx, guest)
+  }
+
+  @guests.remove(guest)
+}
+
+// Carries out a line that a guest typed, or tells them why not.
+pub fn Park.hear(edit self, edit tx: Tx, guest: GuestId, line: [u8]) {
+  if line.trim().is_empty() { return }
+  request = command.parse(line) catch mistake { return @refuse(edit tx, guest, mistake.advice) }
+  @obey(edit tx, guest, request) catch refusal { @refuse(edit tx, guest, refusal.advice) }
+}
+
+fn Park.obey(edit self, edit tx: Tx, guest: GuestId, request: Command) {
+  match request {
+    :join(name) => @join(edit tx, guest, name)
+    :quit => @dismiss(edit tx, guest, "Goodbye.")
+  }
+}
+
+fn Park.join(edit self, edit tx: Tx, guest: GuestId, name: Name) {
+  if @has_joined(guest) { fail Refusal.already_joined }
+  if @bench.any(waiter => waiter.name == name) { fail Refusal.name_taken }
+  @bench.push(Waiter { guest, name })
+  @guests.at_to_edit(guest).place = :bench
+  @tell_bench(edit tx, "{name} sits down.")
+}
+
+fn Park.leave_bench(edit self, edit tx: Tx, guest: GuestId) {
+  at = @bench.find_where(waiter => waiter.guest == guest) else panic("the guest is on the bench")
+  waiter = @bench.remove(at)
+  @tell_bench(edit tx, "{waiter.name} leaves.")
+}
+
+fn Park.tell_bench(edit self, edit tx: Tx, news: Str) {
+  message = "{news} On the bench: {@bench.map(waiter => waiter.name).join(", ")}."
+  for guest in @bench.map(waiter => waiter.guest) { @tell(edit tx, guest, message) }
+}
+
+pub fn Park.refuse(edit self, edit tx: Tx, guest: GuestId, advice: Str) {
+  @tell(edit tx, guest, "Sorry. {advice}")
+}
+
+fn Park.dismiss(edit self, edit tx: Tx, guest: GuestId, farewell: Str) {
+  @tell(edit tx, guest, farewell)
+  @guests.at_to_edit(guest).outbox.is_last = true
+}
+
+fn Park.tell(edit self, edit tx: Tx, guest: GuestId, message: Str) {
+  edit outbox = @guests.at_to_edit(guest).outbox
+  if outbox.is_last { return }
+  outbox.is_last = outbox.text.size + message.size > max_outbox_size
+  outbox.text.add(if outbox.is_last { "You fell too far behind.\n" } else { "{message}\n" })
+  tx.wake_all(output_for(guest))
+}
