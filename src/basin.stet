@@ -1,0 +1,90 @@
+// The underground: chambers that fill and heat, and drain their neighbors when they blow. Nothing
+// here knows about players, bets or readings.
+
+// Each geyser has a chamber. The cavern has no vent, so when it blows the ground only rumbles.
+pub table Chamber | title: Str {
+  anvil           | "Anvil"
+  bellows         | "Bellows"
+  cauldron        | "Cauldron"
+  dragon          | "Dragon"
+  ember           | "Ember"
+  cavern          | "Cavern"
+}
+
+pub const chamber_count = 6
+pub type Geyser = Chamber where it != :cavern
+
+// Water is in tenths of a percent of the chamber, and heat is in tenths of a degree Celsius.
+pub type Level = Int where 0 <= it <= 1000
+pub type Rate = Int where 1 <= it <= 1000
+pub const full = 1000
+pub const boiling = 1000
+pub const cold = 200  // A chamber's heat just after it blows.
+
+// What a chamber gains in each turn.
+pub data Spring { inflow: Rate, heating: Rate }
+
+// When the chamber at either end blows, the other loses `drain` of its water.
+pub data Pipe { left: Chamber, right: Chamber, drain: Level }
+
+pub data Levels { water: Level, heat: Level }
+
+// Each array has an item for each Chamber.
+pub data Plumbing {
+  springs: [Spring; chamber_count],
+  start: [Levels; chamber_count],
+  pipes: List<Pipe>,
+}
+
+pub type Basin {
+  pub readonly plumbing: Plumbing,
+  pub readonly levels: [Levels; chamber_count],
+  pub readonly blown: [Bool; chamber_count] = [false; chamber_count],  // In the latest turn.
+}
+
+pub fn Basin.new(take plumbing: Plumbing) -> Basin { Basin { levels: plumbing.start, plumbing } }
+
+pub fn Basin.has_blown(self, chamber: Chamber) -> Bool { @blown[Int(chamber)] }
+
+// Returns the basin a turn later. Every chamber fills and heats before any of them drains another,
+// so two that are ready together both blow.
+pub fn Basin.next(self) -> Basin {
+  claim result.plumbing == @plumbing
+
+  // A chamber blows exactly when this turn brings it enough water and enough heat.
+  claim every at in 0..chamber_count {
+    result.blown[at]
+      == (@levels[at].water + @plumbing.springs[at].inflow >= full
+        and @levels[at].heat + @plumbing.springs[at].heating >= boiling)
+  }
+
+  // No chamber is left full and boiling, and one that blew has to start again.
+  claim every at in 0..chamber_count {
+    result.levels[at].water < full or result.levels[at].heat < boiling
+  }
+
+  claim every at in 0..chamber_count {
+    if result.blown[at] { result.levels[at] == Levels { water: 0, heat: cold } }
+  }
+
+  var levels = @levels, blown = [false; chamber_count]
+  for at in 0..chamber_count {
+    levels[at] = @levels[at].fed_by(@plumbing.springs[at])
+    blown[at] = levels[at].water == full and levels[at].heat == boiling
+    if blown[at] { levels[at] = Levels { water: 0, heat: cold } }
+  }
+
+  for pipe in @plumbing.pipes {
+    if blown[Int(pipe.left)] { levels[Int(pipe.right)].lose(pipe.drain) }
+    if blown[Int(pipe.right)] { levels[Int(pipe.left)].lose(pipe.drain) }
+  }
+
+  Basin { plumbing: @plumbing, levels, blown }
+}
+
+// A full chamber overflows, and a boiling one steams, until the other need is met too.
+fn Levels.fed_by(self, spring: Spring) -> Levels {
+  Levels { water: min(@water + spring.inflow, full), heat: min(@heat + spring.heating, boiling) }
+}
+
+fn Levels.lose(edit self, drain: Level) { @water = max(@water - drain, 0) }
