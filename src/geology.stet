@@ -1,0 +1,85 @@
+// Makes up the plumbing for a match.
+import arrays
+import random { Rng }
+import ./basin { Basin, Chamber, Levels, Pipe, Plumbing, Rate, Spring, boiling, cold, full }
+import ./calendar { PlayerCount, last_round, round_of }
+
+const pipe_count = 6
+const min_blows = 2
+const min_delayed = 4
+
+// Rates are scaled to the number of players, so that the geysers keep the same pace in rounds.
+pub fn make_plumbing(edit rng: Rng, player_count: PlayerCount) -> Plumbing {
+  loop {
+    plumbing = Plumbing {
+      springs: arrays.map([0; basin.chamber_count], _ => make_spring(edit rng, player_count)),
+      start: arrays.map([0; basin.chamber_count], _ => make_levels(edit rng)),
+      pipes: make_pipes(edit rng),
+    }
+
+    if is_lively(plumbing, player_count) { return plumbing }
+  }
+}
+
+fn make_spring(edit rng: Rng, player_count: PlayerCount) -> Spring {
+  Spring {
+    inflow: rate(full, rng.between(20, 40), player_count),
+    heating: rate(boiling - cold, rng.between(15, 45), player_count),
+  }
+}
+
+// The gain in each turn that adds up to `total` in so many tenths of a round.
+fn rate(total: Int, tenths: Int, player_count: PlayerCount) -> Rate {
+  total * 10 / (tenths * player_count)
+}
+
+fn make_levels(edit rng: Rng) -> Levels {
+  Levels { water: rng.between(0, 700), heat: rng.between(cold, 800) }
+}
+
+// Joins each chamber to an earlier one, so that all are connected, and then closes a loop.
+fn make_pipes(edit rng: Rng) -> List<Pipe> {
+  var order = copy Chamber.all[..], pipes = List<Pipe>()
+  rng.shuffle(edit order)
+  for at in 1..order.size {
+    earlier = order[rng.below(at)]
+    pipes.push(make_pipe(edit rng, order[at], earlier))
+  }
+
+  while pipes.size < pipe_count {
+    ends = rng.sample(order, 2)
+    pipe = make_pipe(edit rng, ends[0], ends[1])
+    if not pipes.any(other => other.left == pipe.left and other.right == pipe.right) {
+      pipes.push(pipe)
+    }
+  }
+
+  pipes.sorted_by(pipe => (Int(pipe.left), Int(pipe.right)))
+}
+
+fn make_pipe(edit rng: Rng, one: Chamber, other: Chamber) -> Pipe {
+  (left, right) = if Int(one) < Int(other) { (one, other) } else { (other, one) }
+  Pipe { left, right, drain: 50 * rng.between(4, 10) }
+}
+
+// A match is dull if neighbors drain a chamber so often that it hardly ever blows, or if the
+// chambers wait so long for heat that the pipes make no difference.
+fn is_lively(plumbing: Plumbing, player_count: PlayerCount) -> Bool {
+  piped = forecast(plumbing, player_count)
+  plugged = forecast(Plumbing { ..plumbing, pipes: [] }, player_count)
+  piped.all(rounds => rounds.size >= min_blows)
+    and Chamber.all.count(chamber => piped[Int(chamber)] != plugged[Int(chamber)]) >= min_delayed
+}
+
+// For each chamber, the rounds in which it will blow.
+fn forecast(plumbing: Plumbing, player_count: PlayerCount) -> List<List<Int>> {
+  var trial = Basin.new(plumbing), rounds = List.filled(basin.chamber_count, List<Int>())
+  for turn in 1..=last_round * player_count {
+    trial = trial.next()
+    for at, has_blown in trial.blown {
+      if has_blown { rounds[at].push(round_of(turn, player_count)) }
+    }
+  }
+
+  rounds
+}
