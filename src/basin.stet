@@ -79,7 +79,7 @@ pub fn Basin.next(self) -> Basin {
     if blown[Int(pipe.right)] { levels[Int(pipe.left)].lose(pipe.drain) }
   }
 
-  Basin { plumbing: @plumbing, levels, blown }
+  Basin { plumbing: copy @plumbing, levels, blown }
 }
 
 // A full chamber overflows, and a boiling one steams, until the other need is met too.
