@@ -13,3 +13,8 @@
 5. An earlier bet on a slip pays more than a later one.
 6. My readings are true, and nobody else sees them.
 7. Nobody can move for me, spend coins that they don't have, or hold up the match.
+
+## Other rules
+- In a turn, every chamber fills and heats first, then those that are ready blow, and then their neighbors are drained. So two that are ready together both blow.
+- A reading shows the level before that turn's advance.
+- Plumbing is drawn again until every chamber blows at least twice, and the pipes change the rounds of at least four.

@@ -64,6 +64,8 @@ pub spec fn fair_outcome(bet: Bet, eruptions: [Eruption], finished_rounds: Int) 
   }
 }
 
+pub fn Book.new() -> Book { Book {} }
+
 pub fn Book.find(self, geyser: Geyser, round: Round) -> Slip? {
   @slips.first_where(slip => slip.bet.geyser == geyser and slip.bet.round == round)
 }

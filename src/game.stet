@@ -1,0 +1,193 @@
+// The rules of one match. It knows seats, but not names, connections or the clock.
+import ./basin { Basin, Chamber, Geyser, Level, Plumbing, Rate }
+import ./book { Bet, Book, Eruption, Slip, fair_outcome, keeps_slips, stake }
+import ./calendar { PlayerCount, Round, Seat, Turn, last_round, play_rounds, round_of }
+
+pub const starting_coins = 60
+pub const reading_price = 2
+
+pub type Gauge = water | temperature
+pub type Move = measure(Geyser, Gauge) | bet(Geyser, Round) | pass
+
+// What a gauge showed at the start of a turn, before the chambers advanced.
+pub data Reading { owner: Seat, turn: Turn, geyser: Geyser, gauge: Gauge, level: Level, rate: Rate }
+
+pub type Event = measured(Reading) | claimed(Bet) | passed(Seat) | blew(Eruption) | settled(Slip)
+
+pub table Foul  | advice: Str {
+  not_your_turn | "It isn't your turn."
+  too_poor      | "You don't have enough coins for that."
+  round_begun   | "You can only bet on a round that hasn't begun."
+  slip_taken    | "That slip already has an owner."
+}
+
+pub type Game {
+  pub readonly player_count: PlayerCount,
+  pub readonly turns_done: Size = 0,
+  pub readonly basin: Basin,
+  pub readonly eruptions: List<Eruption> = [],
+  pub readonly book: Book = Book.new(),
+  readings: List<Reading> = [],
+}
+  claim @turns_done <= last_round * @player_count
+  // The underground depends on the plumbing and the time, and on nothing that a player did.
+  claim @basin == basin_after(@basin.plumbing, @turns_done)
+  claim every method { @basin.plumbing == (old self).basin.plumbing }
+  // A slip is settled as soon as it's decided, and by what really erupted.
+  claim every slip in @book.slips {
+    slip.outcome == fair_outcome(slip.bet, @eruptions, @turns_done / @player_count)
+  }
+  claim every method { keeps_slips((old self).book.slips, @book.slips) }
+  // The record has no eruption that didn't happen, and none is filed under the wrong round.
+  claim every eruption in @eruptions {
+    eruption.turn <= @turns_done
+      and eruption.round == round_of(eruption.turn, @player_count)
+      and basin_after(@basin.plumbing, eruption.turn).has_blown(eruption.chamber)
+  }
+  // Nor does it miss any.
+  claim every turn in 1..=@turns_done {
+    every chamber: Chamber {
+      if basin_after(@basin.plumbing, turn).has_blown(chamber) {
+        any eruption in @eruptions { eruption.turn == turn and eruption.chamber == chamber }
+      }
+    }
+  }
+  claim every seat: Seat { purse(seat, @readings, @book.slips) >= 0 }
+
+spec fn basin_after(plumbing: Plumbing, turns: Int) -> Basin {
+  if turns <= 0 { Basin.new(plumbing) } else { basin_after(plumbing, turns - 1).next() }
+}
+
+spec fn purse(seat: Seat, readings: [Reading], slips: [Slip]) -> Int {
+  starting_coins
+    - reading_price * readings.count(reading => reading.owner == seat)
+    + slips.sum(slip => if slip.bet.owner == seat { slip.winnings() - stake } else { 0 })
+}
+
+pub fn Game.new(take plumbing: Plumbing, player_count: PlayerCount) -> Game {
+  Game { player_count, basin: Basin.new(plumbing) }
+}
+
+pub fn Game.is_over(self) -> Bool { @turns_done == last_round * @player_count }
+
+// The seat whose turn it is. There's none at dusk.
+pub fn Game.mover(self) -> Seat? {
+  if @turns_done < play_rounds * @player_count { @turns_done % @player_count } else { none }
+}
+
+// The turn that's about to be played.
+pub fn Game.turn(self) -> Turn {
+  require not @is_over()
+
+  @turns_done + 1
+}
+
+pub fn Game.round(self) -> Round { round_of(@turn(), @player_count) }
+
+// A purse isn't stored, but worked out from the records, so nothing can be paid or charged twice.
+pub fn Game.coins(self, seat: Seat) -> Int {
+  claim result == purse(seat, @readings, @book.slips)
+
+  starting_coins
+    - reading_price * @readings.count(reading => reading.owner == seat)
+    + @book.slips.sum(slip => if slip.bet.owner == seat { slip.winnings() - stake } else { 0 })
+}
+
+spec fn is_allowed(game: Game, seat: Seat, move: Move) -> Bool {
+  coins = purse(seat, game.readings, game.book.slips)
+  game.turns_done < play_rounds * game.player_count
+    and seat == game.turns_done % game.player_count
+    and match move {
+      :measure(_, _) => coins >= reading_price
+      :bet(geyser, round) => {
+        coins >= stake
+          and game.turns_done < (round - 1) * game.player_count
+          and not game.book.slips.any(slip => slip.bet.geyser == geyser and slip.bet.round == round)
+      }
+      :pass => true
+    }
+}
+
+spec fn is_true(reading: Reading, now: Basin) -> Bool {
+  at = Int(reading.geyser)
+  (reading.level, reading.rate) == match reading.gauge {
+    :water => (now.levels[at].water, now.plumbing.springs[at].inflow)
+    :temperature => (now.levels[at].heat, now.plumbing.springs[at].heating)
+  }
+}
+
+// Makes a seat's move, and advances the chambers.
+pub fn Game.play(edit self, seat: Seat, move: Move) -> List<Event> fails Foul {
+  claim succeeds == is_allowed(old self, seat, move)
+  claim if fails { identical(self, old self) }
+  claim if succeeds { @turns_done == old @turns_done + 1 }
+
+  // A slip goes to the player who asked for it, at the odds of this round.
+  claim if succeeds and move is :bet(geyser, round) {
+    @book.slips.size == (old self).book.slips.size + 1
+      and @book.slips[@book.slips.size - 1].bet
+        == Bet { owner: seat, geyser, round, claimed_in: (old self).round() }
+  }
+
+  // A reading goes to the player who paid for it, and is true.
+  claim if succeeds and move is :measure(geyser, gauge) {
+    result[0] is :measured(reading)
+      and @readings == old @readings + [reading]
+      and (reading.owner, reading.geyser, reading.gauge) == (seat, geyser, gauge)
+      and is_true(reading, (old self).basin)
+  }
+
+  claim if move is not :bet(_, _) { @book.slips.size == (old self).book.slips.size }
+  claim if move is not :measure(_, _) { @readings == old @readings }
+
+  if @mover() != seat { fail Foul.not_your_turn }
+  deed: Event = match move {
+    :measure(geyser, gauge) => :measured(@measure(seat, geyser, gauge))
+    :bet(geyser, round) => :claimed(@claim_slip(seat, geyser, round))
+    :pass => :passed(seat)
+  }
+
+  [deed] + @advance()
+}
+
+// Advances the chambers by a turn of dusk, when nobody moves.
+pub fn Game.linger(edit self) -> List<Event> {
+  require @mover() is none, not @is_over()
+
+  @advance()
+}
+
+fn Game.measure(edit self, owner: Seat, geyser: Geyser, gauge: Gauge) -> Reading fails Foul {
+  if @coins(owner) < reading_price { fail Foul.too_poor }
+  levels = @basin.levels[Int(geyser)]
+  spring = @basin.plumbing.springs[Int(geyser)]
+  (level, rate) = match gauge {
+    :water => (levels.water, spring.inflow)
+    :temperature => (levels.heat, spring.heating)
+  }
+
+  reading = Reading { owner, turn: @turn(), geyser, gauge, level, rate }
+  @readings.push(reading)
+  reading
+}
+
+fn Game.claim_slip(edit self, owner: Seat, geyser: Geyser, round: Round) -> Bet fails Foul {
+  if round <= @round() { fail Foul.round_begun }
+  if @coins(owner) < stake { fail Foul.too_poor }
+  bet = Bet { owner, geyser, round, claimed_in: @round() }
+  if not @book.sell(bet) { fail Foul.slip_taken }
+  bet
+}
+
+fn Game.advance(edit self) -> List<Event> {
+  turn = @turn()
+  round = @round()
+  @basin = @basin.next()
+  @turns_done += 1
+  blows = Chamber.all
+    .filter(chamber => @basin.has_blown(chamber))
+    .map(chamber => Eruption { chamber, round, turn })
+  @eruptions.extend(blows)
+  settled = @book.settle(@eruptions, @turns_done / @player_count)
+  blows.map(eruption => Event.blew(eruption)) + settled.map(slip => Event.settled(slip))
+}
