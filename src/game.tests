@@ -1,3 +1,5 @@
+import random
+import ./geology
 import ./helpers { quiet_game, skip_turns }
 
 test "seats move in order for twelve rounds, and dusk lasts three more" {
@@ -55,4 +57,79 @@ test "a player can spend their last coin, and no more" {
 
   expect game.coins(0) == 0
   expect game.play(0, each(Move.bet(:anvil, 15), Move.measure(:anvil, :water))) fails :too_poor
+}
+
+// A plain model of the underground, which knows nothing of moves.
+// It returns the chamber's position and the round, for each blow of the match.
+fn model_eruptions(plumbing: Plumbing, players: Int) -> List<(Int, Int)> {
+  var water = plumbing.start.map(levels => Int(levels.water))
+  var heat = plumbing.start.map(levels => Int(levels.heat))
+  var found = List<(Int, Int)>()
+  for round in 1..=15 {
+    for _ in 0..players {
+      var ready = List<Int>()
+      for at, spring in plumbing.springs {
+        water[at] = min(water[at] + spring.inflow, 1000)
+        heat[at] = min(heat[at] + spring.heating, 1000)
+        if water[at] == 1000 and heat[at] == 1000 { ready.push(at) }
+      }
+
+      for at in ready {
+        found.push((at, round))
+        water[at] = 0
+        heat[at] = 200
+        for pipe in plumbing.pipes {
+          (left, right) = (Int(pipe.left), Int(pipe.right))
+          if at == left { water[right] = max(water[right] - pipe.drain, 0) }
+          if at == right { water[left] = max(water[left] - pipe.drain, 0) }
+        }
+      }
+    }
+  }
+
+  found
+}
+
+// The model pays a prize as the slip is claimed, so purses are only compared at the end.
+test "a whole match agrees with a plain model" (seed: Int, players: PlayerCount) {
+  var rng = random.new(seed)
+  plumbing = geology.make_plumbing(edit rng, players)
+  eruptions = model_eruptions(plumbing, players)
+  prizes = [20, 25, 29, 32, 34, 36, 37, 38, 39, 40, 41, 42, 43, 44]
+  var game = Game.new(plumbing, players), events = List<Event>()
+  var purses = List.filled(players, 60), sold = Set<(Int, Int)>()
+  for now in 1..=12 {
+    for seat in 0..players {
+      geyser = rng.below(5)
+      round = min(now + rng.below(6), 15)
+      is_bet = rng.chance(0.6)
+      move: Move = if is_bet {
+        :bet(Chamber.all[geyser], round)
+      } else {
+        :measure(Chamber.all[geyser], :water)
+      }
+
+      price = if is_bet { 10 } else { 2 }
+      is_on_sale = round > now and not sold.has((geyser, round))
+      if game.coins(seat) < price or (is_bet and not is_on_sale) {
+        expect game.play(seat, move) fails _
+        events += game.play(seat, :pass)
+        continue
+      }
+
+      events += game.play(seat, move)
+      purses[seat] -= price
+      if is_bet { sold.add((geyser, round)) }
+      if is_bet and eruptions.has((geyser, round)) { purses[seat] += prizes[round - now - 1] }
+    }
+  }
+
+  events += skip_turns(edit game, 3 * players)
+  expect game.eruptions.map(eruption => (Int(eruption.chamber), Int(eruption.round))) == eruptions
+  expect events.filter(event => event is :blew(_)) == game.eruptions.map(each => Event.blew(each))
+  expect List.filled_by(players, seat => game.coins(seat)) == purses
+
+  // Each slip's settlement is announced once.
+  expect events.count(event => event is :settled(_)) == sold.size
+  expect game.book.slips.all(slip => events.has(:settled(slip)))
 }
