@@ -6,10 +6,12 @@ pub const stake = 10
 
 // How many rounds before its own a slip is claimed.
 pub type Lead = Int where 1 <= it < last_round
-pub type Prize = Int where stake < it <= 50
+pub type Prize = Int where stake < it <= 100
 
-// A blind guess comes in about one time in five, so none of these quite pays for guessing.
-const prizes: [Prize; 14] = [20, 25, 29, 32, 34, 36, 37, 38, 39, 40, 41, 42, 43, 44]
+// A blind guess comes in about one time in seven, so at best a guesser breaks even.
+const prizes: [Prize; 19] = [
+  45, 50, 54, 57, 59, 60, 61, 62, 63, 64, 65, 66, 67, 68, 69, 70, 71, 72, 73,
+]
 
 pub fn prize(lead: Lead) -> Prize { prizes[lead - 1] }
 

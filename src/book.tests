@@ -6,7 +6,7 @@ fn book_with_bet() -> Book {
   book
 }
 
-expect on_anvil.prize() == 29
+expect on_anvil.prize() == 54
 
 test "a slip that's owned can't be claimed, but its neighbors can" {
   var book = book_with_bet()
@@ -21,7 +21,7 @@ test "a slip wins as soon as its geyser erupts, and only once" {
   eruptions = [Eruption { chamber: :anvil, round: 4, turn: 10 }]
   expect book.settle(eruptions, 3) == [Slip { bet: on_anvil, outcome: :won }]
   expect book.settle(eruptions, 4).is_empty()
-  expect book.slips[0].winnings() == 29
+  expect book.slips[0].winnings() == 54
 }
 
 test "a near miss loses when the round is over, and only once" {

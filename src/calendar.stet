@@ -7,8 +7,8 @@ pub type Seat = Int where 0 <= it < max_players
 
 // Players move for `play_rounds`. The geysers then run on through dusk, so that there's still
 // something to bet on in the last moves.
-pub const play_rounds = 12
-pub const last_round = 15
+pub const play_rounds = 16
+pub const last_round = 20
 pub type Round = Int where 1 <= it <= last_round
 pub type Turn = Int where 1 <= it <= last_round * max_players
 

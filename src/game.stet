@@ -3,8 +3,8 @@ import ./basin { Basin, Chamber, Geyser, Level, Plumbing, Rate }
 import ./book { Bet, Book, Eruption, Slip, fair_outcome, keeps_slips, stake }
 import ./calendar { PlayerCount, Round, Seat, Turn, last_round, play_rounds, round_of }
 
-pub const starting_coins = 60
-pub const reading_price = 2
+pub const starting_coins = 100
+pub const reading_price = 1
 
 pub type Gauge = water | temperature
 pub type Move = measure(Geyser, Gauge) | bet(Geyser, Round) | pass

@@ -1,29 +1,29 @@
-import random
+import random { Rng }
 import ./geology
 import ./helpers { quiet_game, skip_turns }
 
-test "seats move in order for twelve rounds, and dusk lasts three more" {
+test "seats move in order for sixteen rounds, and dusk lasts four more" {
   var game = quiet_game()
-  for turn in 0..36 {
+  for turn in 0..48 {
     expect game.mover() == turn % 3
     expect game.play((turn + 1) % 3, :pass) fails :not_your_turn
     _ = game.play(turn % 3, :pass)
   }
 
   expect game.play(each(0..3), :pass) fails :not_your_turn
-  _ = skip_turns(edit game, 8)
+  _ = skip_turns(edit game, 11)
   expect not game.is_over()
   _ = game.linger()
   expect game.is_over()
 }
 
-test "a reading costs two coins, and shows the level before the chambers advance" {
+test "a reading costs a coin, and shows the level before the chambers advance" {
   var game = quiet_game()
   expect game.play(0, :measure(:anvil, :water))[0]
     is :measured(Reading { level: 100, rate: 200, .. })
   expect game.play(1, :measure(:anvil, :temperature))[0]
     is :measured(Reading { level: 700, rate: 400, .. })
-  expect [game.coins(0), game.coins(1), game.coins(2)] == [58, 58, 60]
+  expect [game.coins(0), game.coins(1), game.coins(2)] == [99, 99, 100]
 }
 
 test "a winner is paid at the eruption, and a loser is told at the end of the round" {
@@ -31,13 +31,13 @@ test "a winner is paid at the eruption, and a loser is told at the end of the ro
   _ = game.play(0, :bet(:anvil, 2))
   _ = game.play(1, :bet(:bellows, 2))
   expect skip_turns(edit game, 2).is_empty()
-  expect game.coins(0) == 50
+  expect game.coins(0) == 90
 
   expect skip_turns(edit game, 1)[..]
     is [:blew(Eruption { turn: 5, .. }), :settled(Slip { outcome: :won, .. })]
   expect skip_turns(edit game, 1)[..] is [:settled(Slip { outcome: :lost, .. })]
-  expect skip_turns(edit game, 39).all(event => event is :blew(_))
-  expect [game.coins(0), game.coins(1)] == [70, 50]
+  expect skip_turns(edit game, 54).all(event => event is :blew(_))
+  expect [game.coins(0), game.coins(1)] == [135, 90]
 }
 
 test "a slip is refused if it's taken or its round has begun" {
@@ -50,13 +50,13 @@ test "a slip is refused if it's taken or its round has begun" {
 
 test "a player can spend their last coin, and no more" {
   var game = quiet_game()
-  for round in 10..=15 {
+  for round in 11..=20 {
     _ = game.play(0, :bet(:ember, round))
     _ = skip_turns(edit game, 2)
   }
 
   expect game.coins(0) == 0
-  expect game.play(0, each(Move.bet(:anvil, 15), Move.measure(:anvil, :water))) fails :too_poor
+  expect game.play(0, each(Move.bet(:anvil, 20), Move.measure(:anvil, :water))) fails :too_poor
 }
 
 // A plain model of the underground, which knows nothing of moves.
@@ -65,7 +65,7 @@ fn model_eruptions(plumbing: Plumbing, players: Int) -> List<(Int, Int)> {
   var water = plumbing.start.map(levels => Int(levels.water))
   var heat = plumbing.start.map(levels => Int(levels.heat))
   var found = List<(Int, Int)>()
-  for round in 1..=15 {
+  for round in 1..=20 {
     for _ in 0..players {
       var ready = List<Int>()
       for at, spring in plumbing.springs {
@@ -95,13 +95,13 @@ test "a whole match agrees with a plain model" (seed: Int, players: PlayerCount)
   var rng = random.new(seed)
   plumbing = geology.make_plumbing(edit rng, players)
   eruptions = model_eruptions(plumbing, players)
-  prizes = [20, 25, 29, 32, 34, 36, 37, 38, 39, 40, 41, 42, 43, 44]
+  prizes = [45, 50, 54, 57, 59, 60, 61, 62, 63, 64, 65, 66, 67, 68, 69, 70, 71, 72, 73]
   var game = Game.new(plumbing, players), events = List<Event>()
-  var purses = List.filled(players, 60), sold = Set<(Int, Int)>()
-  for now in 1..=12 {
+  var purses = List.filled(players, 100), sold = Set<(Int, Int)>()
+  for now in 1..=16 {
     for seat in 0..players {
       geyser = rng.below(5)
-      round = min(now + rng.below(6), 15)
+      round = min(now + rng.below(6), 20)
       is_bet = rng.chance(0.6)
       move: Move = if is_bet {
         :bet(Chamber.all[geyser], round)
@@ -109,7 +109,7 @@ test "a whole match agrees with a plain model" (seed: Int, players: PlayerCount)
         :measure(Chamber.all[geyser], :water)
       }
 
-      price = if is_bet { 10 } else { 2 }
+      price = if is_bet { 10 } else { 1 }
       is_on_sale = round > now and not sold.has((geyser, round))
       if game.coins(seat) < price or (is_bet and not is_on_sale) {
         expect game.play(seat, move) fails _
@@ -124,7 +124,7 @@ test "a whole match agrees with a plain model" (seed: Int, players: PlayerCount)
     }
   }
 
-  events += skip_turns(edit game, 3 * players)
+  events += skip_turns(edit game, 4 * players)
   expect game.eruptions.map(eruption => (Int(eruption.chamber), Int(eruption.round))) == eruptions
   expect events.filter(event => event is :blew(_)) == game.eruptions.map(each => Event.blew(each))
   expect List.filled_by(players, seat => game.coins(seat)) == purses
@@ -132,4 +132,54 @@ test "a whole match agrees with a plain model" (seed: Int, players: PlayerCount)
   // Each slip's settlement is announced once.
   expect events.count(event => event is :settled(_)) == sold.size
   expect game.book.slips.all(slip => events.has(:settled(slip)))
+}
+
+// A guesser bets blindly on every other turn. A surveyor reads a geyser's water, and bets on the
+// round in which it would be full, if there's still time.
+type Style = guesser | surveyor
+
+fn bot_move(edit rng: Rng, game: Game, seat: Seat, style: Style) -> Move {
+  geyser = Chamber.all[rng.below(5)]
+  match style {
+    :guesser if game.round() % 2 == 1 => :pass
+    :guesser => :bet(geyser, rng.between(game.round() + 1, last_round))
+    :surveyor => surveyed_bet(game, seat) else :measure(geyser, :water)
+  }
+}
+
+fn surveyed_bet(game: Game, seat: Seat) -> Move? {
+  reading = try game.readings.last_where(each => each.owner == seat)
+  full_turn = try Turn.of(reading.turn + (1000 - reading.level) / reading.rate)
+  round = try Round.of(round_of(full_turn, game.player_count))
+  if round <= game.round() or game.book.find(reading.geyser, round) is not none { return none }
+  :bet(reading.geyser, round)
+}
+
+// The coins that a style ends with, on average, when it alternates seats with the other.
+fn mean_coins(style: Style, players: PlayerCount) -> Int {
+  var total = 0, count = 0
+  for seed in 0..300 {
+    var rng = random.new(seed)
+    var game = Game.new(geology.make_plumbing(edit rng, players), players)
+    styles = List.filled_by(players, seat => Style.all[(seat + seed) % 2])
+    while game.mover() is some(seat) {
+      move = bot_move(edit rng, game, seat, styles[seat])
+      _ = game.play(seat, move) catch _ { game.play(seat, :pass) }
+    }
+
+    _ = skip_turns(edit game, 4 * players)
+    for seat in 0..players {
+      if styles[seat] != style { continue }
+      total += game.coins(seat)
+      count += 1
+    }
+  }
+
+  total / count
+}
+
+test "guessing loses coins, and measuring wins them" {
+  players: PlayerCount = each(3, 8)
+  expect mean_coins(:guesser, players) < starting_coins
+  expect mean_coins(:surveyor, players) > starting_coins
 }

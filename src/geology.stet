@@ -8,7 +8,8 @@ const pipe_count = 6
 const min_blows = 2
 const min_delayed = 4
 
-// Rates are scaled to the number of players, so that the geysers keep the same pace in rounds.
+// Rates are scaled to the number of players, so that the geysers keep the same pace in rounds. It's
+// slow enough for a player to take two readings and still have time to bet.
 pub fn make_plumbing(edit rng: Rng, player_count: PlayerCount) -> Plumbing {
   loop {
     plumbing = Plumbing {
@@ -23,8 +24,8 @@ pub fn make_plumbing(edit rng: Rng, player_count: PlayerCount) -> Plumbing {
 
 fn make_spring(edit rng: Rng, player_count: PlayerCount) -> Spring {
   Spring {
-    inflow: rate(full, rng.between(20, 40), player_count),
-    heating: rate(boiling - cold, rng.between(15, 45), player_count),
+    inflow: rate(full, rng.between(40, 60), player_count),
+    heating: rate(boiling - cold, rng.between(30, 60), player_count),
   }
 }
 
@@ -59,7 +60,7 @@ fn make_pipes(edit rng: Rng) -> List<Pipe> {
 
 fn make_pipe(edit rng: Rng, one: Chamber, other: Chamber) -> Pipe {
   (left, right) = if Int(one) < Int(other) { (one, other) } else { (other, one) }
-  Pipe { left, right, drain: 50 * rng.between(4, 10) }
+  Pipe { left, right, drain: 50 * rng.between(2, 6) }
 }
 
 // A match is dull if neighbors drain a chamber so often that it hardly ever blows, or if the

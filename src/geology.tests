@@ -6,7 +6,7 @@ fn plumbing_for(seed: Int, player_count: PlayerCount) -> Plumbing {
 // The round of each of a chamber's blows in a whole match.
 fn blow_rounds(plumbing: Plumbing, player_count: PlayerCount, chamber: Chamber) -> List<Int> {
   var trial = Basin.new(plumbing), rounds = List<Int>()
-  for turn in 1..=15 * player_count {
+  for turn in 1..=20 * player_count {
     trial = trial.next()
     if trial.has_blown(chamber) { rounds.push(round_of(turn, player_count)) }
   }
