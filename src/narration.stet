@@ -1,0 +1,74 @@
+// Puts what happens in a match into words, for one listener at a time.
+import ./basin { boiling, full }
+import ./book { Bet, Eruption, Slip }
+import ./calendar { PlayerCount, Seat, Turn, last_round, play_rounds, round_of }
+import ./command { Name }
+import ./game { Event, Reading }
+
+// `names` has a name for each seat.
+pub fn narrate(event: Event, names: [Name], listener: Seat) -> Text {
+  match event {
+    :measured(reading) if reading.owner == listener => describe_reading(reading, names.size)
+    :measured(reading) => "{names[reading.owner]} takes a private reading."
+    :claimed(bet) => "{names[bet.owner]} claims {slip_title(bet)}, to win {bet.prize()}."
+    :passed(seat) => "{names[seat]} passes."
+    :blew(eruption) => describe_eruption(eruption)
+    :settled(slip) => describe_settlement(slip, names[slip.bet.owner])
+  }
+}
+
+// What another player hears is the same whatever was measured, and whatever it showed.
+pub proof fn readings_are_private(one: Reading, other: Reading, names: [Name], listener: Seat) {
+  require one.owner == other.owner, one.owner < names.size, listener != one.owner
+
+  claim narrate(:measured(one), names, listener) == narrate(:measured(other), names, listener)
+}
+
+pub fn round_heading(round: Int) -> Text {
+  dusk = if round > play_rounds { ", at dusk" } else { "" }
+  "\n--- Round {round} of {last_round}{dusk} ---"
+}
+
+pub fn describe_reading(reading: Reading, player_count: PlayerCount) -> Text {
+  level = tenths(reading.level)
+  gain = tenths(reading.rate * player_count)
+  facts = match reading.gauge {
+    :water => {
+      "is {level}% full, and gains {gain}% a round. "
+        + "Unless it's drained, it's full {when_reached(reading, full, player_count)}."
+    }
+    :temperature => {
+      "is at {level} C, and gains {gain} C a round. "
+        + "It's boiling {when_reached(reading, boiling, player_count)}."
+    }
+  }
+
+  "Reading in round {round_of(reading.turn, player_count)}: {reading.geyser.title} {facts}"
+}
+
+// Does a player's arithmetic for them. The first gain comes at the end of the reading's own turn.
+fn when_reached(reading: Reading, target: Int, player_count: PlayerCount) -> Text {
+  if reading.level == target { return "already" }
+  gains = (target - reading.level).ceil_div(reading.rate)
+  turn = Turn.of(reading.turn + gains - 1) else return "only after the match"
+  round = round_of(turn, player_count)
+  if round > last_round { return "only after the match" }
+  "in round {round}, on turn {(turn - 1) % player_count + 1} of {player_count}"
+}
+
+fn describe_eruption(eruption: Eruption) -> Text {
+  if eruption.chamber is :cavern { return "The ground rumbles, but no geyser erupts." }
+  "*** {eruption.chamber.title} erupts! ***"
+}
+
+fn describe_settlement(slip: Slip, owner: Str) -> Text {
+  if slip.outcome is :won {
+    return "{owner} wins {slip.winnings()} on {slip_title(slip.bet)}!"
+  }
+
+  "{owner} loses on {slip_title(slip.bet)}."
+}
+
+fn slip_title(bet: Bet) -> Text { "{bet.geyser.title} in round {bet.round}" }
+
+pub fn tenths(amount: Size) -> Text { "{amount / 10}.{amount % 10}" }

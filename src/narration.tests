@@ -1,0 +1,32 @@
+const names: List<Name> = ["ann", "bob", "cy"]
+const water = Reading { owner: 0, turn: 4, geyser: :dragon, gauge: :water, level: 625, rate: 75 }
+const on_ember = Bet { owner: 1, geyser: :ember, round: 5, claimed_in: 2 }
+
+test "a reading is told in full to its owner, and nobody else" {
+  expect narrate(:measured(water), names, 0)
+    == "Reading in round 2: Dragon is 62.5% full, and gains 22.5% a round. "
+      + "Unless it's drained, it's full in round 3, on turn 2 of 3."
+  expect narrate(:measured(water), names, each(1, 2)) == "ann takes a private reading."
+}
+
+test "a reading says when the chamber will be ready" {
+  heat = Reading { ..water, gauge: :temperature }
+  expect describe_reading(Reading { ..heat, level: 1000 }, 3)
+    == "Reading in round 2: Dragon is at 100.0 C, and gains 22.5 C a round. It's boiling already."
+  expect when_reached(Reading { ..heat, level: 925 }, boiling, 3) == "in round 2, on turn 1 of 3"
+  expect when_reached(Reading { ..heat, level: 924 }, boiling, 3) == "in round 2, on turn 2 of 3"
+  expect when_reached(Reading { ..heat, rate: each(1, 6) }, boiling, 3) == "only after the match"
+}
+
+test "bets, eruptions and settlements are told to everyone" {
+  listener: Seat = each(0..3)
+  expect narrate(:claimed(on_ember), names, listener) == "bob claims Ember in round 5, to win 54."
+  expect narrate(:blew(Eruption { chamber: :ember, round: 5, turn: 13 }), names, listener)
+    == "*** Ember erupts! ***"
+  expect narrate(:blew(Eruption { chamber: :cavern, round: 5, turn: 13 }), names, listener)
+    == "The ground rumbles, but no geyser erupts."
+  expect narrate(:settled(Slip { bet: on_ember, outcome: :won }), names, listener)
+    == "bob wins 54 on Ember in round 5!"
+  expect narrate(:settled(Slip { bet: on_ember, outcome: :lost }), names, listener)
+    == "bob loses on Ember in round 5."
+}
