@@ -18,3 +18,7 @@
 - In a turn, every chamber fills and heats first, then those that are ready blow, and then their neighbors are drained. So two that are ready together both blow.
 - A reading shows the level before that turn's advance.
 - Plumbing is drawn again until every chamber blows at least twice, and the pipes change the rounds of at least four.
+- Seats go in the order of joining. A name only has to differ from the others on the bench.
+- A refused command costs no coins and no turn.
+- A player who has left passes at once, and their slips are still settled. A match that everyone has left ends.
+- A line over 256 bytes ends the connection. So do 64 KB of unread messages, and ten silent minutes before a first `join`.

@@ -1,15 +1,20 @@
 // What a player can type.
+import ./basin { Chamber, Geyser }
+import ./calendar { Round, last_round }
+import ./game { Move }
 
 // Others see a name, so it mustn't be able to pass for a message or control their terminal.
 pub type Name = Text where 1 <= it.size <= 12 and it.bytes.all(is_name_byte)
 
 fn is_name_byte(byte: u8) -> Bool { byte is 'a'..='z' | '0'..='9' | '_' }
 
-pub type Command = join(Name) | quit
+pub type Command = join(Name) | start | move(Move) | quit
 
 pub table Mistake | advice: Str {
   unknown_command | "That isn't a command."
   bad_name        | "Type join NAME, where the name is 1 to 12 letters, digits or underscores."
+  bad_geyser      | "Name one geyser: Anvil, Bellows, Cauldron, Dragon or Ember, or its first letter."
+  bad_bet         | "Type bet GEYSER ROUND, where the round is a number up to {last_round}."
 }
 
 // Capitals and extra spaces make no difference.
@@ -18,7 +23,24 @@ pub fn parse(line: [u8]) -> Command fails Mistake {
   match text.words().list() {
     ["join", name] => :join(Name.of(name) else fail Mistake.bad_name)
     ["join", ..] => fail Mistake.bad_name
+    ["start"] => :start
+    ["water", geyser] => :move(:measure(parse_geyser(geyser), :water))
+    ["temp" | "temperature", geyser] => :move(:measure(parse_geyser(geyser), :temperature))
+    ["water" | "temp" | "temperature", ..] => fail Mistake.bad_geyser
+    ["bet", geyser, round] => {
+      :move(:bet(parse_geyser(geyser), parse_round(round) else fail Mistake.bad_bet))
+    }
+    ["bet", ..] => fail Mistake.bad_bet
+    ["pass"] => :move(:pass)
     ["quit"] => :quit
     else => fail Mistake.unknown_command
   }
 }
+
+fn parse_geyser(word: Str) -> Geyser fails Mistake {
+  geysers = Chamber.all.filter_map(chamber => Geyser.of(chamber))
+  geysers.first_where(geyser => word == geyser.name or word == geyser.name.first_bytes(1))
+    else fail Mistake.bad_geyser
+}
+
+fn parse_round(word: Str) -> Round? { Round.of(try word.parse_digits(10)) }

@@ -9,3 +9,18 @@ test "a name is one short, plain word" {
   ) fails :bad_name
   expect parse("join twelve_chars") == :join("twelve_chars")
 }
+
+test "a geyser goes by its name or first letter, and the cavern is out of reach" {
+  expect parse(each("water c", "Water Cauldron")) == :move(:measure(:cauldron, :water))
+  expect parse(each("temp e", "temperature ember")) == :move(:measure(:ember, :temperature))
+  expect parse(
+    each("water", "water cavern", "temp f", "temp a b", "bet cavern 3")
+  ) fails :bad_geyser
+}
+
+test "a bet names a round of the match" {
+  expect parse("bet a 20") == :move(:bet(:anvil, 20))
+  expect parse(
+    "bet a {each("", "0", "21", "-1", "x", "2 3", "99999999999999999999")}"
+  ) fails :bad_bet
+}

@@ -70,6 +70,8 @@ pub fn Game.new(take plumbing: Plumbing, player_count: PlayerCount) -> Game {
 
 pub fn Game.is_over(self) -> Bool { @turns_done == last_round * @player_count }
 
+pub fn Game.is_starting_round(self) -> Bool { not @is_over() and @turns_done % @player_count == 0 }
+
 // The seat whose turn it is. There's none at dusk.
 pub fn Game.mover(self) -> Seat? {
   if @turns_done < play_rounds * @player_count { @turns_done % @player_count } else { none }

@@ -74,3 +74,84 @@ test "a shutdown tells the players, and doesn't wait for them" with scenarios {
     expect since.exit_codes() == [0]
   })
 }
+
+const trio: List<Text> = ["ann", "bob", "cy"]
+
+// Starts a match, and returns what each player has been sent.
+fn start_match(players: [Text]) -> List<Text> {
+  for player in players { _ = join(player) }
+  first = say(players[0], "start")
+  [first] + players[1..].map(player => receive(player))
+}
+
+test "a match needs three players, and starts by itself with eight" with scenarios {
+  with_server(() => {
+    for i in 0..2 { _ = join("p{i}") }
+    expect say("p1", "start") == "Sorry. A match needs at least 3 players.\n"
+    expect say("p1", "pass") == "Sorry. You aren't in a match.\n"
+    for i in 2..7 {
+      expect join("p{i}").ends_with("Type start when everyone is here.\n")
+    }
+
+    expect say("ann", "start").ends_with("Sorry. Only those on the bench can start a match.\n")
+    expect join("p7").contains("The match begins: p0, p1, p2, p3, p4, p5, p6, p7.")
+    expect join("ann") == "ann sits down. On the bench: ann.\n"
+  })
+}
+
+test "players move in turn, and a reading is only shown to its owner" with scenarios {
+  with_server(() => {
+    _ = start_match(trio)
+    expect say("bob", "pass") == "Sorry. It isn't your turn.\n"
+    expect say("ann", "water dragon").starts_with("Reading in round 1: Dragon is ")
+    expect receive("cy") == "ann takes a private reading.\nWaiting for bob.\n"
+
+    expect say("bob", "bet a 3").contains("bob claims Anvil in round 3, to win 50.")
+    expect say("cy", "bet a 3").ends_with("Sorry. That slip already has an owner.\n")
+    expect say("cy", "pass").contains("--- Round 2 of 20 ---")
+  })
+}
+
+test "when everyone grabs at one slip, it gets one owner" with scenarios {
+  with_server(() => {
+    _ = start_match(trio)
+    replies = simulate(only: [], () => tasks.map(trio, player => say(player, "bet a 5")))
+    for reply in replies { expect reply.count(" claims Anvil in round 5") == 1 }
+    expect replies.map(reply => reply.count("Sorry.")) == [0, 1, 1]
+  })
+}
+
+test "when everyone starts at once, there's one match" with scenarios {
+  with_server(() => {
+    for player in trio { _ = join(player) }
+    replies = simulate(only: [], () => tasks.map(trio, player => say(player, "start")))
+    for reply in replies { expect reply.count("The match begins") == 1 }
+  })
+}
+
+test "matches run side by side, and don't hear each other" with scenarios {
+  with_server(() => {
+    _ = start_match(trio)
+    _ = start_match(["dee", "eve", "fay"])
+    _ = say("ann", "bet a 5")
+    expect receive("eve") == ""
+    expect say("dee", "bet a 5").starts_with("dee claims Anvil in round 5")
+  })
+}
+
+test "a match goes on without those who leave, and settles their slips" with scenarios {
+  with_server(() => {
+    _ = start_match(trio)
+    _ = say("ann", "bet a 20")
+    close("bob")
+    _ = say("ann", "quit")
+
+    told = say("cy", "pass\n".repeat(16))
+    expect told.count("bob passes.") == 16 and told.count("ann passes.") == 15
+    expect told.count(" on Anvil in round 20") == 1
+    expect told.contains(
+      "  ann          {if told.contains("ann wins 73") { 163 } else { 90 }} coins"
+    )
+    expect join("cy") == "cy sits down. On the bench: cy.\n"
+  })
+}

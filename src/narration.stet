@@ -29,6 +29,20 @@ pub fn round_heading(round: Int) -> Text {
   "\n--- Round {round} of {last_round}{dusk} ---"
 }
 
+// Lists the players from richest to poorest. Those who tie for the most coins all win.
+pub fn standings(names: [Name], coins: [Int]) -> Text {
+  seats = List.filled_by(names.size, seat => seat).sorted_by(seat => -coins[seat])
+  winners = seats.filter(seat => coins[seat] == coins[seats[0]]).map(seat => names[seat])
+  var lines: List<Text> = ["\n--- Final standings ---"]
+  for seat in seats {
+    lines.push("  {names[seat].pad_end(12)} {coins[seat].with_noun("coin", "coins")}")
+  }
+
+  verb = if winners.size == 1 { "wins" } else { "share" }
+  lines.push("{winners.join(" and ")} {verb} the match.")
+  lines.join("\n")
+}
+
 pub fn describe_reading(reading: Reading, player_count: PlayerCount) -> Text {
   level = tenths(reading.level)
   gain = tenths(reading.rate * player_count)

@@ -30,3 +30,13 @@ test "bets, eruptions and settlements are told to everyone" {
   expect narrate(:settled(Slip { bet: on_ember, outcome: :lost }), names, listener)
     == "bob loses on Ember in round 5."
 }
+
+test "the richest wins, and a tie is shared" {
+  expect standings(names, [1, 130, 90]).lines()[2..] == [
+    "  bob          130 coins",
+    "  cy           90 coins",
+    "  ann          1 coin",
+    "bob wins the match.",
+  ]
+  expect standings(names, [90, 80, 90]).ends_with("\nann and cy share the match.")
+}

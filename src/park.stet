@@ -1,7 +1,14 @@
 // The state that all connections share: who is here, and what each has yet to be told.
+part matches
+
+import random
 import shared_state { SharedState, Table, Tx, Visitor }
 import tasks
+import ./calendar { PlayerCount, Seat, max_players, min_players }
 import ./command { Command, Name }
+import ./game { Event, Game, Move }
+import ./geology
+import ./narration
 
 const max_outbox_size = 64 << 10  // A client that falls further behind than this is disconnected.
 const output_added = tasks.Notify.new()
@@ -14,7 +21,7 @@ pub type GuestId = Int
 // What a guest has yet to be sent. If `is_last` is set, the connection ends after that.
 pub data Outbox { text: Text = "", is_last: Bool = false }
 
-type Place = gate | bench
+type Place = gate | bench | seated(MatchId, Seat)
 data Guest { place: Place = :gate, outbox: Outbox = Outbox {} }
 data Waiter { guest: GuestId, name: Name }
 
@@ -22,14 +29,22 @@ pub type Park {
   guests: Table<GuestId, Guest> = Table(),
   next_guest: GuestId = 0,
   bench: List<Waiter> = [],  // Those who wait for the next match, in the order that they joined.
+  matches: Table<MatchId, Match> = Table(),
+  next_match: MatchId = 0,
 }
 
 table Refusal    | advice: Str {
   already_joined | "You've already joined."
   name_taken     | "Someone on the bench has that name."
+  not_on_bench   | "Only those on the bench can start a match."
+  too_few        | "A match needs at least {min_players} players."
+  not_playing    | "You aren't in a match."
 }
 
-fn Park.visit_tables(edit self, edit visitor: Visitor) { @guests.visit(edit visitor) }
+fn Park.visit_tables(edit self, edit visitor: Visitor) {
+  @guests.visit(edit visitor)
+  @matches.visit(edit visitor)
+}
 
 pub fn new() -> SharedState<Park> { shared_state.new(Park {}, Park.visit_tables) }
 
@@ -58,6 +73,7 @@ pub fn Park.depart(edit self, edit tx: Tx, guest: GuestId) {
   match @guests.at(guest).place {
     :gate => {}
     :bench => @leave_bench(edit tx, guest)
+    :seated(id, seat) => @vacate(edit tx, id, seat)
   }
 
   @guests.remove(guest)
@@ -73,6 +89,9 @@ pub fn Park.hear(edit self, edit tx: Tx, guest: GuestId, line: [u8]) {
 fn Park.obey(edit self, edit tx: Tx, guest: GuestId, request: Command) {
   match request {
     :join(name) => @join(edit tx, guest, name)
+    :start if @guests.at(guest).place is :bench => @start_match(edit tx)
+    :start => fail Refusal.not_on_bench
+    :move(move) => @make_move(edit tx, guest, move)
     :quit => @dismiss(edit tx, guest, "Goodbye.")
   }
 }
@@ -83,6 +102,7 @@ fn Park.join(edit self, edit tx: Tx, guest: GuestId, name: Name) {
   @bench.push(Waiter { guest, name })
   @guests.at_to_edit(guest).place = :bench
   @tell_bench(edit tx, "{name} sits down.")
+  if @bench.size == max_players { @start_match(edit tx) }
 }
 
 fn Park.leave_bench(edit self, edit tx: Tx, guest: GuestId) {
@@ -92,11 +112,12 @@ fn Park.leave_bench(edit self, edit tx: Tx, guest: GuestId) {
 }
 
 fn Park.tell_bench(edit self, edit tx: Tx, news: Str) {
-  message = "{news} On the bench: {@bench.map(waiter => waiter.name).join(", ")}."
+  var message = "{news} On the bench: {@bench.map(waiter => waiter.name).join(", ")}."
+  if min_players <= @bench.size < max_players { message.add(" Type start when everyone is here.") }
   for guest in @bench.map(waiter => waiter.guest) { @tell(edit tx, guest, message) }
 }
 
-pub fn Park.refuse(edit self, edit tx: Tx, guest: GuestId, advice: Str) {
+fn Park.refuse(edit self, edit tx: Tx, guest: GuestId, advice: Str) {
   @tell(edit tx, guest, "Sorry. {advice}")
 }
 

@@ -1,0 +1,114 @@
+// Runs the matches: it seats the bench, passes each move to the game, and tells the players.
+part of park
+
+type MatchId = Int
+
+// `guest` is none once the player has left. Their slips are still settled.
+data Player { name: Name, guest: GuestId? }
+
+data Match { game: Game, players: List<Player> }
+
+fn Match.names(self) -> List<Name> { @players.map(player => player.name) }
+
+// Seats everyone on the bench, in the order that they joined.
+fn Park.start_match(edit self, edit tx: Tx) {
+  player_count = PlayerCount.of(@bench.size) else fail Refusal.too_few
+  var rng = random.new(Random.bytes(8).load_le64(0))
+  game = Game.new(geology.make_plumbing(edit rng, player_count), player_count)
+
+  id = @next_match
+  @next_match += 1
+  var players = List<Player>()
+  for seat, waiter in replace(edit @bench, []) {
+    players.push(Player { name: waiter.name, guest: waiter.guest })
+    @guests.at_to_edit(waiter.guest).place = :seated(id, seat)
+  }
+
+  @matches.put(id, Match { game, players })
+  @tell_players(edit tx, id, "The match begins: {@matches.at(id).names().join(", ")}.")
+  @tell_players(edit tx, id, narration.round_heading(1))
+  @proceed(edit tx, id)
+}
+
+fn Park.seat_of(self, guest: GuestId) -> (MatchId, Seat) {
+  :seated(id, seat) = @guests.at(guest).place else fail Refusal.not_playing
+  (id, seat)
+}
+
+fn Park.make_move(edit self, edit tx: Tx, guest: GuestId, move: Move) {
+  (id, seat) = @seat_of(guest)
+  events = @matches.at_to_edit(id).game.play(seat, move) catch foul {
+    return @refuse(edit tx, guest, foul.advice)
+  }
+
+  @report_turn(edit tx, id, events)
+  @proceed(edit tx, id)
+}
+
+fn Park.vacate(edit self, edit tx: Tx, id: MatchId, seat: Seat) {
+  @matches.at_to_edit(id).players[seat].guest = none
+  @tell_players(edit tx, id, "{@matches.at(id).players[seat].name} has left.")
+  if @matches.at(id).game.mover() == seat { @proceed(edit tx, id) }
+}
+
+// Plays on through dusk and the turns of those who have left, until somebody has to move.
+fn Park.proceed(edit self, edit tx: Tx, id: MatchId) {
+  while not @matches.at(id).game.is_over() {
+    match @matches.at(id).game.mover() {
+      none => @report_turn(edit tx, id, @matches.at_to_edit(id).game.linger())
+      some(seat) if @matches.at(id).players[seat].guest is none => @pass_for(edit tx, id, seat)
+      some(seat) => return @prompt(edit tx, id, seat)
+    }
+  }
+
+  @close_match(edit tx, id)
+}
+
+fn Park.pass_for(edit self, edit tx: Tx, id: MatchId, mover: Seat) {
+  events = @matches.at_to_edit(id).game.play(mover, :pass) catch _ { panic("a mover can pass") }
+  @report_turn(edit tx, id, events)
+}
+
+fn Park.report_turn(edit self, edit tx: Tx, id: MatchId, events: [Event]) {
+  current = copy @matches.at(id)
+  names = current.names()
+  for seat, player in current.players {
+    guest = player.guest else continue
+    for event in events { @tell(edit tx, guest, narration.narrate(event, names, seat)) }
+    if current.game.is_starting_round() {
+      @tell(edit tx, guest, narration.round_heading(current.game.round()))
+    }
+  }
+}
+
+fn Park.prompt(edit self, edit tx: Tx, id: MatchId, mover: Seat) {
+  current = copy @matches.at(id)
+  for seat, player in current.players {
+    guest = player.guest else continue
+    message = if seat == mover {
+      "Your turn: water GEYSER, temp GEYSER, bet GEYSER ROUND or pass."
+    } else {
+      "Waiting for {current.players[mover].name}."
+    }
+
+    @tell(edit tx, guest, message)
+  }
+}
+
+fn Park.close_match(edit self, edit tx: Tx, id: MatchId) {
+  finished = copy @matches.at(id)
+  coins = List.filled_by(finished.players.size, seat => finished.game.coins(seat))
+  @tell_players(edit tx, id, narration.standings(finished.names(), coins))
+  @tell_players(edit tx, id, "Type join NAME to play again, or quit.")
+  for player in finished.players {
+    if player.guest is some(guest) { @guests.at_to_edit(guest).place = :gate }
+  }
+
+  @matches.remove(id)
+}
+
+fn Park.tell_players(edit self, edit tx: Tx, id: MatchId, message: Str) {
+  for guest in @matches.at(id).players.filter_map(player => player.guest) {
+    @tell(edit tx, guest, message)
+  }
+}
