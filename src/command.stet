@@ -8,10 +8,10 @@ pub type Name = Text where 1 <= it.size <= 12 and it.bytes.all(is_name_byte)
 
 fn is_name_byte(byte: u8) -> Bool { byte is 'a'..='z' | '0'..='9' | '_' }
 
-pub type Command = join(Name) | start | move(Move) | quit
+pub type Command = join(Name) | start | move(Move) | board | notes | help | quit
 
 pub table Mistake | advice: Str {
-  unknown_command | "That isn't a command."
+  unknown_command | "That isn't a command. Type help for a list."
   bad_name        | "Type join NAME, where the name is 1 to 12 letters, digits or underscores."
   bad_geyser      | "Name one geyser: Anvil, Bellows, Cauldron, Dragon or Ember, or its first letter."
   bad_bet         | "Type bet GEYSER ROUND, where the round is a number up to {last_round}."
@@ -32,6 +32,9 @@ pub fn parse(line: [u8]) -> Command fails Mistake {
     }
     ["bet", ..] => fail Mistake.bad_bet
     ["pass"] => :move(:pass)
+    ["board"] => :board
+    ["notes"] => :notes
+    ["help"] => :help
     ["quit"] => :quit
     else => fail Mistake.unknown_command
   }

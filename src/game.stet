@@ -95,6 +95,14 @@ pub fn Game.coins(self, seat: Seat) -> Int {
     + @book.slips.sum(slip => if slip.bet.owner == seat { slip.winnings() - stake } else { 0 })
 }
 
+pub fn Game.readings_of(self, seat: Seat) -> List<Reading> {
+  claim every reading: Reading {
+    result.has(reading) == (@readings.has(reading) and reading.owner == seat)
+  }
+
+  @readings.filter(reading => reading.owner == seat)
+}
+
 spec fn is_allowed(game: Game, seat: Seat, move: Move) -> Bool {
   coins = purse(seat, game.readings, game.book.slips)
   game.turns_done < play_rounds * game.player_count

@@ -155,3 +155,25 @@ test "a match goes on without those who leave, and settles their slips" with sce
     expect join("cy") == "cy sits down. On the bench: cy.\n"
   })
 }
+
+test "the board is the same for everyone, and notes are each player's own" with scenarios {
+  with_server(() => {
+    expect start_match(trio)[0].contains("1 ann (100)  2 bob (100)  3 cy (100)\nYour turn")
+    reading = say("ann", "temp e").lines()[0]
+    _ = say("bob", "bet d 2")
+    _ = trio.map(player => receive(player))
+
+    board = say("ann", "board")
+    expect board.contains("\nDragon     .  2  .") and board.contains("1 ann (99)  2 bob (90)")
+    expect say("cy", "board") == board
+    expect say("ann", "notes") == "{reading}\n"
+    expect say("bob", "notes") == "You have no readings.\n"
+  })
+}
+
+test "anyone can ask for help, but only a player has a board and notes" with scenarios {
+  with_server(() => {
+    expect say("ann", "help").contains("You start with 100 coins")
+    expect say("ann", each("board", "notes")) == "Sorry. You aren't in a match.\n"
+  })
+}

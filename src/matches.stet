@@ -10,6 +10,16 @@ data Match { game: Game, players: List<Player> }
 
 fn Match.names(self) -> List<Name> { @players.map(player => player.name) }
 
+fn Match.board(self) -> Board {
+  Board {
+    names: @names(),
+    coins: List.filled_by(@players.size, seat => @game.coins(seat)),
+    eruptions: @game.eruptions,
+    slips: @game.book.slips,
+    round: if @game.is_over() { none } else { @game.round() },
+  }
+}
+
 // Seats everyone on the bench, in the order that they joined.
 fn Park.start_match(edit self, edit tx: Tx) {
   player_count = PlayerCount.of(@bench.size) else fail Refusal.too_few
@@ -43,6 +53,18 @@ fn Park.make_move(edit self, edit tx: Tx, guest: GuestId, move: Move) {
 
   @report_turn(edit tx, id, events)
   @proceed(edit tx, id)
+}
+
+fn Park.show_board(edit self, edit tx: Tx, guest: GuestId) {
+  (id, _) = @seat_of(guest)
+  @tell(edit tx, guest, @matches.at(id).board().draw())
+}
+
+fn Park.show_notes(edit self, edit tx: Tx, guest: GuestId) {
+  (id, seat) = @seat_of(guest)
+  game = @matches.at(id).game
+  notes = game.readings_of(seat).map(each => narration.describe_reading(each, game.player_count))
+  @tell(edit tx, guest, if notes.is_empty() { "You have no readings." } else { notes.join("\n") })
 }
 
 fn Park.vacate(edit self, edit tx: Tx, id: MatchId, seat: Seat) {
@@ -86,7 +108,7 @@ fn Park.prompt(edit self, edit tx: Tx, id: MatchId, mover: Seat) {
   for seat, player in current.players {
     guest = player.guest else continue
     message = if seat == mover {
-      "Your turn: water GEYSER, temp GEYSER, bet GEYSER ROUND or pass."
+      "{current.board().draw()}\nYour turn: water GEYSER, temp GEYSER, bet GEYSER ROUND or pass."
     } else {
       "Waiting for {current.players[mover].name}."
     }
@@ -97,8 +119,9 @@ fn Park.prompt(edit self, edit tx: Tx, id: MatchId, mover: Seat) {
 
 fn Park.close_match(edit self, edit tx: Tx, id: MatchId) {
   finished = copy @matches.at(id)
-  coins = List.filled_by(finished.players.size, seat => finished.game.coins(seat))
-  @tell_players(edit tx, id, narration.standings(finished.names(), coins))
+  board = finished.board()
+  @tell_players(edit tx, id, "\n{board.draw()}")
+  @tell_players(edit tx, id, narration.standings(board.names, board.coins))
   @tell_players(edit tx, id, "Type join NAME to play again, or quit.")
   for player in finished.players {
     if player.guest is some(guest) { @guests.at_to_edit(guest).place = :gate }

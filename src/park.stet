@@ -4,10 +4,12 @@ part matches
 import random
 import shared_state { SharedState, Table, Tx, Visitor }
 import tasks
+import ./board { Board }
 import ./calendar { PlayerCount, Seat, max_players, min_players }
 import ./command { Command, Name }
 import ./game { Event, Game, Move }
 import ./geology
+import ./help
 import ./narration
 
 const max_outbox_size = 64 << 10  // A client that falls further behind than this is disconnected.
@@ -65,7 +67,7 @@ pub fn Park.arrive(edit self, edit tx: Tx) -> GuestId {
   guest = @next_guest
   @next_guest += 1
   @guests.put(guest, Guest {})
-  @tell(edit tx, guest, "Welcome to Betting on the Geysers. Type join NAME to play.")
+  @tell(edit tx, guest, "Welcome to Betting on the Geysers. Type join NAME to play, or help.")
   guest
 }
 
@@ -92,6 +94,9 @@ fn Park.obey(edit self, edit tx: Tx, guest: GuestId, request: Command) {
     :start if @guests.at(guest).place is :bench => @start_match(edit tx)
     :start => fail Refusal.not_on_bench
     :move(move) => @make_move(edit tx, guest, move)
+    :board => @show_board(edit tx, guest)
+    :notes => @show_notes(edit tx, guest)
+    :help => @tell(edit tx, guest, help.text)
     :quit => @dismiss(edit tx, guest, "Goodbye.")
   }
 }

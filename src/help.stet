@@ -1,0 +1,27 @@
+// The rules, as a player is told them.
+import ./book { stake }
+import ./calendar { last_round, max_players, min_players, play_rounds }
+import ./game { reading_price, starting_coins }
+
+pub const text: Text = """
+  Five geysers, Anvil, Bellows, Cauldron, Dragon and Ember, each have a chamber
+  that fills and heats after every turn. A geyser erupts when its chamber is 100%
+  full and at 100 C. It starts again empty at 20 C, and drains water from any
+  chamber that a hidden pipe joins it to. So does a cavern that only rumbles.
+
+  You start with {starting_coins} coins, and get one turn in each of {play_rounds} rounds. The geysers
+  run on to round {last_round}, and then the richest player wins.
+
+  On your turn (a geyser's first letter will do):
+    water GEYSER      read its water in private, for {reading_price} coin
+    temp GEYSER       read its temperature in private, for {reading_price} coin
+    bet GEYSER ROUND  claim the only slip on that eruption, for {stake} coins
+    pass              do nothing
+  At any time in a match:
+    board             show eruptions (^), slips (by player number), prizes and coins
+    notes             show your readings
+  And also:
+    join NAME         wait on the bench for the next match
+    start             begin, once {min_players} have joined ({max_players} begin at once)
+    help, quit
+  """
