@@ -177,3 +177,18 @@ test "anyone can ask for help, but only a player has a board and notes" with sce
     expect say("ann", each("board", "notes")) == "Sorry. You aren't in a match.\n"
   })
 }
+
+test "the plumbing is shown at the end and not before, and bears out a reading" with scenarios {
+  with_server(() => {
+    _ = start_match(trio)
+    reading = say("ann", "water a").lines()[0].words().list().map(word => copy word)
+    close("bob")
+    close("cy")
+    expect not say("ann", "pass\n".repeat(14)).contains("The real plumbing")
+
+    ending = say("ann", "pass")
+    picture = (ending.cut_text("--- The real plumbing ---\n").1 else "").lines()
+    expect picture[5].words().get(1) == reading[6]
+    expect picture[6].words().get(1) == "+{reading[10]}"
+  })
+}

@@ -122,6 +122,7 @@ fn Park.close_match(edit self, edit tx: Tx, id: MatchId) {
   board = finished.board()
   @tell_players(edit tx, id, "\n{board.draw()}")
   @tell_players(edit tx, id, narration.standings(board.names, board.coins))
+  @tell_players(edit tx, id, diagram.draw(finished.game.basin.plumbing, finished.game.player_count))
   @tell_players(edit tx, id, "Type join NAME to play again, or quit.")
   for player in finished.players {
     if player.guest is some(guest) { @guests.at_to_edit(guest).place = :gate }

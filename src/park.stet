@@ -7,6 +7,7 @@ import tasks
 import ./board { Board }
 import ./calendar { PlayerCount, Seat, max_players, min_players }
 import ./command { Command, Name }
+import ./diagram
 import ./game { Event, Game, Move }
 import ./geology
 import ./help
