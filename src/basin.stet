@@ -27,6 +27,10 @@ pub data Spring { inflow: Rate, heating: Rate }
 // When the chamber at either end blows, the other loses `drain` of its water.
 pub data Pipe { left: Chamber, right: Chamber, drain: Level }
 
+pub fn Pipe.joins(self, one: Chamber, other: Chamber) -> Bool {
+  (@left == one and @right == other) or (@left == other and @right == one)
+}
+
 pub data Levels { water: Level, heat: Level }
 
 // Each array has an item for each Chamber.

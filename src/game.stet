@@ -10,7 +10,18 @@ pub type Gauge = water | temperature
 pub type Move = measure(Geyser, Gauge) | bet(Geyser, Round) | pass
 
 // What a gauge showed at the start of a turn, before the chambers advanced.
-pub data Reading { owner: Seat, turn: Turn, geyser: Geyser, gauge: Gauge, level: Level, rate: Rate }
+pub data Reading {
+  owner: Seat,
+  turn: Turn,
+  geyser: Geyser,
+  gauge: Gauge,
+  level: Level,
+  rate: Rate,
+  tide_mark: TideMark? = none,  // Only a water reading has one.
+}
+
+// A clue to the plumbing: the last of a chamber's neighbors to blow, and what their pipe drains.
+pub data TideMark { neighbor: Chamber, drain: Level }
 
 pub type Event = measured(Reading) | claimed(Bet) | passed(Seat) | blew(Eruption) | settled(Slip)
 
@@ -176,9 +187,27 @@ fn Game.measure(edit self, owner: Seat, geyser: Geyser, gauge: Gauge) -> Reading
     :temperature => (levels.heat, spring.heating)
   }
 
-  reading = Reading { owner, turn: @turn(), geyser, gauge, level, rate }
+  tide_mark = if gauge is :water { @tide_mark(geyser) } else { none }
+  reading = Reading { owner, turn: @turn(), geyser, gauge, level, rate, tide_mark }
   @readings.push(reading)
   reading
+}
+
+fn Game.tide_mark(self, geyser: Geyser) -> TideMark? {
+  // A tide mark never points to a pipe that isn't there.
+  claim if result is some(mark) {
+    any pipe in @basin.plumbing.pipes {
+      pipe.joins(geyser, mark.neighbor) and pipe.drain == mark.drain
+    }
+  }
+
+  for eruption in reverse @eruptions {
+    pipe =
+      @basin.plumbing.pipes.first_where(each => each.joins(geyser, eruption.chamber)) else continue
+    return TideMark { neighbor: eruption.chamber, drain: pipe.drain }
+  }
+
+  none
 }
 
 fn Game.claim_slip(edit self, owner: Seat, geyser: Geyser, round: Round) -> Bet fails Foul {

@@ -26,6 +26,23 @@ test "a reading costs a coin, and shows the level before the chambers advance" {
   expect [game.coins(0), game.coins(1), game.coins(2)] == [99, 99, 100]
 }
 
+fn tide_mark_read(take game: Game, geyser: Geyser, gauge: Gauge) -> TideMark? {
+  seat = game.mover() else panic("it isn't dusk")
+  :measured(reading) = game.play(seat, :measure(geyser, gauge))[0] else panic("it's a reading")
+  reading.tide_mark
+}
+
+test "a water reading shows a pipe, once the neighbor has blown" {
+  var game = quiet_game()
+  _ = skip_turns(edit game, 4)
+  expect tide_mark_read(game, :bellows, :water) is none
+
+  _ = skip_turns(edit game, 1)
+  expect tide_mark_read(game, :bellows, :water) == TideMark { neighbor: :anvil, drain: 120 }
+  expect tide_mark_read(game, :bellows, :temperature) is none
+  expect tide_mark_read(game, each(Chamber.anvil, Chamber.dragon), :water) is none
+}
+
 test "a winner is paid at the eruption, and a loser is told at the end of the round" {
   var game = quiet_game()
   _ = game.play(0, :bet(:anvil, 2))

@@ -13,7 +13,7 @@ pub const text: Text = """
   run on to round {last_round}, and then the richest player wins.
 
   On your turn (a geyser's first letter will do):
-    water GEYSER      read its water in private, for {reading_price} coin
+    water GEYSER      read its water in private, and perhaps find a pipe, for {reading_price} coin
     temp GEYSER       read its temperature in private, for {reading_price} coin
     bet GEYSER ROUND  claim the only slip on that eruption, for {stake} coins
     pass              do nothing

@@ -159,7 +159,7 @@ test "a match goes on without those who leave, and settles their slips" with sce
 test "the board is the same for everyone, and notes are each player's own" with scenarios {
   with_server(() => {
     expect start_match(trio)[0].contains("1 ann (100)  2 bob (100)  3 cy (100)\nYour turn")
-    reading = say("ann", "temp e").lines()[0]
+    reading = say("ann", "temp e").lines()[..2].join("\n")
     _ = say("bob", "bet d 2")
     _ = trio.map(player => receive(player))
 

@@ -3,7 +3,7 @@ import ./basin { boiling, full }
 import ./book { Bet, Eruption, Slip }
 import ./calendar { PlayerCount, Seat, Turn, last_round, play_rounds, round_of }
 import ./command { Name }
-import ./game { Event, Reading }
+import ./game { Event, Reading, TideMark }
 
 // `names` has a name for each seat.
 pub fn narrate(event: Event, names: [Name], listener: Seat) -> Text {
@@ -48,16 +48,22 @@ pub fn describe_reading(reading: Reading, player_count: PlayerCount) -> Text {
   gain = tenths(reading.rate * player_count)
   facts = match reading.gauge {
     :water => {
-      "is {level}% full, and gains {gain}% a round. "
-        + "Unless it's drained, it's full {when_reached(reading, full, player_count)}."
+      "is {level}% full, and gains {gain}% a round.\n"
+        + "  Unless it's drained, it's full {when_reached(reading, full, player_count)}."
     }
     :temperature => {
-      "is at {level} C, and gains {gain} C a round. "
-        + "It's boiling {when_reached(reading, boiling, player_count)}."
+      "is at {level} C, and gains {gain} C a round.\n"
+        + "  It's boiling {when_reached(reading, boiling, player_count)}."
     }
   }
 
-  "Reading in round {round_of(reading.turn, player_count)}: {reading.geyser.title} {facts}"
+  clue = reading.tide_mark.map(mark => "\n  {describe_tide_mark(mark)}") else ""
+  "Reading in round {round_of(reading.turn, player_count)}: {reading.geyser.title} {facts}{clue}"
+}
+
+fn describe_tide_mark(mark: TideMark) -> Text {
+  neighbor = if mark.neighbor is :cavern { "the cavern" } else { mark.neighbor.title }
+  "A tide mark shows that it loses {tenths(mark.drain)}% when {neighbor} blows."
 }
 
 // Does a player's arithmetic for them. The first gain comes at the end of the reading's own turn.

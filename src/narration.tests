@@ -4,15 +4,20 @@ const on_ember = Bet { owner: 1, geyser: :ember, round: 5, claimed_in: 2 }
 
 test "a reading is told in full to its owner, and nobody else" {
   expect narrate(:measured(water), names, 0)
-    == "Reading in round 2: Dragon is 62.5% full, and gains 22.5% a round. "
-      + "Unless it's drained, it's full in round 3, on turn 2 of 3."
+    == "Reading in round 2: Dragon is 62.5% full, and gains 22.5% a round.\n"
+      + "  Unless it's drained, it's full in round 3, on turn 2 of 3."
   expect narrate(:measured(water), names, each(1, 2)) == "ann takes a private reading."
 }
+
+expect describe_reading(
+  Reading { ..water, tide_mark: TideMark { neighbor: :cavern, drain: 150 } },
+  3,
+).ends_with(".\n  A tide mark shows that it loses 15.0% when the cavern blows.")
 
 test "a reading says when the chamber will be ready" {
   heat = Reading { ..water, gauge: :temperature }
   expect describe_reading(Reading { ..heat, level: 1000 }, 3)
-    == "Reading in round 2: Dragon is at 100.0 C, and gains 22.5 C a round. It's boiling already."
+    == "Reading in round 2: Dragon is at 100.0 C, and gains 22.5 C a round.\n  It's boiling already."
   expect when_reached(Reading { ..heat, level: 925 }, boiling, 3) == "in round 2, on turn 1 of 3"
   expect when_reached(Reading { ..heat, level: 924 }, boiling, 3) == "in round 2, on turn 2 of 3"
   expect when_reached(Reading { ..heat, rate: each(1, 6) }, boiling, 3) == "only after the match"
