@@ -20,6 +20,6 @@
 - A tide mark names the last of the geyser's neighbors to blow, and gives their pipe's full drain, even if there was less water to lose.
 - Plumbing is drawn again until every chamber blows at least twice, and the pipes change the rounds of at least four.
 - Seats go in the order of joining. A name only has to differ from the others on the bench.
-- A refused command costs no coins and no turn.
+- A refused command costs no coins and no turn, but the clock keeps running.
 - A player who has left passes at once, and their slips are still settled. A match that everyone has left ends.
 - A line over 256 bytes ends the connection. So do 64 KB of unread messages, and ten silent minutes before a first `join`.

@@ -3,18 +3,20 @@ import cli
 import net
 import tasks
 import server/listener
-import ./park { Shared }
+import ./park { Shared, TurnTime }
 import ./talk
+import ./timekeeper
 
 // Hosts matches of Betting on the Geysers.
 data Options is cli.Cli {
-  listen: net.Address,  // where players connect
+  listen: net.Address,        // where players connect
+  turn_time: TurnTime = 60s,  // how long a player has to move
 }
 
 // The exit code is 2 for a bad option, and 1 for any other failure.
 fn main() {
-  Options { listen: address } = cli.read<Options>("geysers")
-  with Shared = park.new() {
+  Options { listen: address, turn_time } = cli.read<Options>("geysers")
+  with Shared = park.new(turn_time) {
     has_listened = listener.serve(
       address.host,
       address.port,
@@ -22,6 +24,7 @@ fn main() {
       port => Console.line("listening on {address.line_with_port(port)}"),
       talk.handle_connection,
       talk.send_goodbye,
+      background: timekeeper.run,
     )
     if not has_listened { tasks.quit(1) }
   }

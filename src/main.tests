@@ -192,3 +192,43 @@ test "the plumbing is shown at the end and not before, and bears out a reading" 
     expect picture[6].words().get(1) == "+{reading[10]}"
   })
 }
+
+test "a player who takes a minute passes, and mistakes don't buy more time" with scenarios {
+  with_server(() => {
+    _ = start_match(trio)
+    wait(30s)
+    _ = say("ann", "pass")
+    wait(55s)
+    _ = say("bob", "bet a 1")
+    expect receive("cy") == "ann passes.\nWaiting for bob.\n"
+
+    wait(5s)
+    expect receive("cy").starts_with("bob ran out of time.\nbob passes.\n")
+    expect say("bob", "pass").ends_with("Sorry. It isn't your turn.\n")
+  })
+}
+
+test "each match has its own clock, and a silent one still ends" with scenarios {
+  with_server(() => {
+    _ = start_match(trio)
+    wait(20s)
+    _ = start_match(["dee", "eve", "fay"])
+    wait(20s)
+    _ = say("ann", "pass")
+    wait(45s)
+    expect receive("fay").starts_with("dee ran out of time.")
+    expect not receive("cy").contains("out of time")
+
+    wait(48m)
+    expect receive(each("ann", "dee")).contains("The real plumbing")
+  })
+}
+
+test "a player who stops reading doesn't hold up the rest" with scenarios {
+  with_server(() => {
+    _ = start_match(trio)
+    _ = scenarios.write_bytes_until("ann", "help\n".repeat(500), 1ms, _ => true)
+    wait(61s)
+    expect receive("bob").contains("Your turn")
+  })
+}

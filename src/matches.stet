@@ -1,12 +1,12 @@
 // Runs the matches: it seats the bench, passes each move to the game, and tells the players.
 part of park
 
-type MatchId = Int
+pub type MatchId = Int
 
 // `guest` is none once the player has left. Their slips are still settled.
 data Player { name: Name, guest: GuestId? }
 
-data Match { game: Game, players: List<Player> }
+data Match { game: Game, players: List<Player>, deadline: MonotonicTime }
 
 fn Match.names(self) -> List<Name> { @players.map(player => player.name) }
 
@@ -34,7 +34,7 @@ fn Park.start_match(edit self, edit tx: Tx) {
     @guests.at_to_edit(waiter.guest).place = :seated(id, seat)
   }
 
-  @matches.put(id, Match { game, players })
+  @matches.put(id, Match { game, players, deadline: Clock.monotonic() + @turn_time })
   @tell_players(edit tx, id, "The match begins: {@matches.at(id).names().join(", ")}.")
   @tell_players(edit tx, id, narration.round_heading(1))
   @proceed(edit tx, id)
@@ -79,11 +79,42 @@ fn Park.proceed(edit self, edit tx: Tx, id: MatchId) {
     match @matches.at(id).game.mover() {
       none => @report_turn(edit tx, id, @matches.at_to_edit(id).game.linger())
       some(seat) if @matches.at(id).players[seat].guest is none => @pass_for(edit tx, id, seat)
-      some(seat) => return @prompt(edit tx, id, seat)
+      some(seat) => {
+        @restart_clock(id)
+        return @prompt(edit tx, id, seat)
+      }
     }
   }
 
   @close_match(edit tx, id)
+}
+
+fn Park.restart_clock(edit self, id: MatchId) {
+  @matches.at_to_edit(id).deadline = Clock.monotonic() + @turn_time
+  @clocks.remove(id)
+  @clocks.push_back(id)
+}
+
+pub type ClockCheck = late(MatchId) | none_for(Duration)
+
+// Takes the next match whose mover is out of time, or says how long it is before any could be.
+pub fn Park.check_clocks(edit self) -> ClockCheck {
+  id = @clocks.first() else return :none_for(@turn_time)
+  time_left = @matches.at(id).deadline - Clock.monotonic()
+  if time_left > 0s { return :none_for(time_left) }
+  @clocks.remove(id)
+  :late(id)
+}
+
+pub fn Park.call_time(edit self, edit tx: Tx, id: MatchId) {
+  // The player may have moved since the clocks were checked, and even ended the match.
+  late = @matches.get(id) else return
+  if Clock.monotonic() < late.deadline { return }
+
+  mover = late.game.mover() else panic("a match only waits for a mover")
+  @tell_players(edit tx, id, "{late.players[mover].name} ran out of time.")
+  @pass_for(edit tx, id, mover)
+  @proceed(edit tx, id)
 }
 
 fn Park.pass_for(edit self, edit tx: Tx, id: MatchId, mover: Seat) {
@@ -108,7 +139,7 @@ fn Park.prompt(edit self, edit tx: Tx, id: MatchId, mover: Seat) {
   for seat, player in current.players {
     guest = player.guest else continue
     message = if seat == mover {
-      "{current.board().draw()}\nYour turn: water GEYSER, temp GEYSER, bet GEYSER ROUND or pass."
+      "{current.board().draw()}\nYour turn ({@turn_time}): water GEYSER, temp GEYSER, bet GEYSER ROUND or pass."
     } else {
       "Waiting for {current.players[mover].name}."
     }
@@ -129,6 +160,7 @@ fn Park.close_match(edit self, edit tx: Tx, id: MatchId) {
   }
 
   @matches.remove(id)
+  @clocks.remove(id)
 }
 
 fn Park.tell_players(edit self, edit tx: Tx, id: MatchId, message: Str) {

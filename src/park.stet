@@ -2,7 +2,7 @@
 part matches
 
 import random
-import shared_state { SharedState, Table, Tx, Visitor }
+import shared_state { KeyQueue, SharedState, Table, Tx, Visitor }
 import tasks
 import ./board { Board }
 import ./calendar { PlayerCount, Seat, max_players, min_players }
@@ -28,12 +28,17 @@ type Place = gate | bench | seated(MatchId, Seat)
 data Guest { place: Place = :gate, outbox: Outbox = Outbox {} }
 data Waiter { guest: GuestId, name: Name }
 
+pub type TurnTime = Duration where it >= 1s
+
 pub type Park {
+  turn_time: TurnTime,
   guests: Table<GuestId, Guest> = Table(),
   next_guest: GuestId = 0,
   bench: List<Waiter> = [],  // Those who wait for the next match, in the order that they joined.
   matches: Table<MatchId, Match> = Table(),
   next_match: MatchId = 0,
+  // Matches in the order of their deadlines, which is the order in which their turns began.
+  clocks: KeyQueue<MatchId> = KeyQueue(),
 }
 
 table Refusal    | advice: Str {
@@ -47,9 +52,12 @@ table Refusal    | advice: Str {
 fn Park.visit_tables(edit self, edit visitor: Visitor) {
   @guests.visit(edit visitor)
   @matches.visit(edit visitor)
+  @clocks.visit(edit visitor)
 }
 
-pub fn new() -> SharedState<Park> { shared_state.new(Park {}, Park.visit_tables) }
+pub fn new(turn_time: TurnTime) -> SharedState<Park> {
+  shared_state.new(Park { turn_time }, Park.visit_tables)
+}
 
 // Wakes a guest's connection when there's something to send.
 pub fn output_for(guest: GuestId) -> tasks.Notify { output_added.derive(guest) }
