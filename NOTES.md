@@ -22,4 +22,5 @@
 - Seats go in the order of joining. A name only has to differ from the others on the bench.
 - A refused command costs no coins and no turn, but the clock keeps running.
 - A player who has left passes at once, and their slips are still settled. A match that everyone has left ends.
+- A ticket works until its match ends, even after `quit`. It displaces any connection that's in the seat, and doesn't restart the clock.
 - A line over 256 bytes ends the connection. So do 64 KB of unread messages, and ten silent minutes before a first `join`.

@@ -8,7 +8,15 @@ pub type Name = Text where 1 <= it.size <= 12 and it.bytes.all(is_name_byte)
 
 fn is_name_byte(byte: u8) -> Bool { byte is 'a'..='z' | '0'..='9' | '_' }
 
-pub type Command = join(Name) | start | move(Move) | board | notes | help | quit
+pub type Command =
+  | join(Name)
+  | rejoin(ticket: Text)
+  | start
+  | move(Move)
+  | board
+  | notes
+  | help
+  | quit
 
 pub table Mistake | advice: Str {
   unknown_command | "That isn't a command. Type help for a list."
@@ -23,6 +31,7 @@ pub fn parse(line: [u8]) -> Command fails Mistake {
   match text.words().list() {
     ["join", name] => :join(Name.of(name) else fail Mistake.bad_name)
     ["join", ..] => fail Mistake.bad_name
+    ["rejoin", ticket] => :rejoin(ticket)
     ["start"] => :start
     ["water", geyser] => :move(:measure(parse_geyser(geyser), :water))
     ["temp" | "temperature", geyser] => :move(:measure(parse_geyser(geyser), :temperature))

@@ -23,5 +23,6 @@ pub const text: Text = """
   And also:
     join NAME         wait on the bench for the next match
     start             begin, once {min_players} have joined ({max_players} begin at once)
+    rejoin TICKET     take your seat back, if your connection dropped
     help, quit
   """

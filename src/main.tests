@@ -232,3 +232,48 @@ test "a player who stops reading doesn't hold up the rest" with scenarios {
     expect receive("bob").contains("Your turn")
   })
 }
+
+// The command that a player was given for getting back in.
+fn way_back(told: Str) -> Text {
+  (told.cut_text("come back with: ").1 else panic("there's no ticket")).cut('\n').0
+}
+
+test "a ticket gets a player back to their seat and their notes" with scenarios {
+  with_server(() => {
+    tickets = start_match(trio).map(told => way_back(told))
+    expect Set.of(tickets).size == 3
+    _ = say("ann", "water e")
+    close("ann")
+    expect say("bob", tickets[0]).ends_with("Sorry. You've already joined.\n")
+    expect say("zoe", "rejoin 00").ends_with("That ticket isn't for any match in progress.\n")
+
+    back = say("ann", tickets[0])
+    expect back.contains("ann is back.\nRound") and back.ends_with("Waiting for bob.\n")
+    expect say("ann", "notes").starts_with("Reading in round 1: Ember")
+    expect not receive("cy").contains(tickets[0])
+    _ = say("bob", "pass")
+    _ = say("cy", "pass")
+    expect say("ann", "bet a 5").contains("ann claims Anvil")
+  })
+}
+
+test "a ticket displaces the old connection, and doesn't restart the clock" with scenarios {
+  with_server(() => {
+    ticket = way_back(start_match(trio)[0])
+    wait(40s)
+    expect say("phone", ticket).contains("Your turn (20s)")
+    expect write_bytes("ann", "", 1s).is_closed()
+    expect receive("bob") == "ann is back.\n"
+    wait(20s)
+    expect receive("bob").starts_with("ann ran out of time.")
+  })
+}
+
+test "when several use one ticket at once, one ends up in the seat" with scenarios {
+  with_server(() => {
+    ticket = way_back(start_match(trio)[0])
+    replies = simulate(only: [], () => tasks.map_index(3, i => say("phone-{i}", ticket)))
+    expect replies.count(reply => reply.contains("Your seat was taken back")) == 2
+    expect receive("bob") == "ann is back.\n".repeat(3)
+  })
+}

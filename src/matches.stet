@@ -3,8 +3,9 @@ part of park
 
 pub type MatchId = Int
 
-// `guest` is none once the player has left. Their slips are still settled.
-data Player { name: Name, guest: GuestId? }
+// `guest` is none once the player has left. Their slips are still settled, and the secret `ticket`
+// gets them back in.
+data Player { name: Name, ticket: Text, guest: GuestId? }
 
 data Match { game: Game, players: List<Player>, deadline: MonotonicTime }
 
@@ -30,7 +31,10 @@ fn Park.start_match(edit self, edit tx: Tx) {
   @next_match += 1
   var players = List<Player>()
   for seat, waiter in replace(edit @bench, []) {
-    players.push(Player { name: waiter.name, guest: waiter.guest })
+    ticket = codec.hex(Random.bytes(16))
+    @tickets.put(ticket, (id, seat))
+    @tell(edit tx, waiter.guest, "If your connection drops, come back with: rejoin {ticket}")
+    players.push(Player { name: waiter.name, ticket, guest: waiter.guest })
     @guests.at_to_edit(waiter.guest).place = :seated(id, seat)
   }
 
@@ -71,6 +75,23 @@ fn Park.vacate(edit self, edit tx: Tx, id: MatchId, seat: Seat) {
   @matches.at_to_edit(id).players[seat].guest = none
   @tell_players(edit tx, id, "{@matches.at(id).players[seat].name} has left.")
   if @matches.at(id).game.mover() == seat { @proceed(edit tx, id) }
+}
+
+// The server may not have noticed that the old connection is dead, so the ticket displaces it. The
+// clock isn't restarted, or a player could hold up the match by rejoining again and again.
+fn Park.rejoin(edit self, edit tx: Tx, guest: GuestId, ticket: Str) {
+  if @has_joined(guest) { fail Refusal.already_joined }
+  (id, seat) = copy (@tickets.get(ticket) else fail Refusal.bad_ticket)
+  if replace(edit @matches.at_to_edit(id).players[seat].guest, guest) is some(displaced) {
+    @guests.at_to_edit(displaced).place = :gate
+    @dismiss(edit tx, displaced, "Your seat was taken back from another connection. Goodbye.")
+  }
+
+  @guests.at_to_edit(guest).place = :seated(id, seat)
+  @tell_players(edit tx, id, "{@matches.at(id).players[seat].name} is back.")
+  mover = @matches.at(id).game.mover() else panic("a match only waits for a mover")
+  if mover != seat { @show_board(edit tx, guest) }
+  @tell(edit tx, guest, @matches.at(id).prompt(mover, seat))
 }
 
 // Plays on through dusk and the turns of those who have left, until somebody has to move.
@@ -138,14 +159,14 @@ fn Park.prompt(edit self, edit tx: Tx, id: MatchId, mover: Seat) {
   current = copy @matches.at(id)
   for seat, player in current.players {
     guest = player.guest else continue
-    message = if seat == mover {
-      "{current.board().draw()}\nYour turn ({@turn_time}): water GEYSER, temp GEYSER, bet GEYSER ROUND or pass."
-    } else {
-      "Waiting for {current.players[mover].name}."
-    }
-
-    @tell(edit tx, guest, message)
+    @tell(edit tx, guest, current.prompt(mover, seat))
   }
+}
+
+fn Match.prompt(self, mover: Seat, listener: Seat) -> Text {
+  if listener != mover { return "Waiting for {@players[mover].name}." }
+  seconds_left = max(@deadline - Clock.monotonic(), 0s).ms().ceil_div(1000)
+  "{@board().draw()}\nYour turn ({seconds_left}s): water GEYSER, temp GEYSER, bet GEYSER ROUND or pass."
 }
 
 fn Park.close_match(edit self, edit tx: Tx, id: MatchId) {
@@ -156,6 +177,7 @@ fn Park.close_match(edit self, edit tx: Tx, id: MatchId) {
   @tell_players(edit tx, id, diagram.draw(finished.game.basin.plumbing, finished.game.player_count))
   @tell_players(edit tx, id, "Type join NAME to play again, or quit.")
   for player in finished.players {
+    @tickets.remove(player.ticket)
     if player.guest is some(guest) { @guests.at_to_edit(guest).place = :gate }
   }
 

@@ -1,6 +1,7 @@
 // The state that all connections share: who is here, and what each has yet to be told.
 part matches
 
+import codec
 import random
 import shared_state { KeyQueue, SharedState, Table, Tx, Visitor }
 import tasks
@@ -37,6 +38,7 @@ pub type Park {
   bench: List<Waiter> = [],  // Those who wait for the next match, in the order that they joined.
   matches: Table<MatchId, Match> = Table(),
   next_match: MatchId = 0,
+  tickets: Table<Text, (MatchId, Seat)> = Table(),
   // Matches in the order of their deadlines, which is the order in which their turns began.
   clocks: KeyQueue<MatchId> = KeyQueue(),
 }
@@ -47,11 +49,13 @@ table Refusal    | advice: Str {
   not_on_bench   | "Only those on the bench can start a match."
   too_few        | "A match needs at least {min_players} players."
   not_playing    | "You aren't in a match."
+  bad_ticket     | "That ticket isn't for any match in progress."
 }
 
 fn Park.visit_tables(edit self, edit visitor: Visitor) {
   @guests.visit(edit visitor)
   @matches.visit(edit visitor)
+  @tickets.visit(edit visitor)
   @clocks.visit(edit visitor)
 }
 
@@ -100,6 +104,7 @@ pub fn Park.hear(edit self, edit tx: Tx, guest: GuestId, line: [u8]) {
 fn Park.obey(edit self, edit tx: Tx, guest: GuestId, request: Command) {
   match request {
     :join(name) => @join(edit tx, guest, name)
+    :rejoin(ticket) => @rejoin(edit tx, guest, ticket)
     :start if @guests.at(guest).place is :bench => @start_match(edit tx)
     :start => fail Refusal.not_on_bench
     :move(move) => @make_move(edit tx, guest, move)

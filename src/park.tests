@@ -30,3 +30,11 @@ test "a guest who falls too far behind is let go" {
   expect outbox.is_last and outbox.text.ends_with("\nYou fell too far behind.\n")
   expect outbox.text.size < 65 << 10
 }
+
+test "a match that everyone has left leaves nothing behind" {
+  var tx = Tx.for_test()
+  var park = park_with_match(edit tx)
+  for guest in each([0, 1, 2], [2, 1, 0]) { park.depart(edit tx, guest) }
+  expect park.guests.is_empty() and park.matches.is_empty()
+  expect park.tickets.is_empty() and park.clocks.is_empty()
+}
