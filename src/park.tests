@@ -38,3 +38,51 @@ test "a match that everyone has left leaves nothing behind" {
   expect park.guests.is_empty() and park.matches.is_empty()
   expect park.tickets.is_empty() and park.clocks.is_empty()
 }
+
+// Ten clients do whatever they like, and so does the clock. A panic anywhere fails the test.
+test "the park stays in order through a long, busy day" (seed: Int) {
+  var rng = random.new(seed), tx = Tx.for_test(), park = Park { turn_time: 60s }
+  var clients = List.filled_by(10, _ => park.arrive(edit tx))
+  for _ in 0..400 {
+    at = rng.below(clients.size)
+    lines: List<Text> = [
+      "join p{rng.below(12)}",
+      "rejoin {rng.choice(park.tickets.keys()) else "none"}",
+      "bet {Char(u8('a' + rng.below(5)))} {rng.below(22)}",
+      "water {Char(u8('a' + rng.below(5)))}",
+      rng.choice<Text>(["start", "pass", "board", "notes", "temp c", "quit"]) else "",
+    ]
+
+    park.hear(edit tx, clients[at], lines[rng.below(lines.size)])
+    _ = tasks.sleep(10s)
+    while park.check_clocks() is :late(id) { park.call_time(edit tx, id) }
+    for edit guest in clients {
+      if not park.take_outbox(guest).is_last { continue }
+      park.depart(edit tx, guest)
+      guest = park.arrive(edit tx)
+    }
+
+    expect_order(park)
+  }
+}
+
+// Each guest is where their place says, and each match waits on the clock for someone who's here.
+fn expect_order(park: Park) {
+  expect park.bench.size < 8
+  expect park.guests.count((_, guest) => guest.place is :bench) == park.bench.size
+  var seated = 0, seats = 0
+  for id in park.matches.keys() {
+    current = park.matches.at(id)
+    expect park.clocks.has(id)
+    expect current.game.mover() is some(mover) and current.players[mover].guest is not none
+    for seat, player in current.players {
+      seats += 1
+      guest = player.guest else continue
+      seated += 1
+      expect park.guests.at(guest).place == :seated(id, seat)
+    }
+  }
+
+  expect park.guests.count((_, guest) => guest.place is :seated(_, _)) == seated
+  expect park.tickets.size() == seats and park.clocks.size() == park.matches.size()
+}

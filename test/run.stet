@@ -1,7 +1,11 @@
-// Tries the built server on real sockets.
+// Plays 25 full matches of eight at once against the built server, on real sockets. Each player
+// keeps their own accounts from what they're told, and checks them against the final standings.
 import exec
 import net
 import settings
+import tasks
+
+const player_count = 200
 
 fn main() {
   program = Env.get("PROGRAM") else panic("PROGRAM isn't set")
@@ -11,12 +15,55 @@ fn main() {
     else panic("the server didn't start")
   if Exec.stream(server, :output)?.next() is none { panic("the server didn't start") }
 
-  client = net.connect("127.0.0.1", port)
-  client.add("join ann\n".bytes)
-  var heard = List<u8>()
-  while not heard.contains("ann sits down.") {
-    heard.extend(client.next() else panic("the server hung up"))
-  }
+  _ = tasks.map_index(player_count, number => {
+    transcript = play(net.connect("127.0.0.1", port), number)
+    check(transcript, "p{number}")
+  })
 
   if exec.stop(server, :term, 10s) is not :exited(0) { panic("the server didn't stop cleanly") }
+}
+
+// Takes a reading in odd rounds and bets in even ones, and passes if that's refused.
+fn play(server: net.Conn, number: Int) -> Text {
+  var transcript = Text(), round = 0
+  server.add("join p{number}\n".bytes)
+  while not transcript.ends_with("or quit.\n") {
+    transcript.add((server.next() else panic("the server hung up")).utf8_lossy())
+    if not transcript.ends_with("\n") { continue }
+    last_line = transcript.trim_end().cut_last('\n').1 else ""
+    if last_line.starts_with("Sorry.") { server.add("pass\n".bytes) }
+    if not last_line.starts_with("Your turn") { continue }
+
+    round += 1
+    geyser = ["a", "b", "c", "d", "e"][(number + round) % 5]
+    move = if round % 2 == 1 { "water {geyser}" } else { "bet {geyser} {round + 1 + number % 4}" }
+    server.add("{move}\n".bytes)
+  }
+
+  if round != 16 { panic("a player had {round} turns") }
+  transcript
+}
+
+fn check(transcript: Str, name: Str) {
+  var coins = 100, readings = 0, claimed = 0, settled = 0, final_coins: Int? = none
+  for line in transcript.lines() {
+    match line.words().list() {
+      ["Reading", ..] => readings += 1
+      [who, "claims", ..] if who == name => claimed += 1
+      [who, "loses", ..] if who == name => settled += 1
+      [who, "wins", prize, "on", ..] if who == name => {
+        settled += 1
+        coins += prize.to_int() else panic("a prize isn't a number")
+      }
+      [who, total, "coins" | "coin"] if who == name => final_coins = total.to_int()
+      else => {}
+    }
+  }
+
+  if readings != 8 { panic("{name} saw {readings} readings") }
+  refused = transcript.count("Sorry. That slip already has an owner.")
+  if claimed + refused != 8 { panic("{name} claimed {claimed} and was refused {refused}") }
+  if settled != claimed { panic("{name} claimed {claimed} and settled {settled}") }
+  if final_coins != coins - readings - 10 * claimed { panic("{name}'s coins don't add up") }
+  if not transcript.contains("The real plumbing") { panic("{name} saw no diagram") }
 }
