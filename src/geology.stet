@@ -1,5 +1,4 @@
 // Makes up the plumbing for a match.
-import arrays
 import random { Rng }
 import ./basin { Basin, Chamber, Levels, Pipe, Plumbing, Rate, Spring, boiling, cold, full }
 import ./calendar { PlayerCount, last_round, round_of }
@@ -12,12 +11,11 @@ const min_delayed = 4
 // slow enough for a player to take two readings and still have time to bet.
 pub fn make_plumbing(edit rng: Rng, player_count: PlayerCount) -> Plumbing {
   loop {
-    plumbing = Plumbing {
-      springs: arrays.map([0; basin.chamber_count], _ => make_spring(edit rng, player_count)),
-      start: arrays.map([0; basin.chamber_count], _ => make_levels(edit rng)),
-      pipes: make_pipes(edit rng),
-    }
-
+    var springs = [Spring { inflow: 1, heating: 1 }; basin.chamber_count]
+    var start = [Levels { water: 0, heat: cold }; basin.chamber_count]
+    for edit spring in springs { spring = make_spring(edit rng, player_count) }
+    for edit levels in start { levels = make_levels(edit rng) }
+    plumbing = Plumbing { springs, start, pipes: make_pipes(edit rng) }
     if is_lively(plumbing, player_count) { return plumbing }
   }
 }
