@@ -137,6 +137,15 @@ spec fn is_true(reading: Reading, now: Basin) -> Bool {
   }
 }
 
+spec fn marks_real_pipe(reading: Reading, plumbing: Plumbing) -> Bool {
+  mark = reading.tide_mark else return true
+  any pipe in plumbing.pipes {
+    pipe.drain == mark.drain
+      and ((pipe.left, pipe.right) == (reading.geyser, mark.neighbor)
+        or (pipe.right, pipe.left) == (reading.geyser, mark.neighbor))
+  }
+}
+
 // Makes a seat's move, and advances the chambers.
 pub fn Game.play(edit self, seat: Seat, move: Move) -> List<Event> fails Foul {
   claim succeeds == is_allowed(old self, seat, move)
@@ -156,6 +165,7 @@ pub fn Game.play(edit self, seat: Seat, move: Move) -> List<Event> fails Foul {
       and @readings == old @readings + [reading]
       and (reading.owner, reading.geyser, reading.gauge) == (seat, geyser, gauge)
       and is_true(reading, (old self).basin)
+      and marks_real_pipe(reading, @basin.plumbing)
   }
 
   claim if move is not :bet(_, _) { @book.slips.size == (old self).book.slips.size }
@@ -194,13 +204,6 @@ fn Game.measure(edit self, owner: Seat, geyser: Geyser, gauge: Gauge) -> Reading
 }
 
 fn Game.tide_mark(self, geyser: Geyser) -> TideMark? {
-  // A tide mark never points to a pipe that isn't there.
-  claim if result is some(mark) {
-    any pipe in @basin.plumbing.pipes {
-      pipe.joins(geyser, mark.neighbor) and pipe.drain == mark.drain
-    }
-  }
-
   for eruption in reverse @eruptions {
     pipe =
       @basin.plumbing.pipes.first_where(each => each.joins(geyser, eruption.chamber)) else continue
