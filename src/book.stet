@@ -31,7 +31,26 @@ pub proof fn earlier_pays_more(early: Bet, late: Bet) {
 pub type Outcome = open | won | lost
 pub data Slip { bet: Bet, outcome: Outcome = :open }
 
+// What README.md promises for a slip. It mustn't share the table of prizes with the code.
+pub spec fn promised_payout(slip: Slip) -> Int {
+  if slip.outcome is not :won { return 0 }
+  lead = slip.bet.round - slip.bet.claimed_in
+  match lead {
+    1 => 45
+    2 => 50
+    3 => 54
+    4 => 57
+    else => 59 + (lead - 5)
+  }
+}
+
 pub fn Slip.winnings(self) -> Int {
+  // A won slip pays its prize, and an open or lost one pays nothing.
+  claim result == promised_payout(self)
+
+  // Nobody loses coins on a bet that came in.
+  claim (result > stake) == (@outcome is :won)
+
   if @outcome is :won { @bet.prize() } else { 0 }
 }
 

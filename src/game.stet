@@ -1,6 +1,6 @@
 // The rules of one match. It knows seats, but not names, connections or the clock.
 import ./basin { Basin, Chamber, Geyser, Level, Plumbing, Rate }
-import ./book { Bet, Book, Eruption, Slip, fair_outcome, keeps_slips, stake }
+import ./book { Bet, Book, Eruption, Slip, fair_outcome, keeps_slips, promised_payout, stake }
 import ./calendar { PlayerCount, Round, Seat, Turn, last_round, play_rounds, round_of }
 
 pub const starting_coins = 100
@@ -72,7 +72,7 @@ spec fn basin_after(plumbing: Plumbing, turns: Int) -> Basin {
 spec fn purse(seat: Seat, readings: [Reading], slips: [Slip]) -> Int {
   starting_coins
     - reading_price * readings.count(reading => reading.owner == seat)
-    + slips.sum(slip => if slip.bet.owner == seat { slip.winnings() - stake } else { 0 })
+    + slips.sum(slip => if slip.bet.owner == seat { promised_payout(slip) - stake } else { 0 })
 }
 
 pub fn Game.new(take plumbing: Plumbing, player_count: PlayerCount) -> Game {
