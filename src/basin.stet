@@ -50,6 +50,16 @@ pub fn Basin.new(take plumbing: Plumbing) -> Basin { Basin { levels: plumbing.st
 
 pub fn Basin.has_blown(self, chamber: Chamber) -> Bool { @blown[Int(chamber)] }
 
+// All that a chamber's pipes drain from it, when these chambers blow.
+spec fn drained(at: Int, pipes: [Pipe], blown: [Bool; chamber_count]) -> Int {
+  claim result >= 0
+
+  pipes.sum(pipe => {
+    (if Int(pipe.right) == at and blown[Int(pipe.left)] { pipe.drain } else { 0 })
+      + (if Int(pipe.left) == at and blown[Int(pipe.right)] { pipe.drain } else { 0 })
+  })
+}
+
 // Returns the basin a turn later. Every chamber fills and heats before any of them drains another,
 // so two that are ready together both blow.
 pub fn Basin.next(self) -> Basin {
@@ -71,6 +81,15 @@ pub fn Basin.next(self) -> Basin {
     if result.blown[at] { result.levels[at] == Levels { water: 0, heat: cold } }
   }
 
+  // Any other gains what its spring brings, and then loses what its blown neighbors drain.
+  claim every at in 0..chamber_count {
+    if not result.blown[at] {
+      filled = min(@levels[at].water + @plumbing.springs[at].inflow, full)
+      result.levels[at].water == max(filled - drained(at, @plumbing.pipes, result.blown), 0)
+        and result.levels[at].heat == min(@levels[at].heat + @plumbing.springs[at].heating, boiling)
+    }
+  }
+
   var levels = @levels, blown = [false; chamber_count]
   for at in 0..chamber_count {
     levels[at] = @levels[at].fed_by(@plumbing.springs[at])
@@ -78,12 +97,28 @@ pub fn Basin.next(self) -> Basin {
     if blown[at] { levels[at] = Levels { water: 0, heat: cold } }
   }
 
-  for pipe in @plumbing.pipes {
+  spec undrained = levels
+  for done, pipe in @plumbing.pipes {
+    invariant every at in 0..chamber_count {
+      levels[at].water == max(undrained[at].water - drained(at, @plumbing.pipes[..done], blown), 0)
+        and levels[at].heat == undrained[at].heat
+    }
+
     if blown[Int(pipe.left)] { levels[Int(pipe.right)].lose(pipe.drain) }
     if blown[Int(pipe.right)] { levels[Int(pipe.left)].lose(pipe.drain) }
   }
 
   Basin { plumbing: copy @plumbing, levels, blown }
+}
+
+// An eruption sets back the chamber at either end of a pipe, by at least that pipe's drain.
+pub proof fn eruption_sets_back_neighbor(basin: Basin, pipe: Pipe, one: Chamber, other: Chamber) {
+  require basin.plumbing.pipes.has(pipe), pipe.joins(one, other)
+
+  claim if basin.next().has_blown(one) {
+    gained = basin.levels[Int(other)].water + basin.plumbing.springs[Int(other)].inflow
+    basin.next().levels[Int(other)].water <= max(gained - pipe.drain, 0)
+  }
 }
 
 // A full chamber overflows, and a boiling one steams, until the other need is met too.
