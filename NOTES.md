@@ -17,7 +17,7 @@
 ## Other rules
 - In a turn, every chamber fills and heats first, then those that are ready blow, and then their neighbors are drained. So two that are ready together both blow.
 - A reading shows the level before that turn's advance.
-- A tide mark names the last of the geyser's neighbors to blow, and gives their pipe's full drain, even if there was less water to lose.
+- A tide mark names the last of the geyser's neighbors to blow, and gives their pipe's full drain, even if there was less water to lose. Of two that blew in the same turn, it names the one that's lower on the board.
 - Plumbing is drawn again until every chamber blows at least twice, and the pipes change the rounds of at least four.
 - Seats go in the order of joining. A name only has to differ from the others on the bench.
 - A refused command costs no coins and no turn, but the clock keeps running.

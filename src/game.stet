@@ -1,5 +1,5 @@
 // The rules of one match. It knows seats, but not names, connections or the clock.
-import ./basin { Basin, Chamber, Geyser, Level, Plumbing, Rate }
+import ./basin { Basin, Chamber, Geyser, Level, Pipe, Plumbing, Rate }
 import ./book { Bet, Book, Eruption, Slip, fair_outcome, keeps_slips, promised_payout, stake }
 import ./calendar { PlayerCount, Round, Seat, Turn, last_round, play_rounds, round_of }
 
@@ -63,10 +63,20 @@ pub type Game {
       }
     }
   }
+  // It's in order, and has none twice.
+  claim is_in_order(@eruptions)
   claim every seat: Seat { purse(seat, @readings, @book.slips) >= 0 }
 
 spec fn basin_after(plumbing: Plumbing, turns: Int) -> Basin {
   if turns <= 0 { Basin.new(plumbing) } else { basin_after(plumbing, turns - 1).next() }
+}
+
+spec fn is_in_order(eruptions: [Eruption]) -> Bool {
+  every later in 0..eruptions.size {
+    every earlier in 0..later {
+      eruptions[earlier].turn <= eruptions[later].turn and eruptions[earlier] != eruptions[later]
+    }
+  }
 }
 
 spec fn purse(seat: Seat, readings: [Reading], slips: [Slip]) -> Int {
@@ -129,21 +139,49 @@ spec fn is_allowed(game: Game, seat: Seat, move: Move) -> Bool {
     }
 }
 
-spec fn is_true(reading: Reading, now: Basin) -> Bool {
-  at = Int(reading.geyser)
-  (reading.level, reading.rate) == match reading.gauge {
-    :water => (now.levels[at].water, now.plumbing.springs[at].inflow)
-    :temperature => (now.levels[at].heat, now.plumbing.springs[at].heating)
+// Whether a reading is a true one of this match, as it stands.
+spec fn is_true(reading: Reading, game: Game) -> Bool {
+  levels = game.basin.levels[Int(reading.geyser)]
+  spring = game.basin.plumbing.springs[Int(reading.geyser)]
+  reading.turn == game.turns_done + 1 and match reading.gauge {
+    :water => {
+      (reading.level, reading.rate) == (levels.water, spring.inflow)
+        and is_true_mark(
+          reading.tide_mark, reading.geyser, game.basin.plumbing.pipes, game.eruptions,
+        )
+    }
+    :temperature => {
+      (reading.level, reading.rate) == (levels.heat, spring.heating) and reading.tide_mark is none
+    }
   }
 }
 
-spec fn marks_real_pipe(reading: Reading, plumbing: Plumbing) -> Bool {
-  mark = reading.tide_mark else return true
-  any pipe in plumbing.pipes {
-    pipe.drain == mark.drain
-      and ((pipe.left, pipe.right) == (reading.geyser, mark.neighbor)
-        or (pipe.right, pipe.left) == (reading.geyser, mark.neighbor))
-  }
+// There's a mark once any neighbor has blown. It gives a real pipe, to a neighbor that has blown,
+// and no neighbor has blown in a later turn.
+spec fn is_true_mark(
+  found: TideMark?,
+  geyser: Geyser,
+  pipes: [Pipe],
+  eruptions: [Eruption],
+) -> Bool {
+  mark = found
+    else return every each in eruptions { not are_neighbors(geyser, each.chamber, pipes) }
+  (any pipe in pipes {
+    has_ends(pipe, geyser, mark.neighbor) and pipe.drain == mark.drain
+  })
+    and any latest in eruptions {
+      latest.chamber == mark.neighbor and every each in eruptions {
+        if are_neighbors(geyser, each.chamber, pipes) { each.turn <= latest.turn }
+      }
+    }
+}
+
+spec fn are_neighbors(one: Chamber, other: Chamber, pipes: [Pipe]) -> Bool {
+  any pipe in pipes { has_ends(pipe, one, other) }
+}
+
+spec fn has_ends(pipe: Pipe, one: Chamber, other: Chamber) -> Bool {
+  (pipe.left, pipe.right) == (one, other) or (pipe.right, pipe.left) == (one, other)
 }
 
 // Makes a seat's move, and advances the chambers.
@@ -164,8 +202,7 @@ pub fn Game.play(edit self, seat: Seat, move: Move) -> List<Event> fails Foul {
     result[0] is :measured(reading)
       and @readings == old @readings + [reading]
       and (reading.owner, reading.geyser, reading.gauge) == (seat, geyser, gauge)
-      and is_true(reading, (old self).basin)
-      and marks_real_pipe(reading, @basin.plumbing)
+      and is_true(reading, old self)
   }
 
   claim if move is not :bet(_, _) { @book.slips.size == (old self).book.slips.size }
@@ -204,6 +241,8 @@ fn Game.measure(edit self, owner: Seat, geyser: Geyser, gauge: Gauge) -> Reading
 }
 
 fn Game.tide_mark(self, geyser: Geyser) -> TideMark? {
+  claim is_true_mark(result, geyser, @basin.plumbing.pipes, @eruptions)
+
   for eruption in reverse @eruptions {
     pipe =
       @basin.plumbing.pipes.first_where(each => each.joins(geyser, eruption.chamber)) else continue

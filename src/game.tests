@@ -43,6 +43,19 @@ test "a water reading shows a pipe, once the neighbor has blown" {
   expect tide_mark_read(game, each(Chamber.anvil, Chamber.dragon), :water) is none
 }
 
+test "a tide mark is from the last neighbor to blow, and in a tie the one lower on the board" {
+  // Anvil blows in turns 5 and 10, and the cavern in every other turn.
+  var plumbing = quiet_game().basin.plumbing
+  plumbing.springs[Int(Chamber.cavern)] = basin.Spring { inflow: 500, heating: 400 }
+  plumbing.pipes.push(Pipe { left: :bellows, right: :cavern, drain: 30 })
+  var game = Game.new(plumbing, 3)
+  (turns, neighbor) =
+    each((4, Chamber.cavern), (5, Chamber.anvil), (6, Chamber.cavern), (10, Chamber.cavern))
+  _ = skip_turns(edit game, turns)
+  expect tide_mark_read(game, :bellows, :water)
+    == TideMark { neighbor, drain: if neighbor is :anvil { 120 } else { 30 } }
+}
+
 test "a winner is paid at the eruption, and a loser is told at the end of the round" {
   var game = quiet_game()
   _ = game.play(0, :bet(:anvil, 2))
