@@ -1,4 +1,6 @@
 // The rules of one match. It knows seats, but not names, connections or the clock.
+part forecast
+
 import ./basin { Basin, Chamber, Geyser, Level, Pipe, Plumbing, Rate }
 import ./book { Bet, Book, Eruption, Slip, fair_outcome, keeps_slips, promised_payout, stake }
 import ./calendar { PlayerCount, Round, Seat, Turn, last_round, play_rounds, round_of }
@@ -68,6 +70,8 @@ pub type Game {
   claim every seat: Seat { purse(seat, @readings, @book.slips) >= 0 }
 
 spec fn basin_after(plumbing: Plumbing, turns: Int) -> Basin {
+  claim result.plumbing == plumbing
+
   if turns <= 0 { Basin.new(plumbing) } else { basin_after(plumbing, turns - 1).next() }
 }
 

@@ -1,9 +1,9 @@
 // Puts what happens in a match into words, for one listener at a time.
 import ./basin { boiling, full }
 import ./book { Bet, Eruption, Slip }
-import ./calendar { PlayerCount, Seat, Turn, last_round, play_rounds, round_of }
+import ./calendar { PlayerCount, Round, Seat, Turn, last_round, play_rounds, round_of }
 import ./command { Name }
-import ./game { Event, Reading, TideMark }
+import ./game { Event, Reading, TideMark, projected_level }
 
 // `names` has a name for each seat.
 pub fn narrate(event: Event, names: [Name], listener: Seat) -> Text {
@@ -66,8 +66,27 @@ fn describe_tide_mark(mark: TideMark) -> Text {
   "A tide mark shows that it loses {tenths(mark.drain)}% when {neighbor} blows."
 }
 
+// Whether a turn is the first to end with the reading's level at its target.
+spec fn is_reached_in(turn: Int, reading: Reading, target: Int) -> Bool {
+  projected_level(reading, turn - 1) < target <= projected_level(reading, turn)
+}
+
 // Does a player's arithmetic for them. The first gain comes at the end of the reading's own turn.
 fn when_reached(reading: Reading, target: Int, player_count: PlayerCount) -> Text {
+  claim if reading.level == target { result == "already" }
+  claim every round: Round {
+    every place in 1..=player_count {
+      turn = (round - 1) * player_count + place
+      if reading.level < target and is_reached_in(turn, reading, target) {
+        result == "in round {round}, on turn {place} of {player_count}"
+      }
+    }
+  }
+
+  claim if reading.level < target and projected_level(reading, last_round * player_count) < target {
+    result == "only after the match"
+  }
+
   if reading.level == target { return "already" }
   gains = (target - reading.level).ceil_div(reading.rate)
   turn = Turn.of(reading.turn + gains - 1) else return "only after the match"

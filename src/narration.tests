@@ -1,3 +1,7 @@
+import ./basin { Geyser, Level, Levels, Plumbing, Rate, Spring }
+import ./game { Game, Gauge }
+import ./helpers { skip_turns }
+
 const names: List<Name> = ["ann", "bob", "cy"]
 const water = Reading { owner: 0, turn: 4, geyser: :dragon, gauge: :water, level: 625, rate: 75 }
 const on_ember = Bet { owner: 1, geyser: :ember, round: 5, claimed_in: 2 }
@@ -21,6 +25,36 @@ test "a reading says when the chamber will be ready" {
   expect when_reached(Reading { ..heat, level: 925 }, boiling, 3) == "in round 2, on turn 1 of 3"
   expect when_reached(Reading { ..heat, level: 924 }, boiling, 3) == "in round 2, on turn 2 of 3"
   expect when_reached(Reading { ..heat, rate: each(1, 6) }, boiling, 3) == "only after the match"
+}
+
+// The geyser has no pipes, and its other need is met in every turn, so it erupts on the forecast.
+test "a forecast names the turn of the eruption" (
+  geyser: Geyser,
+  gauge: Gauge,
+  level: Level,
+  rate: Rate,
+  players: PlayerCount,
+  skipped: Round,
+) {
+  spring = match gauge {
+    :water => Spring { inflow: rate, heating: 1000 }
+    :temperature => Spring { inflow: 1000, heating: rate }
+  }
+
+  start = [Levels { water: level, heat: level }; 6]
+  var game = Game.new(Plumbing { springs: [spring; 6], start, pipes: [] }, players)
+  _ = skip_turns(edit game, skipped)
+  :measured(reading) =
+    game.play(skipped % players, :measure(geyser, gauge))[0] else panic("it's a reading")
+  _ = skip_turns(edit game, 20 * players - game.turns_done)
+
+  expected = match game.eruptions.first_where(each => each.turn > skipped) {
+    some(next) =>
+      "in round {next.round}, on turn {next.turn - (next.round - 1) * players} of {players}."
+    none => "only after the match."
+  }
+
+  expect describe_reading(reading, players).ends_with(expected)
 }
 
 test "bets, eruptions and settlements are told to everyone" {
