@@ -85,6 +85,18 @@ pub spec fn fair_outcome(bet: Bet, eruptions: [Eruption], finished_rounds: Int) 
   }
 }
 
+// The slips that were open and now aren't, each once and in the book's order.
+pub spec fn newly_settled(was: [Slip], now: [Slip]) -> [Slip] {
+  last = min(was.size, now.size) - 1
+  if last < 0 { return [] }
+  earlier = newly_settled(was[..last], now[..last])
+  if was[last].outcome is :open and now[last].outcome is not :open {
+    earlier + [now[last]]
+  } else {
+    earlier
+  }
+}
+
 pub fn Book.new() -> Book { Book {} }
 
 pub fn Book.find(self, geyser: Geyser, round: Round) -> Slip? {
@@ -103,6 +115,7 @@ pub fn Book.sell(edit self, bet: Bet) -> Bool {
 
 // Settles the open slips that are now decided, and returns them.
 pub fn Book.settle(edit self, eruptions: [Eruption], finished_rounds: Int) -> List<Slip> {
+  claim result == newly_settled(old @slips, @slips)
   claim @slips.size == (old @slips).size
   claim every at, was in old @slips {
     if was.outcome is :open {
@@ -111,7 +124,9 @@ pub fn Book.settle(edit self, eruptions: [Eruption], finished_rounds: Int) -> Li
   }
 
   var settled = List<Slip>()
-  for edit slip in @slips {
+  for done, edit slip in @slips {
+    invariant settled == newly_settled((old @slips)[..done], @slips[..done])
+
     if slip.outcome is not :open { continue }
     bet = slip.bet
     if eruptions.any(eruption => eruption.chamber == bet.geyser and eruption.round == bet.round) {

@@ -2,7 +2,9 @@
 part forecast
 
 import ./basin { Basin, Chamber, Geyser, Level, Pipe, Plumbing, Rate }
-import ./book { Bet, Book, Eruption, Slip, fair_outcome, keeps_slips, promised_payout, stake }
+import ./book {
+  Bet, Book, Eruption, Slip, fair_outcome, keeps_slips, newly_settled, promised_payout, stake,
+}
 import ./calendar { PlayerCount, Round, Seat, Turn, last_round, play_rounds, round_of }
 
 pub const starting_coins = 100
@@ -188,17 +190,31 @@ spec fn has_ends(pipe: Pipe, one: Chamber, other: Chamber) -> Bool {
   (pipe.left, pipe.right) == (one, other) or (pipe.right, pipe.left) == (one, other)
 }
 
+// Whether these events are all that was added to the record: the eruptions, and then the
+// settlements.
+spec fn is_news(events: [Event], was: Game, now: Game) -> Bool {
+  was.eruptions.is_prefix_of(now.eruptions)
+    and events
+      == now.eruptions[was.eruptions.size..].map(eruption => Event.blew(eruption))
+        + newly_settled(was.book.slips, now.book.slips).map(slip => Event.settled(slip))
+}
+
 // Makes a seat's move, and advances the chambers.
 pub fn Game.play(edit self, seat: Seat, move: Move) -> List<Event> fails Foul {
   claim succeeds == is_allowed(old self, seat, move)
   claim if fails { identical(self, old self) }
   claim if succeeds { @turns_done == old @turns_done + 1 }
 
-  // A slip goes to the player who asked for it, at the odds of this round.
+  // The first event is the move, and the rest are just what came of this turn.
+  claim if succeeds { result.size > 0 and is_news(result[1..], old self, self) }
+  claim if succeeds and move is :pass { result[0] == :passed(seat) }
+
+  // A slip goes to the player who asked for it, at the odds of this round, and is still open.
   claim if succeeds and move is :bet(geyser, round) {
-    @book.slips.size == (old self).book.slips.size + 1
-      and @book.slips[@book.slips.size - 1].bet
-        == Bet { owner: seat, geyser, round, claimed_in: (old self).round() }
+    bet = Bet { owner: seat, geyser, round, claimed_in: (old self).round() }
+    result[0] == :claimed(bet)
+      and @book.slips.size == (old self).book.slips.size + 1
+      and @book.slips[@book.slips.size - 1] == Slip { bet, outcome: :open }
   }
 
   // A reading goes to the player who paid for it, and is true.
@@ -212,6 +228,13 @@ pub fn Game.play(edit self, seat: Seat, move: Move) -> List<Event> fails Foul {
   claim if move is not :bet(_, _) { @book.slips.size == (old self).book.slips.size }
   claim if move is not :measure(_, _) { @readings == old @readings }
 
+  // A move never costs anybody else a coin.
+  claim every other: Seat {
+    if other != seat {
+      purse(other, @readings, @book.slips) >= purse(other, old @readings, (old self).book.slips)
+    }
+  }
+
   if @mover() != seat { fail Foul.not_your_turn }
   deed: Event = match move {
     :measure(geyser, gauge) => :measured(@measure(seat, geyser, gauge))
@@ -219,12 +242,23 @@ pub fn Game.play(edit self, seat: Seat, move: Move) -> List<Event> fails Foul {
     :pass => :passed(seat)
   }
 
-  [deed] + @advance()
+  spec moved = self
+  news = @advance()
+  prove if move is :bet(_, _) { @book.slips[@book.slips.size - 1].outcome is :open }
+  prove newly_settled(moved.book.slips, @book.slips)
+    == newly_settled((old self).book.slips, @book.slips)
+  [deed] + news
 }
 
 // Advances the chambers by a turn of dusk, when nobody moves.
 pub fn Game.linger(edit self) -> List<Event> {
   require @mover() is none, not @is_over()
+
+  claim @turns_done == old @turns_done + 1
+  claim is_news(result, old self, self)
+
+  // Dusk adds no slip or reading.
+  claim @book.slips.size == (old self).book.slips.size and @readings == old @readings
 
   @advance()
 }
@@ -265,6 +299,8 @@ fn Game.claim_slip(edit self, owner: Seat, geyser: Geyser, round: Round) -> Bet 
 }
 
 fn Game.advance(edit self) -> List<Event> {
+  claim is_news(result, old self, self)
+
   turn = @turn()
   round = @round()
   @basin = @basin.next()
