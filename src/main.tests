@@ -2,6 +2,7 @@
 // its player.
 import tasks
 import server/scenarios { checkpoint, close, send_sigterm, wait, write_bytes }
+import ./audit
 
 fn with_server(scenario: fn()) {
   scenarios.run(main, settings: ["--listen", "127.0.0.1:8090"], scenario)
@@ -190,6 +191,19 @@ test "the plumbing is shown at the end and not before, and bears out a reading" 
     picture = (ending.cut_text("--- The real plumbing ---\n").1 else "").lines()
     expect picture[5].words().get(1) == reading[6]
     expect picture[6].words().get(1) == "+{reading[10]}"
+  })
+}
+
+test "the diagram explains a match in which others left or ran out of time" with scenarios {
+  with_server(() => {
+    var told = copy start_match(trio)[0]
+    close("bob")
+    for round in 0..16 {
+      told += say("ann", "water {Char(u8('a' + round % 5))}")
+      wait(61s)
+    }
+
+    audit.expect_honest_match(told + receive("ann"), 3)
   })
 }
 

@@ -1,3 +1,6 @@
+import clock { FakeRandom }
+import ./audit
+
 // Seats three guests, numbered from 0, at match 0.
 fn park_with_match(edit tx: Tx) -> Park {
   var park = Park { turn_time: 60s }
@@ -37,6 +40,32 @@ test "a match that everyone has left leaves nothing behind" {
   for guest in each([0, 1, 2], [2, 1, 0]) { park.depart(edit tx, guest) }
   expect park.guests.is_empty() and park.matches.is_empty()
   expect park.tickets.is_empty() and park.clocks.is_empty()
+}
+
+fn random_move(edit rng: random.Rng) -> Text {
+  geyser = Char(u8('a' + rng.below(5)))
+  lines: List<Text> = ["water {geyser}", "temp {geyser}", "bet {geyser} {rng.between(1, 20)}"]
+  lines[rng.below(lines.size)]
+}
+
+test "the closing diagram explains all that each player heard" (seed: u64, players: PlayerCount) {
+  with Random = FakeRandom { seed } {
+    var rng = random.new(seed), tx = Tx.for_test(), park = Park { turn_time: 60s }
+    for _ in 0..players {
+      guest = park.arrive(edit tx)
+      park.hear(edit tx, guest, "join p{guest}")
+    }
+
+    if players < max_players { park.hear(edit tx, 0, "start") }
+    while park.matches.get(0)?.game.mover() is some(mover) {
+      park.hear(edit tx, mover, random_move(edit rng))
+      park.hear(edit tx, mover, "pass")  // In case that was refused.
+    }
+
+    for guest in 0..players {
+      audit.expect_honest_match(park.take_outbox(guest).text, players)
+    }
+  }
 }
 
 // Ten clients do whatever they like, and so does the clock. A panic anywhere fails the test.
