@@ -29,19 +29,25 @@ fn Park.start_match(edit self, edit tx: Tx) {
 
   id = @next_match
   @next_match += 1
-  var players = List<Player>()
-  for seat, waiter in replace(edit @bench, []) {
-    ticket = codec.hex(Random.bytes(16))
-    @tickets.put(ticket, (id, seat))
-    @tell(edit tx, waiter.guest, "If your connection drops, come back with: rejoin {ticket}")
-    players.push(Player { name: waiter.name, ticket, guest: waiter.guest })
-    @guests.at_to_edit(waiter.guest).place = :seated(id, seat)
-  }
+  players = replace(edit @bench, []).map(waiter => Player {
+    name: waiter.name,
+    ticket: codec.hex(Random.bytes(16)),
+    guest: waiter.guest,
+  })
 
   @matches.put(id, Match { game, players, deadline: Clock.monotonic() + @turn_time })
+  for seat in 0..player_count { @show_to_seat(edit tx, id, seat) }
   @tell_players(edit tx, id, "The match begins: {@matches.at(id).names().join(", ")}.")
   @tell_players(edit tx, id, narration.round_heading(1))
   @proceed(edit tx, id)
+}
+
+fn Park.show_to_seat(edit self, edit tx: Tx, id: MatchId, seat: Seat) {
+  player = copy @matches.at(id).players[seat]
+  guest = player.guest else panic("a new player is here")
+  @tickets.put(player.ticket, (id, seat))
+  @guests.at_to_edit(guest).place = :seated(id, seat)
+  @tell(edit tx, guest, "If your connection drops, come back with: rejoin {player.ticket}")
 }
 
 fn Park.seat_of(self, guest: GuestId) -> (MatchId, Seat) {
@@ -71,7 +77,9 @@ fn Park.show_notes(edit self, edit tx: Tx, guest: GuestId) {
   @tell(edit tx, guest, if notes.is_empty() { "You have no readings." } else { notes.join("\n") })
 }
 
-fn Park.vacate(edit self, edit tx: Tx, id: MatchId, seat: Seat) {
+fn Park.vacate(edit self, edit tx: Tx, guest: GuestId) {
+  :seated(id, seat) =
+    replace(edit @guests.at_to_edit(guest).place, :gate) else panic("the guest is seated")
   @matches.at_to_edit(id).players[seat].guest = none
   @tell_players(edit tx, id, "{@matches.at(id).players[seat].name} has left.")
   if @matches.at(id).game.mover() == seat { @proceed(edit tx, id) }
@@ -176,7 +184,24 @@ fn Park.close_match(edit self, edit tx: Tx, id: MatchId) {
   @tell_players(edit tx, id, narration.standings(board.names, board.coins))
   @tell_players(edit tx, id, diagram.draw(finished.game.basin.plumbing, finished.game.player_count))
   @tell_players(edit tx, id, "Type join NAME to play again, or quit.")
-  for player in finished.players {
+  @forget_match(id)
+}
+
+fn Park.forget_match(edit self, id: MatchId) {
+  players = copy @matches.at(id).players
+  for done, player in players {
+    invariant every guest: GuestId {
+      if place_of(self, guest) is some(:seated(at, seat)) {
+        place_of(old self, guest) == place_of(self, guest) and (at != id or seat >= done)
+      }
+    }
+
+    invariant every ticket: Text {
+      if @tickets.get(ticket) is some((at, seat)) {
+        (old self).tickets.get(ticket) == (at, seat) and (at != id or seat >= done)
+      }
+    }
+
     @tickets.remove(player.ticket)
     if player.guest is some(guest) { @guests.at_to_edit(guest).place = :gate }
   }
@@ -186,6 +211,8 @@ fn Park.close_match(edit self, edit tx: Tx, id: MatchId) {
 }
 
 fn Park.tell_players(edit self, edit tx: Tx, id: MatchId, message: Str) {
+  claim only_tells(old self, self)
+
   for guest in @matches.at(id).players.filter_map(player => player.guest) {
     @tell(edit tx, guest, message)
   }

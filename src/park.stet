@@ -1,5 +1,5 @@
 // The state that all connections share: who is here, and what each has yet to be told.
-part matches
+part fair_play, matches
 
 import codec
 import random
@@ -42,6 +42,22 @@ pub type Park {
   // Matches in the order of their deadlines, which is the order in which their turns began.
   clocks: KeyQueue<MatchId> = KeyQueue(),
 }
+  // A guest is only in a seat that's recorded as theirs, so no two are in the same one.
+  claim every guest: GuestId {
+    if @guests.get(guest)?.place is some(:seated(id, seat)) {
+      player_at(@matches, id, seat) is some(player) and player.guest == guest
+    }
+  }
+  // A ticket only leads to the seat that it was made for.
+  claim every ticket: Text {
+    if @tickets.get(ticket) is some((id, seat)) {
+      player_at(@matches, id, seat) is some(player) and player.ticket == ticket
+    }
+  }
+  // A new match never replaces one in progress.
+  claim every id: MatchId {
+    if @matches.has(id) { id < @next_match }
+  }
 
 table Refusal    | advice: Str {
   already_joined | "You've already joined."
@@ -88,7 +104,7 @@ pub fn Park.depart(edit self, edit tx: Tx, guest: GuestId) {
   match @guests.at(guest).place {
     :gate => {}
     :bench => @leave_bench(edit tx, guest)
-    :seated(id, seat) => @vacate(edit tx, id, seat)
+    :seated(_, _) => @vacate(edit tx, guest)
   }
 
   @guests.remove(guest)
@@ -146,6 +162,8 @@ fn Park.dismiss(edit self, edit tx: Tx, guest: GuestId, farewell: Str) {
 }
 
 fn Park.tell(edit self, edit tx: Tx, guest: GuestId, message: Str) {
+  claim only_tells(old self, self)
+
   edit outbox = @guests.at_to_edit(guest).outbox
   if outbox.is_last { return }
   outbox.is_last = outbox.text.size + message.size > max_outbox_size
