@@ -45,6 +45,7 @@ pub type Game {
   readings: List<Reading> = [],
 }
   claim @turns_done <= last_round * @player_count
+  claim every method { @player_count == old @player_count }
   // The underground depends on the plumbing and the time, and on nothing that a player did.
   claim @basin == basin_after(@basin.plumbing, @turns_done)
   claim every method { @basin.plumbing == (old self).basin.plumbing }

@@ -23,6 +23,8 @@ fn Match.board(self) -> Board {
 
 // Seats everyone on the bench, in the order that they joined.
 fn Park.start_match(edit self, edit tx: Tx) {
+  claim keeps_matches(old self, self)
+
   player_count = PlayerCount.of(@bench.size) else fail Refusal.too_few
   var rng = random.new(Random.bytes(8).load_le64(0))
   game = Game.new(geology.make_plumbing(edit rng, player_count), player_count)
@@ -56,6 +58,9 @@ fn Park.seat_of(self, guest: GuestId) -> (MatchId, Seat) {
 }
 
 fn Park.make_move(edit self, edit tx: Tx, guest: GuestId, move: Move) {
+  claim uses_only_turns_of(guest, old self, self) and keeps_deadlines(old self, self)
+  claim keeps_seats(old self, self, claimant: none)
+
   (id, seat) = @seat_of(guest)
   events = @matches.at_to_edit(id).game.play(seat, move) catch foul {
     return @refuse(edit tx, guest, foul.advice)
@@ -78,6 +83,8 @@ fn Park.show_notes(edit self, edit tx: Tx, guest: GuestId) {
 }
 
 fn Park.vacate(edit self, edit tx: Tx, guest: GuestId) {
+  claim uses_only_turns_of(guest, old self, self) and keeps_deadlines(old self, self)
+
   :seated(id, seat) =
     replace(edit @guests.at_to_edit(guest).place, :gate) else panic("the guest is seated")
   @matches.at_to_edit(id).players[seat].guest = none
@@ -88,6 +95,9 @@ fn Park.vacate(edit self, edit tx: Tx, guest: GuestId) {
 // The server may not have noticed that the old connection is dead, so the ticket displaces it. The
 // clock isn't restarted, or a player could hold up the match by rejoining again and again.
 fn Park.rejoin(edit self, edit tx: Tx, guest: GuestId, ticket: Str) {
+  claim uses_only_turns_of(guest, old self, self) and keeps_deadlines(old self, self)
+  claim keeps_seats(old self, self, claimant: (guest, ticket))
+
   if @has_joined(guest) { fail Refusal.already_joined }
   (id, seat) = copy (@tickets.get(ticket) else fail Refusal.bad_ticket)
   if replace(edit @matches.at_to_edit(id).players[seat].guest, guest) is some(displaced) {
@@ -104,7 +114,14 @@ fn Park.rejoin(edit self, edit tx: Tx, guest: GuestId, ticket: Str) {
 
 // Plays on through dusk and the turns of those who have left, until somebody has to move.
 fn Park.proceed(edit self, edit tx: Tx, id: MatchId) {
+  claim plays_on(id, old self, self) and uses_only_turns_of(none, old self, self)
+  claim if (old @matches).get(id) is some(was) and guest_on_turn(was, was.game.turns_done) is none {
+    has_moved_on(id, old self, self)
+  }
+
   while not @matches.at(id).game.is_over() {
+    invariant plays_on(id, old self, self) and uses_only_turns_of(none, old self, self)
+
     match @matches.at(id).game.mover() {
       none => @report_turn(edit tx, id, @matches.at_to_edit(id).game.linger())
       some(seat) if @matches.at(id).players[seat].guest is none => @pass_for(edit tx, id, seat)
@@ -136,6 +153,18 @@ pub fn Park.check_clocks(edit self) -> ClockCheck {
 }
 
 pub fn Park.call_time(edit self, edit tx: Tx, id: MatchId) {
+  // The match moves on exactly if its deadline has come.
+  claim if (old @matches).get(id) is some(was) {
+    any Clock.monotonic() returned now { has_moved_on(id, old self, self) == (now >= was.deadline) }
+  }
+
+  // That costs only the mover their turn, and nobody a coin.
+  claim if (old @matches).get(id) is some(was) {
+    uses_only_turns_of(guest_on_turn(was, was.game.turns_done), old self, self)
+  }
+
+  claim before Game.play(_, _, move) { move is :pass }
+
   // The player may have moved since the clocks were checked, and even ended the match.
   late = @matches.get(id) else return
   if Clock.monotonic() < late.deadline { return }
@@ -147,11 +176,18 @@ pub fn Park.call_time(edit self, edit tx: Tx, id: MatchId) {
 }
 
 fn Park.pass_for(edit self, edit tx: Tx, id: MatchId, mover: Seat) {
+  claim plays_on(id, old self, self)
+  claim @matches.get(id) is some(now)
+    and (old @matches).get(id) is some(was)
+    and now.game.turns_done == was.game.turns_done + 1
+
   events = @matches.at_to_edit(id).game.play(mover, :pass) catch _ { panic("a mover can pass") }
   @report_turn(edit tx, id, events)
 }
 
 fn Park.report_turn(edit self, edit tx: Tx, id: MatchId, events: [Event]) {
+  claim only_tells(old self, self)
+
   current = copy @matches.at(id)
   names = current.names()
   for seat, player in current.players {
@@ -164,6 +200,8 @@ fn Park.report_turn(edit self, edit tx: Tx, id: MatchId, events: [Event]) {
 }
 
 fn Park.prompt(edit self, edit tx: Tx, id: MatchId, mover: Seat) {
+  claim only_tells(old self, self)
+
   current = copy @matches.at(id)
   for seat, player in current.players {
     guest = player.guest else continue
@@ -178,6 +216,8 @@ fn Match.prompt(self, mover: Seat, listener: Seat) -> Text {
 }
 
 fn Park.close_match(edit self, edit tx: Tx, id: MatchId) {
+  claim plays_on(id, old self, self) and not @matches.has(id)
+
   finished = copy @matches.at(id)
   board = finished.board()
   @tell_players(edit tx, id, "\n{board.draw()}")
@@ -188,6 +228,8 @@ fn Park.close_match(edit self, edit tx: Tx, id: MatchId) {
 }
 
 fn Park.forget_match(edit self, id: MatchId) {
+  claim plays_on(id, old self, self) and not @matches.has(id)
+
   players = copy @matches.at(id).players
   for done, player in players {
     invariant every guest: GuestId {

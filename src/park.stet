@@ -6,7 +6,7 @@ import random
 import shared_state { KeyQueue, SharedState, Table, Tx, Visitor }
 import tasks
 import ./board { Board }
-import ./calendar { PlayerCount, Seat, max_players, min_players }
+import ./calendar { PlayerCount, Seat, max_players, min_players, play_rounds }
 import ./command { Command, Name }
 import ./diagram
 import ./game { Event, Game, Move }
@@ -54,10 +54,15 @@ pub type Park {
       player_at(@matches, id, seat) is some(player) and player.ticket == ticket
     }
   }
-  // A new match never replaces one in progress.
+  // A new guest or match never replaces one that's here.
+  claim every guest: GuestId {
+    if @guests.has(guest) { guest < @next_guest }
+  }
   claim every id: MatchId {
     if @matches.has(id) { id < @next_match }
   }
+  // Nothing that a guest types or does puts off a deadline, short of ending the turn.
+  claim every pub method { keeps_deadlines(old self, self) }
 
 table Refusal    | advice: Str {
   already_joined | "You've already joined."
@@ -93,6 +98,8 @@ pub fn Park.take_outbox(edit self, guest: GuestId) -> Outbox {
 }
 
 pub fn Park.arrive(edit self, edit tx: Tx) -> GuestId {
+  claim not (old @guests).has(result) and place_of(self, result) is some(:gate)
+
   guest = @next_guest
   @next_guest += 1
   @guests.put(guest, Guest {})
@@ -101,6 +108,9 @@ pub fn Park.arrive(edit self, edit tx: Tx) -> GuestId {
 }
 
 pub fn Park.depart(edit self, edit tx: Tx, guest: GuestId) {
+  claim uses_only_turns_of(guest, old self, self)
+  claim before Game.play(_, _, move) { move is :pass }
+
   match @guests.at(guest).place {
     :gate => {}
     :bench => @leave_bench(edit tx, guest)
@@ -112,6 +122,23 @@ pub fn Park.depart(edit self, edit tx: Tx, guest: GuestId) {
 
 // Carries out a line that a guest typed, or tells them why not.
 pub fn Park.hear(edit self, edit tx: Tx, guest: GuestId, line: [u8]) {
+  claim uses_only_turns_of(guest, old self, self)
+
+  // Coins are only spent on the move that was typed, and for the seat of the guest who typed it.
+  claim before Game.play(game, seat, move) {
+    move is :pass
+      or (is_seat_of(guest, game, seat, old self)
+        and command.parse(line) returns :move(typed)
+        and typed == move)
+  }
+
+  // A seat only changes hands to a guest who typed its ticket.
+  claim if command.parse(line) returns :rejoin(ticket) {
+    keeps_seats(old self, self, claimant: (guest, ticket))
+  } else {
+    keeps_seats(old self, self, claimant: none)
+  }
+
   if line.trim().is_empty() { return }
   request = command.parse(line) catch mistake { return @refuse(edit tx, guest, mistake.advice) }
   @obey(edit tx, guest, request) catch refusal { @refuse(edit tx, guest, refusal.advice) }
@@ -132,6 +159,8 @@ fn Park.obey(edit self, edit tx: Tx, guest: GuestId, request: Command) {
 }
 
 fn Park.join(edit self, edit tx: Tx, guest: GuestId, name: Name) {
+  claim keeps_matches(old self, self)
+
   if @has_joined(guest) { fail Refusal.already_joined }
   if @bench.any(waiter => waiter.name == name) { fail Refusal.name_taken }
   @bench.push(Waiter { guest, name })

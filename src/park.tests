@@ -98,11 +98,13 @@ test "the park stays in order through a long, busy day" (seed: Int) {
 // Each guest is where their place says, and each match waits on the clock for someone who's here.
 fn expect_order(park: Park) {
   expect park.bench.size < 8
+  expect park.clocks.keys().map(id => park.matches.at(id).deadline).is_sorted()
   expect park.guests.count((_, guest) => guest.place is :bench) == park.bench.size
   var seated = 0, seats = 0
   for id in park.matches.keys() {
     current = park.matches.at(id)
     expect park.clocks.has(id)
+    expect 0s < current.deadline - Clock.monotonic() <= park.turn_time
     expect current.game.mover() is some(mover) and current.players[mover].guest is not none
     for seat, player in current.players {
       seats += 1

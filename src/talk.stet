@@ -24,6 +24,10 @@ fn depart(guest: GuestId) {
 }
 
 pub fn handle_connection(edit connection: listener.Connection) {
+  // A connection only speaks for, and is only sent the messages of, the guest that it arrived as.
+  claim before park.Park.hear(_, _, guest, _) { park.Park.arrive returned guest }
+  claim before park.Park.take_outbox(_, guest) { park.Park.arrive returned guest }
+
   visit = Visit { guest: shared_state.change(Shared, (state, tx) => state.arrive(edit tx)) }
   loop {
     outbox = shared_state.change(Shared, (state, _) => state.take_outbox(visit.guest))
