@@ -1,5 +1,5 @@
 // The rules of one match. It knows seats, but not names, connections or the clock.
-part forecast
+part forecast, secrecy
 
 import ./basin { Basin, Chamber, Geyser, Level, Pipe, Plumbing, Rate }
 import ./book {
@@ -39,7 +39,7 @@ pub table Foul  | advice: Str {
 pub type Game {
   pub readonly player_count: PlayerCount,
   pub readonly turns_done: Size = 0,
-  pub readonly basin: Basin,
+  basin: Basin,  // Private, so that no message can be made from a hidden level or pipe.
   pub readonly eruptions: List<Eruption> = [],
   pub readonly book: Book = Book.new(),
   readings: List<Reading> = [],
@@ -97,6 +97,12 @@ pub fn Game.new(take plumbing: Plumbing, player_count: PlayerCount) -> Game {
 }
 
 pub fn Game.is_over(self) -> Bool { @turns_done == last_round * @player_count }
+
+pub fn Game.revealed_plumbing(self) -> Plumbing {
+  proved require @turns_done == last_round * @player_count
+
+  @basin.plumbing
+}
 
 pub fn Game.is_starting_round(self) -> Bool { not @is_over() and @turns_done % @player_count == 0 }
 

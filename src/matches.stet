@@ -216,13 +216,19 @@ fn Match.prompt(self, mover: Seat, listener: Seat) -> Text {
 }
 
 fn Park.close_match(edit self, edit tx: Tx, id: MatchId) {
+  proved require @matches.get(id) is some(current) and current.game.is_over()
+
   claim plays_on(id, old self, self) and not @matches.has(id)
 
   finished = copy @matches.at(id)
   board = finished.board()
   @tell_players(edit tx, id, "\n{board.draw()}")
   @tell_players(edit tx, id, narration.standings(board.names, board.coins))
-  @tell_players(edit tx, id, diagram.draw(finished.game.basin.plumbing, finished.game.player_count))
+  @tell_players(
+    edit tx,
+    id,
+    diagram.draw(finished.game.revealed_plumbing(), finished.game.player_count),
+  )
   @tell_players(edit tx, id, "Type join NAME to play again, or quit.")
   @forget_match(id)
 }

@@ -1,0 +1,67 @@
+// Proves that a turn gives away nothing but its eruptions, and a reading to its buyer. Each
+// function plays a turn in two matches that differ only in their secrets. Nothing calls them.
+part of game
+
+// Whether two matches agree on all that's public. Their levels, rates and pipes may differ, and so
+// may where each reading was taken, of what, and what it said.
+pub spec fn look_alike(one: Game, other: Game) -> Bool {
+  one.player_count == other.player_count
+    and one.turns_done == other.turns_done
+    and one.eruptions == other.eruptions
+    and one.book.slips == other.book.slips
+    and every seat: Seat {
+      one.readings.count(reading => reading.owner == seat)
+        == other.readings.count(reading => reading.owner == seat)
+    }
+}
+
+type Answer = accepted(List<Event>) | refused(Foul)
+
+fn Game.answer(edit self, seat: Seat, move: Move) -> Answer {
+  :accepted(@play(seat, move) catch foul { return :refused(foul) })
+}
+
+// Whether two answers are the same, apart from a reading that this seat bought.
+spec fn sound_alike(one: Answer, other: Answer, seat: Seat) -> Bool {
+  if one == other { return true }
+  :accepted(events) = one else return false
+  :accepted(other_events) = other else return false
+  events.first() is some(:measured(reading))
+    and other_events.first() is some(:measured(other_reading))
+    and (reading.owner, other_reading.owner) == (seat, seat)
+    and events[1..] == other_events[1..]
+}
+
+pub fn move_keeps_secrets(
+  edit one: Game,
+  edit other: Game,
+  seat: Seat,
+  move: Move,
+  other_move: Move,
+) -> ProofOnly<Bool> fails nothing {
+  proved require look_alike(one, other)
+  proved require move == other_move or (move is :measure(_, _) and other_move is :measure(_, _))
+
+  claim result
+
+  answer = one.answer(seat, move)
+  other_answer = other.answer(seat, other_move)
+  if answer is :accepted(_)
+      and other_answer is :accepted(_)
+      and one.basin.blown != other.basin.blown {
+    return proof_only(true)  // Everyone may see what blows.
+  }
+
+  proof_only(sound_alike(answer, other_answer, seat) and look_alike(one, other))
+}
+
+pub fn dusk_keeps_secrets(edit one: Game, edit other: Game) -> ProofOnly<Bool> fails nothing {
+  proved require look_alike(one, other)
+
+  claim result
+
+  events = one.linger()
+  other_events = other.linger()
+  if one.basin.blown != other.basin.blown { return proof_only(true) }
+  proof_only(events == other_events and look_alike(one, other))
+}
