@@ -3,9 +3,15 @@ import cli
 import net
 import tasks
 import server/listener
+import ./game
+import ./narration
 import ./park { Shared, TurnTime }
 import ./talk
 import ./timekeeper
+
+// A reading is only put into words by the functions whose claims say who is sent it.
+claim never uses narration.describe_reading except [park.Park.report_turn, park.Park.show_notes]
+claim never uses game.Game.readings_of except [park.Park.show_notes]
 
 // Hosts matches of Betting on the Geysers.
 data Options is cli.Cli {

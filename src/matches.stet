@@ -7,7 +7,7 @@ pub type MatchId = Int
 // gets them back in.
 data Player { name: Name, ticket: Text, guest: GuestId? }
 
-data Match { game: Game, players: List<Player>, deadline: MonotonicTime }
+pub type Match { game: Game, players: List<Player>, deadline: MonotonicTime }
 
 fn Match.names(self) -> List<Name> { @players.map(player => player.name) }
 
@@ -19,6 +19,11 @@ fn Match.board(self) -> Board {
     slips: @game.book.slips,
     round: if @game.is_over() { none } else { @game.round() },
   }
+}
+
+fn Match.notes(self, seat: Seat) -> Text {
+  notes = @game.readings_of(seat).map(each => narration.describe_reading(each, @game.player_count))
+  if notes.is_empty() { "You have no readings." } else { notes.join("\n") }
 }
 
 // Seats everyone on the bench, in the order that they joined.
@@ -58,6 +63,11 @@ fn Park.seat_of(self, guest: GuestId) -> (MatchId, Seat) {
 }
 
 fn Park.make_move(edit self, edit tx: Tx, guest: GuestId, move: Move) {
+  // A refusal only says what the foul was.
+  claim before Park.refuse(_, _, _, advice) {
+    any foul: Foul { advice == foul.advice }
+  }
+
   claim uses_only_turns_of(guest, old self, self) and keeps_deadlines(old self, self)
   claim keeps_seats(old self, self, claimant: none)
 
@@ -71,15 +81,26 @@ fn Park.make_move(edit self, edit tx: Tx, guest: GuestId, move: Move) {
 }
 
 fn Park.show_board(edit self, edit tx: Tx, guest: GuestId) {
+  claim before Park.tell(_, _, listener, message) {
+    place_of(old self, listener) is some(:seated(id, _))
+      and (old @matches).get(id) is some(current)
+      and message == current.board().draw()
+  }
+
   (id, _) = @seat_of(guest)
   @tell(edit tx, guest, @matches.at(id).board().draw())
 }
 
 fn Park.show_notes(edit self, edit tx: Tx, guest: GuestId) {
+  // A guest is only sent the notes of their own seat.
+  claim before Park.tell(_, _, listener, message) {
+    place_of(old self, listener) is some(:seated(id, seat))
+      and (old @matches).get(id) is some(current)
+      and message == current.notes(seat)
+  }
+
   (id, seat) = @seat_of(guest)
-  game = @matches.at(id).game
-  notes = game.readings_of(seat).map(each => narration.describe_reading(each, game.player_count))
-  @tell(edit tx, guest, if notes.is_empty() { "You have no readings." } else { notes.join("\n") })
+  @tell(edit tx, guest, @matches.at(id).notes(seat))
 }
 
 fn Park.vacate(edit self, edit tx: Tx, guest: GuestId) {
@@ -109,7 +130,7 @@ fn Park.rejoin(edit self, edit tx: Tx, guest: GuestId, ticket: Str) {
   @tell_players(edit tx, id, "{@matches.at(id).players[seat].name} is back.")
   mover = @matches.at(id).game.mover() else panic("a match only waits for a mover")
   if mover != seat { @show_board(edit tx, guest) }
-  @tell(edit tx, guest, @matches.at(id).prompt(mover, seat))
+  @tell(edit tx, guest, @matches.at(id).prompt(mover, seat, Clock.monotonic()))
 }
 
 // Plays on through dusk and the turns of those who have left, until somebody has to move.
@@ -186,6 +207,14 @@ fn Park.pass_for(edit self, edit tx: Tx, id: MatchId, mover: Seat) {
 }
 
 fn Park.report_turn(edit self, edit tx: Tx, id: MatchId, events: [Event]) {
+  // Apart from headings, a guest is only sent what was narrated for their own seat.
+  claim before Park.tell(_, _, guest, message) {
+    narration.round_heading returned message
+      or (last narration.narrate(_, _, seat) returned message
+        and player_at(old @matches, id, seat) is some(player)
+        and player.guest == guest)
+  }
+
   claim only_tells(old self, self)
 
   current = copy @matches.at(id)
@@ -200,18 +229,19 @@ fn Park.report_turn(edit self, edit tx: Tx, id: MatchId, events: [Event]) {
 }
 
 fn Park.prompt(edit self, edit tx: Tx, id: MatchId, mover: Seat) {
+  claim before Park.tell(_, _, _, message) { last Match.prompt returned message }
   claim only_tells(old self, self)
 
   current = copy @matches.at(id)
   for seat, player in current.players {
     guest = player.guest else continue
-    @tell(edit tx, guest, current.prompt(mover, seat))
+    @tell(edit tx, guest, current.prompt(mover, seat, Clock.monotonic()))
   }
 }
 
-fn Match.prompt(self, mover: Seat, listener: Seat) -> Text {
+fn Match.prompt(self, mover: Seat, listener: Seat, now: MonotonicTime) -> Text {
   if listener != mover { return "Waiting for {@players[mover].name}." }
-  seconds_left = max(@deadline - Clock.monotonic(), 0s).ms().ceil_div(1000)
+  seconds_left = max(@deadline - now, 0s).ms().ceil_div(1000)
   "{@board().draw()}\nYour turn ({seconds_left}s): water GEYSER, temp GEYSER, bet GEYSER ROUND or pass."
 }
 

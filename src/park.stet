@@ -1,5 +1,5 @@
 // The state that all connections share: who is here, and what each has yet to be told.
-part fair_play, matches
+part discretion, fair_play, matches
 
 import codec
 import random
@@ -9,7 +9,7 @@ import ./board { Board }
 import ./calendar { PlayerCount, Seat, max_players, min_players, play_rounds }
 import ./command { Command, Name }
 import ./diagram
-import ./game { Event, Game, Move }
+import ./game { Event, Foul, Game, Move, look_alike }
 import ./geology
 import ./help
 import ./narration

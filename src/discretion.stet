@@ -1,0 +1,41 @@
+// Proves that boards, prompts and notes give away no secret. Nothing calls this code.
+part of park
+
+// Whether two matches differ only in their tickets, their readings and what's underground.
+spec fn are_twins(one: Match, other: Match) -> Bool {
+  look_alike(one.game, other.game)
+    and one.deadline == other.deadline
+    and one.players.size == other.players.size
+    and every seat, player in one.players {
+      (player.name, player.guest) == (other.players[seat].name, other.players[seat].guest)
+    }
+}
+
+pub proof fn board_keeps_secrets(one: Match, other: Match) {
+  require are_twins(one, other)
+
+  claim if one.board() returns shown and other.board() returns other_shown { shown == other_shown }
+}
+
+pub fn prompt_keeps_secrets(
+  one: Match,
+  other: Match,
+  mover: Seat,
+  listener: Seat,
+  now: MonotonicTime,
+) -> Bool {
+  proved require are_twins(one, other)
+
+  claim result
+
+  proof board_keeps_secrets(one, other)
+  one.prompt(mover, listener, now) == other.prompt(mover, listener, now)
+}
+
+pub fn notes_keep_secrets(one: Match, other: Match, seat: Seat) -> Bool {
+  proved require are_twins(one, other)
+
+  claim result
+
+  one.game.readings_of(seat) != other.game.readings_of(seat) or one.notes(seat) == other.notes(seat)
+}
