@@ -2,21 +2,14 @@
 import ./basin { Chamber, Geyser }
 import ./calendar { Round, last_round }
 import ./game { Move }
+import ./ticket { Ticket }
 
 // Others see a name, so it mustn't be able to pass for a message or control their terminal.
 pub type Name = Text where 1 <= it.size <= 12 and it.bytes.all(is_name_byte)
 
 fn is_name_byte(byte: u8) -> Bool { byte is 'a'..='z' | '0'..='9' | '_' }
 
-pub type Command =
-  | join(Name)
-  | rejoin(ticket: Text)
-  | start
-  | move(Move)
-  | board
-  | notes
-  | help
-  | quit
+pub type Command = join(Name) | rejoin(Ticket) | start | move(Move) | board | notes | help | quit
 
 pub table Mistake | advice: Str {
   unknown_command | "That isn't a command. Type help for a list."
@@ -31,7 +24,7 @@ pub fn parse(line: [u8]) -> Command fails Mistake {
   match text.words().list() {
     ["join", name] => :join(Name.of(name) else fail Mistake.bad_name)
     ["join", ..] => fail Mistake.bad_name
-    ["rejoin", ticket] => :rejoin(ticket)
+    ["rejoin", code] => :rejoin(Ticket.typed(code))
     ["start"] => :start
     ["water", geyser] => :move(:measure(parse_geyser(geyser), :water))
     ["temp" | "temperature", geyser] => :move(:measure(parse_geyser(geyser), :temperature))

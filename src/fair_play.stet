@@ -45,7 +45,7 @@ spec fn uses_only_turns_of(guest: GuestId?, was: Park, now: Park) -> Bool {
 
 // Whether each seat has the guest that it had, unless the claimant has its ticket and now sits
 // there.
-spec fn keeps_seats(was: Park, now: Park, claimant: (GuestId, Text)?) -> Bool {
+spec fn keeps_seats(was: Park, now: Park, claimant: (GuestId, Ticket)?) -> Bool {
   every id: MatchId {
     every seat: Seat {
       if player_at(was.matches, id, seat) is some(earlier)

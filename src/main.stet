@@ -7,11 +7,15 @@ import ./game
 import ./narration
 import ./park { Shared, TurnTime }
 import ./talk
+import ./ticket { Ticket }
 import ./timekeeper
 
 // A reading is only put into words by the functions whose claims say who is sent it.
 claim never uses narration.describe_reading except [park.Park.report_turn, park.Park.show_notes]
 claim never uses game.Game.readings_of except [park.Park.show_notes]
+
+// Likewise for a ticket.
+claim never uses Ticket.expose except [park.Park.show_to_seat]
 
 // Hosts matches of Betting on the Geysers.
 data Options is cli.Cli {

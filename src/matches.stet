@@ -5,7 +5,7 @@ pub type MatchId = Int
 
 // `guest` is none once the player has left. Their slips are still settled, and the secret `ticket`
 // gets them back in.
-data Player { name: Name, ticket: Text, guest: GuestId? }
+data Player { name: Name, ticket: Ticket, guest: GuestId? }
 
 pub type Match { game: Game, players: List<Player>, deadline: MonotonicTime }
 
@@ -36,11 +36,8 @@ fn Park.start_match(edit self, edit tx: Tx) {
 
   id = @next_match
   @next_match += 1
-  players = replace(edit @bench, []).map(waiter => Player {
-    name: waiter.name,
-    ticket: codec.hex(Random.bytes(16)),
-    guest: waiter.guest,
-  })
+  players = replace(edit @bench, [])
+    .map(waiter => Player { name: waiter.name, ticket: Ticket.random(), guest: waiter.guest })
 
   @matches.put(id, Match { game, players, deadline: Clock.monotonic() + @turn_time })
   for seat in 0..player_count { @show_to_seat(edit tx, id, seat) }
@@ -50,11 +47,17 @@ fn Park.start_match(edit self, edit tx: Tx) {
 }
 
 fn Park.show_to_seat(edit self, edit tx: Tx, id: MatchId, seat: Seat) {
+  // The only ticket that's spelled out is this seat's, and only its own guest is told.
+  claim before Ticket.expose(ticket) { player_at(old @matches, id, seat)?.ticket == ticket }
+  claim before Park.tell(_, _, guest, _) {
+    player_at(old @matches, id, seat) is some(player) and player.guest == guest
+  }
+
   player = copy @matches.at(id).players[seat]
   guest = player.guest else panic("a new player is here")
   @tickets.put(player.ticket, (id, seat))
   @guests.at_to_edit(guest).place = :seated(id, seat)
-  @tell(edit tx, guest, "If your connection drops, come back with: rejoin {player.ticket}")
+  @tell(edit tx, guest, "If your connection drops, come back with: rejoin {player.ticket.expose()}")
 }
 
 fn Park.seat_of(self, guest: GuestId) -> (MatchId, Seat) {
@@ -115,7 +118,7 @@ fn Park.vacate(edit self, edit tx: Tx, guest: GuestId) {
 
 // The server may not have noticed that the old connection is dead, so the ticket displaces it. The
 // clock isn't restarted, or a player could hold up the match by rejoining again and again.
-fn Park.rejoin(edit self, edit tx: Tx, guest: GuestId, ticket: Str) {
+fn Park.rejoin(edit self, edit tx: Tx, guest: GuestId, ticket: Ticket) {
   claim uses_only_turns_of(guest, old self, self) and keeps_deadlines(old self, self)
   claim keeps_seats(old self, self, claimant: (guest, ticket))
 
@@ -274,7 +277,7 @@ fn Park.forget_match(edit self, id: MatchId) {
       }
     }
 
-    invariant every ticket: Text {
+    invariant every ticket: Ticket {
       if @tickets.get(ticket) is some((at, seat)) {
         (old self).tickets.get(ticket) == (at, seat) and (at != id or seat >= done)
       }

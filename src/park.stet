@@ -1,7 +1,6 @@
 // The state that all connections share: who is here, and what each has yet to be told.
 part discretion, fair_play, matches
 
-import codec
 import random
 import shared_state { KeyQueue, SharedState, Table, Tx, Visitor }
 import tasks
@@ -13,6 +12,7 @@ import ./game { Event, Foul, Game, Move, look_alike }
 import ./geology
 import ./help
 import ./narration
+import ./ticket { Ticket }
 
 const max_outbox_size = 64 << 10  // A client that falls further behind than this is disconnected.
 const output_added = tasks.Notify.new()
@@ -38,7 +38,7 @@ pub type Park {
   bench: List<Waiter> = [],  // Those who wait for the next match, in the order that they joined.
   matches: Table<MatchId, Match> = Table(),
   next_match: MatchId = 0,
-  tickets: Table<Text, (MatchId, Seat)> = Table(),
+  tickets: Table<Ticket, (MatchId, Seat)> = Table(),
   // Matches in the order of their deadlines, which is the order in which their turns began.
   clocks: KeyQueue<MatchId> = KeyQueue(),
 }
@@ -49,7 +49,7 @@ pub type Park {
     }
   }
   // A ticket only leads to the seat that it was made for.
-  claim every ticket: Text {
+  claim every ticket: Ticket {
     if @tickets.get(ticket) is some((id, seat)) {
       player_at(@matches, id, seat) is some(player) and player.ticket == ticket
     }

@@ -76,7 +76,7 @@ test "the park stays in order through a long, busy day" (seed: Int) {
     at = rng.below(clients.size)
     lines: List<Text> = [
       "join p{rng.below(12)}",
-      "rejoin {rng.choice(park.tickets.keys()) else "none"}",
+      "rejoin {rng.choice(park.tickets.keys())?.expose() else "none"}",
       "bet {Char(u8('a' + rng.below(5)))} {rng.below(22)}",
       "water {Char(u8('a' + rng.below(5)))}",
       rng.choice<Text>(["start", "pass", "board", "notes", "temp c", "quit"]) else "",
