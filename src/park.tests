@@ -1,15 +1,17 @@
 import clock { FakeRandom }
+import random { Rng }
 import ./audit
+import ./basin { Chamber, Levels, Pipe, Plumbing, Spring }
 
-// Seats three guests, numbered from 0, at match 0.
-fn park_with_match(edit tx: Tx) -> Park {
+// Seats some guests, numbered from 0, at match 0.
+fn park_with_match(edit tx: Tx, players: PlayerCount = 3) -> Park {
   var park = Park { turn_time: 60s }
-  for name in ["ann", "bob", "cy"] {
+  for _ in 0..players {
     guest = park.arrive(edit tx)
-    park.hear(edit tx, guest, "join {name}")
+    park.hear(edit tx, guest, "join p{guest}")
   }
 
-  park.hear(edit tx, 0, "start")
+  if players < max_players { park.hear(edit tx, 0, "start") }
   park
 }
 
@@ -42,7 +44,7 @@ test "a match that everyone has left leaves nothing behind" {
   expect park.tickets.is_empty() and park.clocks.is_empty()
 }
 
-fn random_move(edit rng: random.Rng) -> Text {
+fn random_move(edit rng: Rng) -> Text {
   geyser = Char(u8('a' + rng.below(5)))
   lines: List<Text> = ["water {geyser}", "temp {geyser}", "bet {geyser} {rng.between(1, 20)}"]
   lines[rng.below(lines.size)]
@@ -50,13 +52,8 @@ fn random_move(edit rng: random.Rng) -> Text {
 
 test "the closing diagram explains all that each player heard" (seed: u64, players: PlayerCount) {
   with Random = FakeRandom { seed } {
-    var rng = random.new(seed), tx = Tx.for_test(), park = Park { turn_time: 60s }
-    for _ in 0..players {
-      guest = park.arrive(edit tx)
-      park.hear(edit tx, guest, "join p{guest}")
-    }
-
-    if players < max_players { park.hear(edit tx, 0, "start") }
+    var rng = random.new(seed), tx = Tx.for_test()
+    var park = park_with_match(edit tx, players)
     while park.matches.get(0)?.game.mover() is some(mover) {
       park.hear(edit tx, mover, random_move(edit rng))
       park.hear(edit tx, mover, "pass")  // In case that was refused.
@@ -116,4 +113,104 @@ fn expect_order(park: Park) {
 
   expect park.guests.count((_, guest) => guest.place is :seated(_, _)) == seated
   expect park.tickets.size() == seats and park.clocks.size() == park.matches.size()
+}
+
+// Plumbing whose eruptions depend only on `public`, and so does all that can be read of Anvil. The
+// other levels and rates, and all the pipes, come from `secret`. They don't change an eruption,
+// since every chamber is full well before it boils.
+fn disguised_plumbing(edit public: Rng, edit secret: Rng) -> Plumbing {
+  var springs = [Spring { inflow: 70, heating: 90 }; 6], start = [Levels { water: 0, heat: 200 }; 6]
+  for at in 1..6 {
+    period = public.between(4, 12)
+    heating = secret.between(800.ceil_div(period), 799 / (period - 1))
+    springs[at] = Spring { inflow: secret.between(600, 1000), heating }
+    start[at] = Levels {
+      water: secret.between(0, 1000),
+      heat: secret.between(200, 999 - heating * (period - 1)),
+    }
+  }
+
+  var pipes = List<Pipe>()
+  for _ in 0..secret.between(1, 4) {
+    ends = secret.sample(Chamber.all[1..], 2)
+    pipes.push(Pipe { left: ends[0], right: ends[1], drain: 10 * secret.between(1, 5) })
+  }
+
+  Plumbing { springs, start, pipes }
+}
+
+// All that was sent to the player in one seat, and to a bystander.
+data Report { heard: Text, overheard: Text, has_quit_last_turn: Bool }
+
+// Plays a match of random commands, drops and delays. `secret_seed` decides the tickets, the hidden
+// parts of the plumbing, and what the other seats measure.
+fn spy_on_match(seed: u64, secret_seed: u64, players: PlayerCount) -> Report {
+  with Random = FakeRandom { seed: secret_seed } {
+    var public = random.new(seed), secret = random.new(secret_seed), tx = Tx.for_test()
+    var park = park_with_match(edit tx, players), clients = List.filled_by(players, seat => seat)
+    park.matches.at_to_edit(0).game =
+      Game.new(disguised_plumbing(edit public, edit secret), players)
+    tickets = park.matches.at(0).players.map(player => copy player.ticket.expose())
+    bystander = park.arrive(edit tx)
+    spy = public.below(players)
+    var heard = Text(), has_quit_last_turn = false
+    while park.matches.get(0)?.game.mover() is some(mover) {
+      seat = if public.chance(0.5) { mover } else { public.below(players) }
+      measurement = if seat == spy {
+        "{["water", "temp"][public.below(2)]} anvil"
+      } else {
+        "{["water", "temp"][secret.below(2)]} {Chamber.all[secret.below(5)].name}"
+      }
+
+      bet = "bet {Chamber.all[public.below(5)].name} {public.between(1, 20)}"
+      lines: List<Text> = [
+        measurement,
+        measurement,
+        bet,
+        bet,
+        "board",
+        "notes",
+        "rejoin 00",
+        "quit",
+      ]
+      line = lines[public.below(lines.size)]
+      is_last_turn = park.matches.at(0).game.turn() == 16 * players
+      has_quit_last_turn = is_last_turn and line == "quit" and seat == spy and seat == mover
+      park.hear(edit tx, clients[seat], line)
+      if line != "quit" { park.hear(edit tx, bystander, line) }
+
+      // A new connection follows a player who quit, or displaces one who didn't.
+      if line == "quit" or public.chance(0.1) {
+        heard += park.take_outbox(clients[spy]).text
+        if line == "quit" { park.depart(edit tx, clients[seat]) }
+        clients[seat] = park.arrive(edit tx)
+        park.hear(edit tx, clients[seat], "rejoin {tickets[seat]}")
+      }
+
+      _ = tasks.sleep(10s)
+      while park.check_clocks() is :late(id) { park.call_time(edit tx, id) }
+      heard += park.take_outbox(clients[spy]).text
+    }
+
+    Report {
+      heard: heard.replace(tickets[spy], "TICKET"),
+      overheard: park.take_outbox(bystander).text,
+      has_quit_last_turn,
+    }
+  }
+}
+
+test "until the diagram, nothing that's sent depends on others' secrets" (
+  seed: u64,
+  players: PlayerCount,
+) {
+  one = spy_on_match(seed, seed +% 1, players)
+  other = spy_on_match(seed, seed +% 2, players)
+  (play, picture) = one.heard.cut_text("--- The real plumbing ---")
+  (other_play, other_picture) = other.heard.cut_text("--- The real plumbing ---")
+  expect play == other_play
+  expect one.overheard == other.overheard
+
+  // The secrets did differ, though a spy who quits on the very last turn is too late to see that.
+  expect if one.has_quit_last_turn { picture is none } else { picture != other_picture }
 }
