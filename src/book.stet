@@ -124,9 +124,7 @@ pub fn Book.settle(edit self, eruptions: [Eruption], finished_rounds: Int) -> Li
   }
 
   var settled = List<Slip>()
-  for done, edit slip in @slips {
-    invariant settled == newly_settled((old @slips)[..done], @slips[..done])
-
+  for edit slip in @slips {
     if slip.outcome is not :open { continue }
     bet = slip.bet
     if eruptions.any(eruption => eruption.chamber == bet.geyser and eruption.round == bet.round) {

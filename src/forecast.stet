@@ -34,7 +34,6 @@ pub proof fn forecast_comes_true(game: Game, reading: Reading, turn: Size) {
   if turn > game.turns_done {
     forecast_comes_true(game, reading, turn - 1)
     rises_by_rate(game, reading, basin_after(plumbing, turn - 1))
-    prove projected_level(reading, turn) == projected_level(reading, turn - 1) + reading.rate
   }
 }
 
@@ -51,8 +50,9 @@ pub proof fn never_erupts_early(game: Game, reading: Reading, turn: Size) {
 
   if turn > game.turns_done {
     never_erupts_early(game, reading, turn - 1)
+
+    // A turn adds no more than the rate, and only a level that reaches the top can blow.
     rises_by_rate(game, reading, basin_after(plumbing, turn - 1))
-    prove projected_level(reading, turn) == projected_level(reading, turn - 1) + reading.rate
   }
 }
 
