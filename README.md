@@ -29,18 +29,42 @@ A slip pays if its geyser erupts in its round: 45 coins if you claimed it one ro
 `notes` repeats your readings, `help` gives the rules, and `quit` leaves. If your connection drops, `rejoin TICKET` gets your seat back, with the ticket that you were given as the match began.
 
 ## What's proved
-These hold for the rules of a match, whatever moves are made:
-- The plumbing never changes, and the chambers depend only on it and the number of turns played.
-- A chamber blows exactly when it has enough water and heat, and the match records those eruptions and no others.
+These hold whatever moves are made and whatever is typed.
+
+**Geysers**
+- A match's rules never change the plumbing, and the chambers depend only on it and the number of turns played.
+- A chamber blows exactly when it has enough water and heat. Any other gains what its spring brings, and then loses what its pipes to blown chambers drain.
+- The match records each eruption once, in order, and no others.
+
+**Slips and coins**
 - A slip goes to the seat that claimed it, is never sold twice, and never changes its owner or terms.
 - A slip is won exactly if its geyser erupts in its round, and is otherwise lost when that round ends. Once settled, it stays so.
-- For the same round, an earlier bet has a larger prize.
-- A move is accepted exactly if it's that seat's turn, they can pay, and any slip is free and for a later round. A refused move changes nothing, and nobody goes into debt.
-- A reading has the chamber's true level and rate, and a tide mark names a real pipe. A seat's notes hold only its own readings, and the line that others are told is the same whatever was measured.
+- A won slip pays the prize that's given above, and an open or lost one pays nothing. For the same round, an earlier bet has a larger prize.
+- A move is accepted exactly if it's that seat's turn, they can pay, and any slip is free and for a later round. A refused move changes nothing. Nobody goes into debt, or pays for another's move.
+- A turn's events are its move, and then just the eruptions and settlements that it added to the record. Dusk adds no slip or reading. That every event then reaches every player is only tested.
+
+**Readings**
+- A reading has its true turn, level and rate. A water reading has a tide mark exactly if a neighbor has blown, and it gives the real pipe to the last that did. Which it names in a tie is only tested.
+- A forecast names the round and turn in which the level would reach its target. The level does rise that way until the geyser erupts or its water is drained, and the geyser never erupts sooner. The rest of the reading's sentence is only tested.
+
+**Secrets**
+- Take two matches that agree on all that's public, but differ in their levels, rates, pipes and what was measured. They refuse a move alike. If the same chambers blow, a turn has the same events in both, apart from its reading, and they still agree afterward.
+- With the same players and clock, they have the same board and prompts, whatever their tickets. A seat's notes come only from its own readings.
+- A reading is only put into words in the report of a turn and in notes, and a player is only sent those of their own seat. The line that others are told is the same whatever was measured.
+- A ticket is only spelled out to the player in its seat. A match gives out its plumbing only once it's over.
+- These proofs are about each kind of message. That no secret shows in any other line, or in which messages are sent and in what order, is only tested. Nothing checks how long a reply takes.
+
+**Seats and the clock**
+- A connection speaks only as itself, and a seat has one connection at most. A command only gives a seat to someone who typed its ticket.
+- A command can only bet or measure as it was typed, for the seat of whoever typed it. Neither a command nor leaving uses up a turn of another player who's connected.
+- A deadline stays as it is until its turn ends. When time is called, the match moves on exactly if the deadline has come, and of the connected players only the mover loses a turn. That a deadline is one turn's time away, and that time is called then, are only tested.
 
 ## What's only tested
-- How much chambers gain and drain, and the coins that are paid, against a plain model of whole matches.
+- Whole matches, against a plain model.
 - That random plumbing is connected and lively, and that measuring beats guessing.
-- Everything between the rules and the socket: reading commands, matching connections to seats, the wording and forecasts, the board, the diagram, the turn clock and tickets. That includes players who act at once, and 200 real connections.
+- Reading commands, the wording, the drawing of the board, and the standings.
+- The closing diagram. A test reads it as a player would, runs that plumbing, and expects each eruption, level and tide mark that the player heard.
+- All that one player and a bystander are sent before the diagram, including refusals and rejoins. It has to be the same in two matches whose tickets, hidden plumbing and other players' readings differ.
+- Players who act at once, and 200 real connections.
 
-Indexes and number ranges are checked at run time. A failed check drops the change that it was in.
+Indexes and number ranges are checked at run time, and the proofs are about the changes that pass those checks. A failed check drops the change that it was in.
