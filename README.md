@@ -57,6 +57,7 @@ These hold whatever moves are made and whatever is typed.
 **Seats and the clock**
 - A connection speaks only as itself, and a seat has one connection at most. A command only gives a seat to someone who typed its ticket.
 - A command can only bet or measure as it was typed, for the seat of whoever typed it. Neither a command nor leaving uses up a turn of another player who's connected.
+- Once a line has been read as a move, it ends the turn exactly if the rules allow it. That other valid commands are carried out is only tested.
 - A deadline stays as it is until its turn ends. When time is called, the match moves on exactly if the deadline has come, and of the connected players only the mover loses a turn. That a deadline is one turn's time away, and that time is called then, are only tested.
 
 ## What's only tested

@@ -137,7 +137,7 @@ pub fn Game.readings_of(self, seat: Seat) -> List<Reading> {
   @readings.filter(reading => reading.owner == seat)
 }
 
-spec fn is_allowed(game: Game, seat: Seat, move: Move) -> Bool {
+pub spec fn is_allowed(game: Game, seat: Seat, move: Move) -> Bool {
   coins = purse(seat, game.readings, game.book.slips)
   game.turns_done < play_rounds * game.player_count
     and seat == game.turns_done % game.player_count

@@ -66,6 +66,12 @@ fn Park.seat_of(self, guest: GuestId) -> (MatchId, Seat) {
 }
 
 fn Park.make_move(edit self, edit tx: Tx, guest: GuestId, move: Move) {
+  // The turn ends exactly if the rules allow this move from the guest's seat.
+  claim if place_of(old self, guest) is some(:seated(id, seat))
+      and (old @matches).get(id) is some(was) {
+    has_moved_on(id, old self, self) == is_allowed(was.game, seat, move)
+  }
+
   // A refusal only says what the foul was.
   claim before Park.refuse(_, _, _, advice) {
     any foul: Foul { advice == foul.advice }

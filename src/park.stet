@@ -8,7 +8,7 @@ import ./board { Board }
 import ./calendar { PlayerCount, Seat, max_players, min_players, play_rounds }
 import ./command { Command, Name }
 import ./diagram
-import ./game { Event, Foul, Game, Move, look_alike }
+import ./game { Event, Foul, Game, Move, is_allowed, look_alike }
 import ./geology
 import ./help
 import ./narration
@@ -191,6 +191,11 @@ fn Park.dismiss(edit self, edit tx: Tx, guest: GuestId, farewell: Str) {
 }
 
 fn Park.tell(edit self, edit tx: Tx, guest: GuestId, message: Str) {
+  // Nobody else gets the message.
+  claim every other: GuestId {
+    other == guest or @guests.get(other) == (old @guests).get(other)
+  }
+
   claim only_tells(old self, self)
 
   edit outbox = @guests.at_to_edit(guest).outbox
