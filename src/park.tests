@@ -36,6 +36,36 @@ test "a guest who falls too far behind is let go" {
   expect outbox.text.size < 65 << 10
 }
 
+test "a rival who keeps dropping and rejoining doesn't get a slow reader thrown out" {
+  var tx = Tx.for_test()
+  var park = park_with_match(edit tx)
+  ticket = copy park.matches.at(0).players[1].ticket.expose()
+  for _ in 0..3000 {
+    rival = park.arrive(edit tx)
+    park.hear(edit tx, rival, "rejoin {ticket}")
+    park.depart(edit tx, rival)
+  }
+
+  park.hear(edit tx, 0, "bet a 5")
+  outbox = park.take_outbox(0)
+  expect not outbox.is_last
+  expect outbox.text.contains("p0 claims Anvil in round 5")
+}
+
+test "a stranger who keeps joining and leaving doesn't get a slow reader thrown off the bench" {
+  var tx = Tx.for_test(), park = Park { turn_time: 60s }
+  ann = park.arrive(edit tx)
+  park.hear(edit tx, ann, "join ann")
+  for _ in 0..3000 {
+    stranger = park.arrive(edit tx)
+    park.hear(edit tx, stranger, "join zoe")
+    expect park.take_outbox(stranger).text.ends_with("zoe sits down. On the bench: ann, zoe.\n")
+    park.depart(edit tx, stranger)
+  }
+
+  expect not park.take_outbox(ann).is_last
+}
+
 test "a match that everyone has left leaves nothing behind" {
   var tx = Tx.for_test()
   var park = park_with_match(edit tx)
