@@ -112,13 +112,50 @@ test "the park stays in order through a long, busy day" (seed: Int) {
     park.hear(edit tx, clients[at], lines[rng.below(lines.size)])
     _ = tasks.sleep(10s)
     while park.check_clocks() is :late(id) { park.call_time(edit tx, id) }
-    for edit guest in clients {
-      if not park.take_outbox(guest).is_last { continue }
-      park.depart(edit tx, guest)
-      guest = park.arrive(edit tx)
+    replace_dismissed(edit park, edit tx, edit clients)
+    expect_order(park)
+  }
+}
+
+// Guest 0 types nothing for a minute, while two others repeat a short routine a thousand times.
+test "whatever the others do, a guest is sent little in a minute" (seed: u64, is_seated: Bool) {
+  var rng = random.new(seed), tx = Tx.for_test()
+  var park = park_with_match(edit tx), others: List<GuestId> = [1, 2]
+  tickets = park.matches.at(0).players.map(player => copy player.ticket.expose())
+  listener = if is_seated { 0 } else { park.arrive(edit tx) }
+  if not is_seated { park.hear(edit tx, listener, "join ann") }
+
+  routine = List.filled_by(rng.between(2, 5), _ => {
+    at = rng.below(others.size)
+    lines: List<Text> = [
+      "join zoe{at}",
+      "rejoin {tickets[1 + rng.below(2)]}",
+      "quit",
+      random_move(edit rng),
+      rng.choice<Text>(["start", "pass", "board", "notes", "help", "dance"]) else "",
+    ]
+
+    (at, copy lines[rng.below(lines.size)])
+  })
+
+  for _ in 0..1000 {
+    for (at, line) in routine {
+      park.hear(edit tx, others[at], line)
+      replace_dismissed(edit park, edit tx, edit others)
     }
 
-    expect_order(park)
+    _ = tasks.sleep(60ms)
+  }
+
+  expect park.take_outbox(listener).text.size < 8 << 10
+}
+
+// Empties each client's outbox, and reconnects those whose connections that ends.
+fn replace_dismissed(edit park: Park, edit tx: Tx, edit clients: List<GuestId>) {
+  for edit guest in clients {
+    if not park.take_outbox(guest).is_last { continue }
+    park.depart(edit tx, guest)
+    guest = park.arrive(edit tx)
   }
 }
 
