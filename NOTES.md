@@ -23,4 +23,5 @@
 - A refused command costs no coins and no turn, but the clock keeps running.
 - A player who has left passes at once, and their slips are still settled. A match that everyone has left ends.
 - A ticket works until its match ends, even after `quit`. It displaces any connection that's in the seat, and doesn't restart the clock.
+- A guest is told of others who join, leave or come back at most 30 times in any minute, and further such notices are dropped. Moves, eruptions and prompts are never dropped.
 - A line over 256 bytes ends the connection. So do 64 KB of unread messages, and ten silent minutes before a first `join`.

@@ -11,6 +11,9 @@ pub type Match { game: Game, players: List<Player>, deadline: MonotonicTime }
 
 fn Match.names(self) -> List<Name> { @players.map(player => player.name) }
 
+// Those who are connected.
+fn Match.guests(self) -> List<GuestId> { @players.filter_map(player => player.guest) }
+
 fn Match.board(self) -> Board {
   Board {
     names: @names(),
@@ -118,7 +121,7 @@ fn Park.vacate(edit self, edit tx: Tx, guest: GuestId) {
   :seated(id, seat) =
     replace(edit @guests.at_to_edit(guest).place, :gate) else panic("the guest is seated")
   @matches.at_to_edit(id).players[seat].guest = none
-  @tell_players(edit tx, id, "{@matches.at(id).players[seat].name} has left.")
+  @announce_to_players(edit tx, id, guest, "{@matches.at(id).players[seat].name} has left.")
   if @matches.at(id).game.mover() == seat { @proceed(edit tx, id) }
 }
 
@@ -136,7 +139,7 @@ fn Park.rejoin(edit self, edit tx: Tx, guest: GuestId, ticket: Ticket) {
   }
 
   @guests.at_to_edit(guest).place = :seated(id, seat)
-  @tell_players(edit tx, id, "{@matches.at(id).players[seat].name} is back.")
+  @announce_to_players(edit tx, id, guest, "{@matches.at(id).players[seat].name} is back.")
   mover = @matches.at(id).game.mover() else panic("a match only waits for a mover")
   if mover != seat { @show_board(edit tx, guest) }
   @tell(edit tx, guest, @matches.at(id).prompt(mover, seat, Clock.monotonic()))
@@ -300,7 +303,11 @@ fn Park.forget_match(edit self, id: MatchId) {
 fn Park.tell_players(edit self, edit tx: Tx, id: MatchId, message: Str) {
   claim only_tells(old self, self)
 
-  for guest in @matches.at(id).players.filter_map(player => player.guest) {
-    @tell(edit tx, guest, message)
-  }
+  for guest in @matches.at(id).guests() { @tell(edit tx, guest, message) }
+}
+
+fn Park.announce_to_players(edit self, edit tx: Tx, id: MatchId, subject: GuestId, notice: Str) {
+  claim only_tells(old self, self)
+
+  @announce(edit tx, subject, @matches.at(id).guests(), notice)
 }

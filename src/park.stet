@@ -2,6 +2,7 @@
 part discretion, fair_play, matches
 
 import random
+import rate_limit { Window, WindowLimit }
 import shared_state { KeyQueue, SharedState, Table, Tx, Visitor }
 import tasks
 import ./board { Board }
@@ -15,6 +16,7 @@ import ./narration
 import ./ticket { Ticket }
 
 const max_outbox_size = 64 << 10  // A client that falls further behind than this is disconnected.
+const notice_limit = WindowLimit { n: 30, per: 1m }
 const output_added = tasks.Notify.new()
 
 pub shared port Shared = SharedState<Park>
@@ -26,7 +28,13 @@ pub type GuestId = Int
 pub data Outbox { text: Text = "", is_last: Bool = false }
 
 type Place = gate | bench | seated(MatchId, Seat)
-data Guest { place: Place = :gate, outbox: Outbox = Outbox {} }
+
+data Guest {
+  place: Place = :gate,
+  outbox: Outbox = Outbox {},
+  notices: Window = Window.new(),  // When they were last told of others' comings and goings.
+}
+
 data Waiter { guest: GuestId, name: Name }
 
 pub type TurnTime = Duration where it >= 1s
@@ -165,20 +173,34 @@ fn Park.join(edit self, edit tx: Tx, guest: GuestId, name: Name) {
   if @bench.any(waiter => waiter.name == name) { fail Refusal.name_taken }
   @bench.push(Waiter { guest, name })
   @guests.at_to_edit(guest).place = :bench
-  @tell_bench(edit tx, "{name} sits down.")
+  @announce_to_bench(edit tx, guest, "{name} sits down.")
   if @bench.size == max_players { @start_match(edit tx) }
 }
 
 fn Park.leave_bench(edit self, edit tx: Tx, guest: GuestId) {
   at = @bench.find_where(waiter => waiter.guest == guest) else panic("the guest is on the bench")
   waiter = @bench.remove(at)
-  @tell_bench(edit tx, "{waiter.name} leaves.")
+  @announce_to_bench(edit tx, guest, "{waiter.name} leaves.")
 }
 
-fn Park.tell_bench(edit self, edit tx: Tx, news: Str) {
+fn Park.announce_to_bench(edit self, edit tx: Tx, subject: GuestId, news: Str) {
   var message = "{news} On the bench: {@bench.map(waiter => waiter.name).join(", ")}."
   if min_players <= @bench.size < max_players { message.add(" Type start when everyone is here.") }
-  for guest in @bench.map(waiter => waiter.guest) { @tell(edit tx, guest, message) }
+  @announce(edit tx, subject, @bench.map(waiter => waiter.guest), message)
+}
+
+// Says that a guest has come or gone. They can do that as often as they like, so the others only
+// hear up to a limit, or a flood of notices could bury a prompt and overflow an outbox.
+fn Park.announce(edit self, edit tx: Tx, subject: GuestId, listeners: [GuestId], notice: Str) {
+  claim only_tells(old self, self)
+
+  now = Clock.monotonic()
+  for guest in listeners {
+    if guest == subject
+        or @guests.at_to_edit(guest).notices.try_take(notice_limit, now) is :allowed {
+      @tell(edit tx, guest, notice)
+    }
+  }
 }
 
 fn Park.refuse(edit self, edit tx: Tx, guest: GuestId, advice: Str) {

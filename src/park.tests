@@ -66,6 +66,18 @@ test "a stranger who keeps joining and leaving doesn't get a slow reader thrown 
   expect not park.take_outbox(ann).is_last
 }
 
+test "a guest hears thirty comings and goings in a minute, and more after that" {
+  var tx = Tx.for_test()
+  var park = park_with_match(edit tx)
+  ticket = copy park.matches.at(0).players[1].ticket.expose()
+  for _ in 0..2 {
+    _ = tasks.sleep(61s)
+    _ = park.take_outbox(0)
+    for _ in 0..40 { park.hear(edit tx, park.arrive(edit tx), "rejoin {ticket}") }
+    expect park.take_outbox(0).text == "p1 is back.\n".repeat(30)
+  }
+}
+
 test "a match that everyone has left leaves nothing behind" {
   var tx = Tx.for_test()
   var park = park_with_match(edit tx)
