@@ -291,3 +291,13 @@ test "when several use one ticket at once, one ends up in the seat" with scenari
     expect receive("bob") == "ann is back.\n".repeat(3)
   })
 }
+
+test "when several send one ticket twice at once, one is still left in the seat" with scenarios {
+  with_server(() => {
+    ticket = way_back(start_match(trio)[0])
+    replies =
+      simulate(only: [], () => tasks.map_index(3, i => say("phone-{i}", "{ticket}\n{ticket}")))
+    expect replies.count(reply => reply.contains("Your seat was taken back")) == 2
+    expect receive("bob") == "ann is back.\n".repeat(3)
+  })
+}

@@ -78,6 +78,20 @@ test "a guest hears thirty comings and goings in a minute, and more after that" 
   }
 }
 
+test "a connection that has lost its seat can't take it back as it's closed" {
+  var tx = Tx.for_test()
+  var park = park_with_match(edit tx)
+  ticket = copy park.matches.at(0).players[0].ticket.expose()
+  phone = park.arrive(edit tx)
+  park.hear(edit tx, phone, "rejoin {ticket}")
+  park.hear(edit tx, 0, "rejoin {ticket}")  // This line was already on its way.
+  expect park.take_outbox(0).is_last
+  park.depart(edit tx, 0)
+
+  expect not park.take_outbox(phone).is_last
+  expect park.matches.at(0).game.mover() == 0
+}
+
 test "a match that everyone has left leaves nothing behind" {
   var tx = Tx.for_test()
   var park = park_with_match(edit tx)
