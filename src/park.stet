@@ -147,6 +147,11 @@ pub fn Park.hear(edit self, edit tx: Tx, guest: GuestId, line: [u8]) {
     keeps_seats(old self, self, claimant: none)
   }
 
+  // A guest whose connection is ending can't take a seat, or change anything else.
+  claim if (old @guests).get(guest) is some(was) and was.outbox.is_last {
+    identical(self, old self)
+  }
+
   if line.trim().is_empty() { return }
   request = command.parse(line) catch mistake { return @refuse(edit tx, guest, mistake.advice) }
   @obey(edit tx, guest, request) catch refusal { @refuse(edit tx, guest, refusal.advice) }

@@ -28,6 +28,11 @@ pub fn handle_connection(edit connection: listener.Connection) {
   claim before park.Park.hear(_, _, guest, _) { park.Park.arrive returned guest }
   claim before park.Park.take_outbox(_, guest) { park.Park.arrive returned guest }
 
+  // Taking the last outbox clears its flag, so nothing may be heard after that.
+  claim before park.Park.hear(_, _, _, _) {
+    last park.Park.take_outbox returned outbox and not outbox.is_last
+  }
+
   visit = Visit { guest: shared_state.change(Shared, (state, tx) => state.arrive(edit tx)) }
   loop {
     outbox = shared_state.change(Shared, (state, _) => state.take_outbox(visit.guest))
