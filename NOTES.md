@@ -4,6 +4,9 @@
 - Does everyone move in one turn, or one player? Here one player moves, and then the chambers advance.
 - The spec gives no way to skip a turn. Here a player may pass, so that one who is broke, silent or gone doesn't stop the match.
 - How private is a reading? Here the others learn that you took one, but not where, of what, or what it said.
+- Should a dropped connection get some grace? Here a player who drops on their turn passes at once. If all drop together, as on one bad Wi-Fi, the match ends and their tickets stop working. Whoever is away at the end never sees the standings or the diagram.
+- Should friends be able to keep a match to themselves? Here there's one bench, so a stranger can start the match before everyone has come, or take several seats and pool their readings.
+- Will it run on an open network? Here nothing is encrypted, so an eavesdropper sees readings and can take a seat with its ticket. Nothing is saved either, so a restart ends every match.
 
 ## Rules that must always hold
 1. The plumbing is fixed before the first turn, and nothing that we bet or measure changes what the geysers do.
@@ -24,4 +27,4 @@
 - A player who has left passes at once, and their slips are still settled. A match that everyone has left ends.
 - A ticket works until its match ends, even after `quit`. It displaces any connection that's in the seat, and doesn't restart the clock.
 - A guest is told of others who join, leave or come back at most 30 times in any minute, and further such notices are dropped. Moves, eruptions and prompts are never dropped.
-- A line over 256 bytes ends the connection. So do 64 KB of unread messages, and ten silent minutes before a first `join`.
+- A line over 256 bytes ends the connection. So do 64 KB of unread messages, and ten silent minutes before a first `join` or in the middle of a line.

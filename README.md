@@ -40,7 +40,7 @@ These hold whatever moves are made and whatever is typed.
 - A slip goes to the seat that claimed it, is never sold twice, and never changes its owner or terms.
 - A slip is won exactly if its geyser erupts in its round, and is otherwise lost when that round ends. Once settled, it stays so.
 - A won slip pays the prize that's given above, and an open or lost one pays nothing. For the same round, an earlier bet has a larger prize.
-- A move is accepted exactly if it's that seat's turn, they can pay, and any slip is free and for a later round. A refused move changes nothing. Nobody goes into debt, or pays for another's move.
+- A move is accepted exactly if it's that seat's turn, they can pay, and any slip is free and for a later round. A refused move changes nothing. Nobody goes into debt, or pays for another's move. The prices, the starting coins and the totals that players are shown are only tested.
 - A turn's events are its move, and then just the eruptions and settlements that it added to the record. Dusk adds no slip or reading. That every event then reaches every player is only tested.
 
 **Readings**
@@ -55,8 +55,9 @@ These hold whatever moves are made and whatever is typed.
 - These proofs are about each kind of message. That no secret shows in any other line, or in which messages are sent and in what order, is only tested. Nothing checks how long a reply takes.
 
 **Seats and the clock**
-- A connection speaks only as itself, and a seat has one connection at most. A command only gives a seat to someone who typed its ticket.
-- A command can only bet or measure as it was typed, for the seat of whoever typed it. Neither a command nor leaving uses up a turn of another player who's connected.
+- A connection speaks only as itself, and a seat has one connection at most. Once a match has begun, a command only gives a seat to someone who typed its ticket. A connection that has been told goodbye can't take a seat, or change anything else by typing.
+- A command can only bet or measure as it was read, for the seat of whoever typed it. That a line is read as it was meant is only tested.
+- Neither a command nor leaving uses up a turn of another player who's connected. That nobody can get another player disconnected, as by flooding them with notices, is only tested.
 - Once a line has been read as a move, it ends the turn exactly if the rules allow it. That other valid commands are carried out is only tested.
 - A deadline stays as it is until its turn ends. When time is called, the match moves on exactly if the deadline has come, and of the connected players only the mover loses a turn. That a deadline is one turn's time away, and that time is called then, are only tested.
 
