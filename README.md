@@ -55,7 +55,7 @@ These hold whatever moves are made and whatever is typed.
 - These proofs are about each kind of message. That no secret shows in any other line, or in which messages are sent and in what order, is only tested. Nothing checks how long a reply takes.
 
 **Seats and the clock**
-- A connection speaks only as itself, and a seat has one connection at most. Once a match has begun, a command only gives a seat to someone who typed its ticket. A connection that has been told goodbye can't take a seat, or change anything else by typing.
+- A connection speaks only as itself, and a seat has one connection at most. Once a match has begun, a command only gives a seat to someone who typed its ticket. Nothing that's typed on a connection has any effect once the server has decided to close it.
 - A command can only bet or measure as it was read, for the seat of whoever typed it. That a line is read as it was meant is only tested.
 - Neither a command nor leaving uses up a turn of another player who's connected. That nobody can get another player disconnected, as by flooding them with notices, is only tested.
 - Once a line has been read as a move, it ends the turn exactly if the rules allow it. That other valid commands are carried out is only tested.
