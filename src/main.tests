@@ -301,3 +301,19 @@ test "when several send one ticket twice at once, one is still left in the seat"
     expect receive("bob") == "ann is back.\n".repeat(3)
   })
 }
+
+test "a command with a word too few or too many is explained, and does nothing" with scenarios {
+  with_server(() => {
+    _ = start_match(trio)
+    for line in ["rejoin", "rejoin a b"] {
+      expect say("ann", line)
+        == "Sorry. Type rejoin TICKET, with the ticket that you were given as the match began.\n"
+    }
+
+    expect say("ann", "pass now") == "Sorry. Type pass by itself.\n"
+    expect say("ann", "QUIT now") == "Sorry. Type quit by itself.\n"
+    expect say("ann", "dance") == "Sorry. That isn't a command. Type help for a list.\n"
+    expect receive("bob") == ""
+    expect say("ann", "bet a 3").starts_with("ann claims Anvil in round 3")
+  })
+}
