@@ -1,3 +1,5 @@
+import ./help
+
 expect parse("  JOIN   Ann_2 ") == :join("ann_2")
 expect parse("quit") == :quit
 expect parse("dance") fails :unknown_command
@@ -23,4 +25,30 @@ test "a bet names a round of the match" {
   expect parse(
     "bet a {each("", "0", "21", "-1", "x", "2 3", "99999999999999999999")}"
   ) fails :bad_bet
+}
+
+// The commands that help lists, each with the words that stand for its arguments.
+fn listed_commands() -> List<List<Text>> {
+  help.text.lines()
+    .filter(line => line.starts_with("  "))
+    .flat_map(line => line.trim().cut_text("  ").0.split(',').map(usage => copy usage))
+    .map(usage => usage.words().map(word => copy word))
+}
+
+expect listed_commands().size == 11
+
+test "a command that help lists is known by its first word, whatever follows" {
+  usage = each(listed_commands())
+  count = each(0..=3)
+  line = usage[0] + " {each("a", "3", "now", "pass", "é")}".repeat(count)
+  _ = parse(each(line, line.upper_ascii())) catch mistake {
+    expect mistake is not :unknown_command
+    if usage.size == 1 {
+      expect count > 0 and mistake.advice == "Type {usage[0]} by itself."
+    }
+
+    return
+  }
+
+  expect count == usage.size - 1
 }
