@@ -11,11 +11,18 @@ fn is_name_byte(byte: u8) -> Bool { byte is 'a'..='z' | '0'..='9' | '_' }
 
 pub type Command = join(Name) | rejoin(Ticket) | start | move(Move) | board | notes | help | quit
 
-pub table Mistake | advice: Str {
-  unknown_command | "That isn't a command. Type help for a list."
-  bad_name        | "Type join NAME, where the name is 1 to 12 letters, digits or underscores."
-  bad_geyser      | "Name one geyser: Anvil, Bellows, Cauldron, Dragon or Ember, or its first letter."
-  bad_bet         | "Type bet GEYSER ROUND, where the round is a number up to {last_round}."
+pub type Mistake = unknown_command | bad_name | bad_rejoin | bad_geyser | bad_bet | not_alone(Text)
+
+pub fn Mistake.advice(self) -> Text {
+  match self {
+    :unknown_command => "That isn't a command. Type help for a list."
+    :bad_name => "Type join NAME, where the name is 1 to 12 letters, digits or underscores."
+    :bad_rejoin => "Type rejoin TICKET, with the ticket that you were given as the match began."
+    :bad_geyser =>
+      "Name one geyser: Anvil, Bellows, Cauldron, Dragon or Ember, or its first letter."
+    :bad_bet => "Type bet GEYSER ROUND, where the round is a number up to {last_round}."
+    :not_alone(word) => "Type {word} by itself."
+  }
 }
 
 // Capitals and extra spaces make no difference.
@@ -25,7 +32,7 @@ pub fn parse(line: [u8]) -> Command fails Mistake {
     ["join", name] => :join(Name.of(name) else fail Mistake.bad_name)
     ["join", ..] => fail Mistake.bad_name
     ["rejoin", code] => :rejoin(Ticket.typed(code))
-    ["start"] => :start
+    ["rejoin", ..] => fail Mistake.bad_rejoin
     ["water", geyser] => :move(:measure(parse_geyser(geyser), :water))
     ["temp" | "temperature", geyser] => :move(:measure(parse_geyser(geyser), :temperature))
     ["water" | "temp" | "temperature", ..] => fail Mistake.bad_geyser
@@ -33,13 +40,21 @@ pub fn parse(line: [u8]) -> Command fails Mistake {
       :move(:bet(parse_geyser(geyser), parse_round(round) else fail Mistake.bad_bet))
     }
     ["bet", ..] => fail Mistake.bad_bet
-    ["pass"] => :move(:pass)
-    ["board"] => :board
-    ["notes"] => :notes
-    ["help"] => :help
-    ["quit"] => :quit
+    [word] if lone_command(word) is some(command) => command
+    [word, ..] if lone_command(word) is not none => fail Mistake.not_alone(word)
     else => fail Mistake.unknown_command
   }
+}
+
+// The commands that are typed by themselves.
+table lone_command(word: Str) -> Command? {
+  "start" => :start
+  "pass"  => :move(:pass)
+  "board" => :board
+  "notes" => :notes
+  "help"  => :help
+  "quit"  => :quit
+  else    => none
 }
 
 fn parse_geyser(word: Str) -> Geyser fails Mistake {

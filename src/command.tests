@@ -44,7 +44,7 @@ test "a command that help lists is known by its first word, whatever follows" {
   _ = parse(each(line, line.upper_ascii())) catch mistake {
     expect mistake is not :unknown_command
     if usage.size == 1 {
-      expect count > 0 and mistake.advice == "Type {usage[0]} by itself."
+      expect count > 0 and mistake.advice() == "Type {usage[0]} by itself."
     }
 
     return

@@ -154,7 +154,7 @@ pub fn Park.hear(edit self, edit tx: Tx, guest: GuestId, line: [u8]) {
 
   // A line may already have been on its way when the guest was told goodbye.
   if @guests.at(guest).outbox.is_last or line.trim().is_empty() { return }
-  request = command.parse(line) catch mistake { return @refuse(edit tx, guest, mistake.advice) }
+  request = command.parse(line) catch mistake { return @refuse(edit tx, guest, mistake.advice()) }
   @obey(edit tx, guest, request) catch refusal { @refuse(edit tx, guest, refusal.advice) }
 }
 
