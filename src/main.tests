@@ -317,3 +317,22 @@ test "a command with a word too few or too many is explained, and does nothing" 
     expect say("ann", "bet a 3").starts_with("ann claims Anvil in round 3")
   })
 }
+
+test "a ticket shows the result as often as it's asked, and takes no seat" with scenarios {
+  with_server(() => {
+    ticket = way_back(start_match(trio)[1])
+    for player in trio { _ = say(player, "quit") }
+    _ = receive("phone")
+
+    result = say("phone", ticket)
+    expect result.starts_with("That match is over.\n\nRound ")
+    expect result.contains("1 ann (100)  2 bob (100)  3 cy (100)\n\n--- Final standings ---\n")
+    expect result.count(" 100 coins\n") == 3 and result.contains("--- The real plumbing ---")
+    expect result.ends_with("\nType join NAME to play again, or quit.\n")
+    expect say("phone", ticket) == result
+    expect say("phone", "board") == "Sorry. You aren't in a match.\n"
+
+    _ = say("phone", "join bob")
+    expect say("phone", ticket) == "Sorry. You've already joined.\n"
+  })
+}

@@ -133,6 +133,8 @@ fn Park.rejoin(edit self, edit tx: Tx, guest: GuestId, ticket: Ticket) {
 
   if @has_joined(guest) { fail Refusal.already_joined }
   (id, seat) = copy (@tickets.get(ticket) else fail Refusal.bad_ticket)
+  if @finished.has(id) { return @show_result(edit tx, guest, id) }
+
   if replace(edit @matches.at_to_edit(id).players[seat].guest, guest) is some(displaced) {
     @guests.at_to_edit(displaced).place = :gate
     @dismiss(edit tx, displaced, "Your seat was taken back from another connection. Goodbye.")
@@ -255,49 +257,6 @@ fn Match.prompt(self, mover: Seat, listener: Seat, now: MonotonicTime) -> Text {
   if listener != mover { return "Waiting for {@players[mover].name}." }
   seconds_left = max(@deadline - now, 0s).ms().ceil_div(1000)
   "{@board().draw()}\nYour turn ({seconds_left}s): water GEYSER, temp GEYSER, bet GEYSER ROUND or pass."
-}
-
-fn Park.close_match(edit self, edit tx: Tx, id: MatchId) {
-  proved require @matches.get(id) is some(current) and current.game.is_over()
-
-  claim plays_on(id, old self, self) and not @matches.has(id)
-
-  finished = copy @matches.at(id)
-  board = finished.board()
-  @tell_players(edit tx, id, "\n{board.draw()}")
-  @tell_players(edit tx, id, narration.standings(board.names, board.coins))
-  @tell_players(
-    edit tx,
-    id,
-    diagram.draw(finished.game.revealed_plumbing(), finished.game.player_count),
-  )
-  @tell_players(edit tx, id, "Type join NAME to play again, or quit.")
-  @forget_match(id)
-}
-
-fn Park.forget_match(edit self, id: MatchId) {
-  claim plays_on(id, old self, self) and not @matches.has(id)
-
-  players = copy @matches.at(id).players
-  for done, player in players {
-    invariant every guest: GuestId {
-      if place_of(self, guest) is some(:seated(at, seat)) {
-        place_of(old self, guest) == place_of(self, guest) and (at != id or seat >= done)
-      }
-    }
-
-    invariant every ticket: Ticket {
-      if @tickets.get(ticket) is some((at, seat)) {
-        (old self).tickets.get(ticket) == (at, seat) and (at != id or seat >= done)
-      }
-    }
-
-    @tickets.remove(player.ticket)
-    if player.guest is some(guest) { @guests.at_to_edit(guest).place = :gate }
-  }
-
-  @matches.remove(id)
-  @clocks.remove(id)
 }
 
 fn Park.tell_players(edit self, edit tx: Tx, id: MatchId, message: Str) {

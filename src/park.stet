@@ -1,5 +1,5 @@
 // The state that all connections share: who is here, and what each has yet to be told.
-part discretion, fair_play, matches
+part discretion, fair_play, matches, results
 
 import random
 import rate_limit { Window, WindowLimit }
@@ -49,6 +49,8 @@ pub type Park {
   tickets: Table<Ticket, (MatchId, Seat)> = Table(),
   // Matches in the order of their deadlines, which is the order in which their turns began.
   clocks: KeyQueue<MatchId> = KeyQueue(),
+  finished: Table<MatchId, Match> = Table(),  // The last matches to end, whose tickets still work.
+  finish_order: KeyQueue<MatchId> = KeyQueue(),
 }
   // A guest is only in a seat that's recorded as theirs, so no two are in the same one.
   claim every guest: GuestId {
@@ -59,15 +61,19 @@ pub type Park {
   // A ticket only leads to the seat that it was made for.
   claim every ticket: Ticket {
     if @tickets.get(ticket) is some((id, seat)) {
-      player_at(@matches, id, seat) is some(player) and player.ticket == ticket
+      (player_at(@matches, id, seat) else player_at(@finished, id, seat))?.ticket == ticket
     }
+  }
+  // A match only has a result once it's over.
+  claim every id: MatchId {
+    if @finished.get(id) is some(ended) { ended.game.is_over() and not @matches.has(id) }
   }
   // A new guest or match never replaces one that's here.
   claim every guest: GuestId {
     if @guests.has(guest) { guest < @next_guest }
   }
   claim every id: MatchId {
-    if @matches.has(id) { id < @next_match }
+    if @matches.has(id) or @finished.has(id) { id < @next_match }
   }
   // Nothing that a guest types or does puts off a deadline, short of ending the turn.
   claim every pub method { keeps_deadlines(old self, self) }
@@ -86,6 +92,8 @@ fn Park.visit_tables(edit self, edit visitor: Visitor) {
   @matches.visit(edit visitor)
   @tickets.visit(edit visitor)
   @clocks.visit(edit visitor)
+  @finished.visit(edit visitor)
+  @finish_order.visit(edit visitor)
 }
 
 pub fn new(turn_time: TurnTime) -> SharedState<Park> {

@@ -92,12 +92,92 @@ test "a connection that has lost its seat can't take it back as it's closed" {
   expect park.matches.at(0).game.mover() == 0
 }
 
-test "a match that everyone has left leaves nothing behind" {
+test "a match that everyone has left leaves only its result behind" {
   var tx = Tx.for_test()
   var park = park_with_match(edit tx)
   for guest in each([0, 1, 2], [2, 1, 0]) { park.depart(edit tx, guest) }
   expect park.guests.is_empty() and park.matches.is_empty()
-  expect park.tickets.is_empty() and park.clocks.is_empty()
+  expect park.clocks.is_empty() and park.finished.keys() == [0] and park.tickets.size() == 3
+}
+
+// Starts another match of three, and returns their connections.
+fn add_match(edit park: Park, edit tx: Tx) -> List<GuestId> {
+  guests = List.filled_by(3, _ => park.arrive(edit tx))
+  for guest in guests { park.hear(edit tx, guest, "join p{guest}") }
+  park.hear(edit tx, guests[0], "start")
+  guests
+}
+
+fn ticket_of(park: Park, guest: GuestId) -> Text {
+  (id, seat) = park.seat_of(guest) catch _ { panic("the guest is seated") }
+  park.matches.at(id).players[seat].ticket.expose()
+}
+
+fn quit(edit park: Park, edit tx: Tx, guest: GuestId) {
+  park.hear(edit tx, guest, "quit")
+  park.depart(edit tx, guest)
+}
+
+// What a new connection is told when it tries a ticket.
+fn try_ticket(edit park: Park, edit tx: Tx, ticket: Str) -> Text {
+  guest = park.arrive(edit tx)
+  _ = park.take_outbox(guest)
+  park.hear(edit tx, guest, "rejoin {ticket}")
+  park.take_outbox(guest).text
+}
+
+// The end of a transcript, from the blank line before its last board.
+fn closing_lines(told: Str) -> Text {
+  lines = told.lines()
+  top = lines.find_last_where(line => line.starts_with("Round ")) else panic("there's no board")
+  "{lines[top - 1..].join("\n")}\n"
+}
+
+test "a ticket shows what its players were sent, until a hundred more matches have ended" {
+  var tx = Tx.for_test()
+  var park = park_with_match(edit tx)
+  ticket = ticket_of(park, 2)
+  slow_table = add_match(edit park, edit tx)  // It's the order of ending that counts.
+  quit(edit park, edit tx, 2)
+  park.hear(edit tx, 0, "bet a 5")
+  while park.matches.get(0)?.game.mover() is some(mover) { park.hear(edit tx, mover, "pass") }
+  result = "That match is over.\n{closing_lines(park.take_outbox(0).text)}"
+  expect try_ticket(edit park, edit tx, ticket) == result
+
+  for _ in 0..99 {
+    for guest in add_match(edit park, edit tx) { quit(edit park, edit tx, guest) }
+  }
+
+  expect try_ticket(edit park, edit tx, ticket) == result
+
+  late_ticket = ticket_of(park, slow_table[0])
+  for guest in slow_table { quit(edit park, edit tx, guest) }
+  expect try_ticket(edit park, edit tx, ticket)
+    == "Sorry. That ticket isn't for any match in progress.\n"
+  expect park.finished.size() == 100 and park.tickets.size() == 300
+
+  for guest in add_match(edit park, edit tx) { quit(edit park, edit tx, guest) }
+  expect try_ticket(edit park, edit tx, late_ticket).starts_with("That match is over.")
+}
+
+test "a ticket shows no match but its own, and tells nobody else" {
+  var tx = Tx.for_test(), park = Park { turn_time: 60s }
+  tables = List.filled_by(3, _ => add_match(edit park, edit tx))
+  tickets = tables.map(guests => ticket_of(park, guests[1]))
+  for id in [2, 0] {
+    while park.matches.get(id)?.game.mover() is some(mover) {
+      park.hear(edit tx, tables[id][mover], "pass")
+    }
+  }
+
+  told = tables.map(guests => guests.map(guest => park.take_outbox(guest).text))
+  for id in [0, 2] {
+    expect try_ticket(edit park, edit tx, tickets[id])
+      == "That match is over.\n{closing_lines(told[id][0])}"
+  }
+
+  expect not park.guests.any((guest, _) => park.has_output(guest))
+  expect try_ticket(edit park, edit tx, tickets[1]).ends_with("Waiting for p3.\n")
 }
 
 fn random_move(edit rng: Rng) -> Text {
@@ -205,7 +285,9 @@ fn expect_order(park: Park) {
   }
 
   expect park.guests.count((_, guest) => guest.place is :seated(_, _)) == seated
+  seats += park.finish_order.keys().sum(id => park.finished.at(id).players.size)
   expect park.tickets.size() == seats and park.clocks.size() == park.matches.size()
+  expect park.finished.size() == park.finish_order.size()
 }
 
 // Plumbing whose eruptions depend only on `public`, and so does all that can be read of Anvil. The
@@ -233,7 +315,7 @@ fn disguised_plumbing(edit public: Rng, edit secret: Rng) -> Plumbing {
 }
 
 // All that was sent to the player in one seat, and to a bystander.
-data Report { heard: Text, overheard: Text, has_quit_last_turn: Bool }
+data Report { heard: Text, overheard: Text }
 
 // Plays a match of random commands, drops and delays. `secret_seed` decides the tickets, the hidden
 // parts of the plumbing, and what the other seats measure.
@@ -246,7 +328,7 @@ fn spy_on_match(seed: u64, secret_seed: u64, players: PlayerCount) -> Report {
     tickets = park.matches.at(0).players.map(player => copy player.ticket.expose())
     bystander = park.arrive(edit tx)
     spy = public.below(players)
-    var heard = Text(), has_quit_last_turn = false
+    var heard = Text()
     while park.matches.get(0)?.game.mover() is some(mover) {
       seat = if public.chance(0.5) { mover } else { public.below(players) }
       measurement = if seat == spy {
@@ -267,8 +349,6 @@ fn spy_on_match(seed: u64, secret_seed: u64, players: PlayerCount) -> Report {
         "quit",
       ]
       line = lines[public.below(lines.size)]
-      is_last_turn = park.matches.at(0).game.turn() == 16 * players
-      has_quit_last_turn = is_last_turn and line == "quit" and seat == spy and seat == mover
       park.hear(edit tx, clients[seat], line)
       if line != "quit" { park.hear(edit tx, bystander, line) }
 
@@ -288,7 +368,6 @@ fn spy_on_match(seed: u64, secret_seed: u64, players: PlayerCount) -> Report {
     Report {
       heard: heard.replace(tickets[spy], "TICKET"),
       overheard: park.take_outbox(bystander).text,
-      has_quit_last_turn,
     }
   }
 }
@@ -303,7 +382,5 @@ test "until the diagram, nothing that's sent depends on others' secrets" (
   (other_play, other_picture) = other.heard.cut_text("--- The real plumbing ---")
   expect play == other_play
   expect one.overheard == other.overheard
-
-  // The secrets did differ, though a spy who quits on the very last turn is too late to see that.
-  expect if one.has_quit_last_turn { picture is none } else { picture != other_picture }
+  expect picture != other_picture  // The secrets did differ.
 }

@@ -1,0 +1,58 @@
+// Ends a match, and keeps it for a while so that its tickets can show the result.
+part of park
+
+pub const max_results = 100
+
+// The last that a match's players are told.
+fn Match.closing(self) -> Text {
+  proved require @game.is_over()
+
+  board = @board()
+  standings = narration.standings(board.names, board.coins)
+  plumbing = diagram.draw(@game.revealed_plumbing(), @game.player_count)
+  "\n{board.draw()}\n{standings}\n{plumbing}\nType join NAME to play again, or quit."
+}
+
+fn Park.close_match(edit self, edit tx: Tx, id: MatchId) {
+  proved require @matches.get(id) is some(current) and current.game.is_over()
+
+  claim plays_on(id, old self, self) and not @matches.has(id)
+
+  ended = copy @matches.at(id)
+  @tell_players(edit tx, id, ended.closing())
+  for done, player in ended.players {
+    invariant every guest: GuestId {
+      if place_of(self, guest) is some(:seated(at, seat)) {
+        place_of(old self, guest) == place_of(self, guest) and (at != id or seat >= done)
+      }
+    }
+
+    if player.guest is some(guest) { @guests.at_to_edit(guest).place = :gate }
+  }
+
+  @matches.remove(id)
+  @clocks.remove(id)
+  @finished.put(id, ended)
+  @finish_order.push_back(id)
+  if @finish_order.size() > max_results { @forget_oldest_result() }
+}
+
+fn Park.forget_oldest_result(edit self) {
+  id = @finish_order.pop_front() else panic("there's a result")
+  players = copy @finished.at(id).players
+  for done, player in players {
+    invariant every ticket: Ticket {
+      if @tickets.get(ticket) is some((at, seat)) {
+        (old self).tickets.get(ticket) == (at, seat) and (at != id or seat >= done)
+      }
+    }
+
+    @tickets.remove(player.ticket)
+  }
+
+  @finished.remove(id)
+}
+
+fn Park.show_result(edit self, edit tx: Tx, guest: GuestId, id: MatchId) {
+  @tell(edit tx, guest, "That match is over.\n{@finished.at(id).closing()}")
+}
