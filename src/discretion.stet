@@ -7,7 +7,7 @@ spec fn are_twins(one: Match, other: Match) -> Bool {
     and one.deadline == other.deadline
     and one.players.size == other.players.size
     and every seat, player in one.players {
-      (player.name, player.guest) == (other.players[seat].name, other.players[seat].guest)
+      (player.name, player.presence) == (other.players[seat].name, other.players[seat].presence)
     }
 }
 

@@ -25,7 +25,7 @@ spec fn is_seat_of(guest: GuestId, game: Game, seat: Seat, park: Park) -> Bool {
 // The guest who is to move after so many turns. There's none at dusk, or if that player has left.
 spec fn guest_on_turn(current: Match, turns_done: Int) -> GuestId? {
   if turns_done >= play_rounds * current.game.player_count { return none }
-  (try current.players.get(turns_done % current.game.player_count)).guest
+  (try current.players.get(turns_done % current.game.player_count)).guest()
 }
 
 // Whether every other guest still has all the turns that they had to come, in every match.
@@ -50,10 +50,10 @@ spec fn keeps_seats(was: Park, now: Park, claimant: (GuestId, Ticket)?) -> Bool 
     every seat: Seat {
       if player_at(was.matches, id, seat) is some(earlier)
           and player_at(now.matches, id, seat) is some(later) {
-        later.guest == earlier.guest
+        later.guest() == earlier.guest()
           or (claimant is some((guest, ticket))
             and ticket == earlier.ticket
-            and later.guest == guest)
+            and later.guest() == guest)
       }
     }
   }

@@ -8,6 +8,10 @@ fn with_server(scenario: fn()) {
   scenarios.run(main, settings: ["--listen", "127.0.0.1:8090"], scenario)
 }
 
+fn with_two_second_turns(scenario: fn()) {
+  scenarios.run(main, settings: ["--listen", "127.0.0.1:8090", "--turn-time", "2s"], scenario)
+}
+
 // Sends a line, and returns all that has arrived on the connection since it was last read.
 fn say(player: Str, line: Str) -> Text {
   write_bytes(player, "{line}\n", 200ms).bytes().utf8_lossy()
@@ -144,7 +148,7 @@ test "a match goes on without those who leave, and settles their slips" with sce
   with_server(() => {
     _ = start_match(trio)
     _ = say("ann", "bet a 20")
-    close("bob")
+    _ = say("bob", "quit")
     _ = say("ann", "quit")
 
     told = say("cy", "pass\n".repeat(16))
@@ -183,8 +187,7 @@ test "the plumbing is shown at the end and not before, and bears out a reading" 
   with_server(() => {
     _ = start_match(trio)
     reading = say("ann", "water a").lines()[0].words().list().map(word => copy word)
-    close("bob")
-    close("cy")
+    for player in trio[1..] { _ = say(player, "quit") }
     expect not say("ann", "pass\n".repeat(14)).contains("The real plumbing")
 
     ending = say("ann", "pass")
@@ -200,7 +203,7 @@ test "the diagram explains a match in which others left or ran out of time" with
     close("bob")
     for round in 0..16 {
       told += say("ann", "water {Char(u8('a' + round % 5))}")
-      wait(61s)
+      wait(if round == 0 { 121s } else { 61s })  // Bob is waited for once.
     }
 
     audit.expect_honest_match(told + receive("ann"), 3)
@@ -334,5 +337,91 @@ test "a ticket shows the result as often as it's asked, and takes no seat" with 
 
     _ = say("phone", "join bob")
     expect say("phone", ticket) == "Sorry. You've already joined.\n"
+  })
+}
+
+test "a player who drops on their turn comes back to the time that's left" with scenarios {
+  with_server(() => {
+    ticket = way_back(start_match(trio)[0])
+    close("ann")
+    for player in trio[1..] { expect receive(player) == "ann's connection dropped.\n" }
+
+    wait(10s)
+    back = say("ann", ticket)
+    expect back.contains("ann is back.\nRound") and back.contains("\nYour turn (50s)")
+    for player in trio[1..] { expect receive(player) == "ann is back.\n" }
+    expect say("ann", "bet a 3").starts_with("ann claims Anvil in round 3, to win 50.\n")
+  })
+}
+
+test "each drop earns one wait" with scenarios {
+  with_two_second_turns(() => {
+    ticket = way_back(start_match(trio)[1])
+    close("bob")
+    expect receive("cy") == "bob's connection dropped.\n"
+    expect say("ann", "pass").ends_with("Waiting for bob.\n")
+    expect receive("cy").ends_with("Waiting for bob.\n")
+    wait(1.5s)
+    expect receive("cy") == ""
+    wait(200ms)
+    for player in ["ann", "cy"] {
+      expect receive(player).starts_with("bob ran out of time.\nbob passes.\n")
+    }
+
+    _ = say("cy", "pass")
+    second_round = say("ann", "pass")
+    expect second_round.contains("bob passes.") and not second_round.contains("Waiting for bob.")
+
+    expect say("bob", ticket).ends_with("Waiting for cy.\n")
+    close("bob")
+    _ = say("cy", "pass")
+    expect say("ann", "pass").ends_with("Waiting for bob.\n")
+    wait(1.6s)
+    expect receive("ann") == ""
+    wait(200ms)
+    expect receive("ann").starts_with("bob ran out of time.\nbob passes.\n")
+  })
+}
+
+test "a player who quits isn't waited for, and can still come back" with scenarios {
+  with_server(() => {
+    ticket = way_back(start_match(trio)[1])
+    reply = write_bytes("bob", "quit\n", 1s)
+    expect reply.bytes() == "Goodbye.\n" and reply.is_closed()
+    for player in ["ann", "cy"] { expect receive(player) == "bob has left.\n" }
+
+    told = say("ann", "pass")
+    expect told.contains("bob passes.\n") and told.ends_with("Waiting for cy.\n")
+    expect say("phone", ticket).contains("bob is back.")
+  })
+}
+
+test "a connection that the server ends for a long line has dropped" with scenarios {
+  with_server(() => {
+    _ = start_match(trio)
+    expect write_bytes("ann", "x".repeat(1000), 1s).is_closed()
+    expect receive("bob") == "ann's connection dropped.\n"
+  })
+}
+
+test "a match waits when everyone drops at once" with scenarios {
+  with_two_second_turns(() => {
+    ticket = way_back(start_match(trio)[2])
+    _ = simulate(only: [], () => tasks.map(trio, player => close(player)))
+    wait(2.7s)
+    back = say("cy", ticket)
+    expect back.contains("cy is back.\nRound     >1 ") and back.ends_with("Waiting for bob.\n")
+    wait(1s)
+    expect receive("cy").contains("Your turn (2s)")
+  })
+}
+
+test "a match that nobody comes back to ends after a wait for each" with scenarios {
+  with_two_second_turns(() => {
+    ticket = way_back(start_match(trio)[1])
+    for player in trio { close(player) }
+    wait(6s)
+    result = say("bob", ticket)
+    expect result.contains("That match is over.\n") and result.count(" 100 coins\n") == 3
   })
 }

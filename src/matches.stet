@@ -3,16 +3,24 @@ part of park
 
 pub type MatchId = Int
 
-// `guest` is none once the player has left. Their slips are still settled, and the secret `ticket`
-// gets them back in.
-data Player { name: Name, ticket: Ticket, guest: GuestId? }
+type Presence =
+  | here(GuestId)
+  | dropped  // Their connection was lost, and their turn still gets its clock.
+  | gone     // They quit, or their wait ran out, so their turns pass at once.
+
+// A player who's away still has their slips settled, and the secret `ticket` gets them back in.
+data Player { name: Name, ticket: Ticket, presence: Presence }
+
+fn Player.guest(self) -> GuestId? {
+  if @presence is :here(guest) { guest } else { none }
+}
 
 pub type Match { game: Game, players: List<Player>, deadline: MonotonicTime }
 
 fn Match.names(self) -> List<Name> { @players.map(player => player.name) }
 
 // Those who are connected.
-fn Match.guests(self) -> List<GuestId> { @players.filter_map(player => player.guest) }
+fn Match.guests(self) -> List<GuestId> { @players.filter_map(player => player.guest()) }
 
 fn Match.board(self) -> Board {
   Board {
@@ -39,8 +47,11 @@ fn Park.start_match(edit self, edit tx: Tx) {
 
   id = @next_match
   @next_match += 1
-  players = replace(edit @bench, [])
-    .map(waiter => Player { name: waiter.name, ticket: Ticket.random(), guest: waiter.guest })
+  players = replace(edit @bench, []).map(waiter => Player {
+    name: waiter.name,
+    ticket: Ticket.random(),
+    presence: :here(waiter.guest),
+  })
 
   @matches.put(id, Match { game, players, deadline: Clock.monotonic() + @turn_time })
   for seat in 0..player_count { @show_to_seat(edit tx, id, seat) }
@@ -53,11 +64,11 @@ fn Park.show_to_seat(edit self, edit tx: Tx, id: MatchId, seat: Seat) {
   // The only ticket that's spelled out is this seat's, and only its own guest is told.
   claim before Ticket.expose(ticket) { player_at(old @matches, id, seat)?.ticket == ticket }
   claim before Park.tell(_, _, guest, _) {
-    player_at(old @matches, id, seat) is some(player) and player.guest == guest
+    player_at(old @matches, id, seat) is some(player) and player.guest() == guest
   }
 
   player = copy @matches.at(id).players[seat]
-  guest = player.guest else panic("a new player is here")
+  guest = player.guest() else panic("a new player is here")
   @tickets.put(player.ticket, (id, seat))
   @guests.at_to_edit(guest).place = :seated(id, seat)
   @tell(edit tx, guest, "If your connection drops, come back with: rejoin {player.ticket.expose()}")
@@ -115,14 +126,22 @@ fn Park.show_notes(edit self, edit tx: Tx, guest: GuestId) {
   @tell(edit tx, guest, @matches.at(id).notes(seat))
 }
 
-fn Park.vacate(edit self, edit tx: Tx, guest: GuestId) {
+fn Park.vacate(edit self, edit tx: Tx, guest: GuestId, exit: Exit) {
   claim uses_only_turns_of(guest, old self, self) and keeps_deadlines(old self, self)
 
   :seated(id, seat) =
     replace(edit @guests.at_to_edit(guest).place, :gate) else panic("the guest is seated")
-  @matches.at_to_edit(id).players[seat].guest = none
-  @announce_to_players(edit tx, id, guest, "{@matches.at(id).players[seat].name} has left.")
-  if @matches.at(id).game.mover() == seat { @proceed(edit tx, id) }
+  edit player = @matches.at_to_edit(id).players[seat]
+  (presence, notice): (Presence, Text) = match exit {
+    :quit => (:gone, "{player.name} has left.")
+    :drop => (:dropped, "{player.name}'s connection dropped.")
+  }
+
+  player.presence = presence
+  @announce_to_players(edit tx, id, guest, notice)
+
+  // A mover who dropped keeps the deadline that they had.
+  if exit is :quit and @matches.at(id).game.mover() == seat { @proceed(edit tx, id) }
 }
 
 // The server may not have noticed that the old connection is dead, so the ticket displaces it. The
@@ -135,7 +154,8 @@ fn Park.rejoin(edit self, edit tx: Tx, guest: GuestId, ticket: Ticket) {
   (id, seat) = copy (@tickets.get(ticket) else fail Refusal.bad_ticket)
   if @finished.has(id) { return @show_result(edit tx, guest, id) }
 
-  if replace(edit @matches.at_to_edit(id).players[seat].guest, guest) is some(displaced) {
+  if replace(edit @matches.at_to_edit(id).players[seat].presence, :here(guest))
+      is :here(displaced) {
     @guests.at_to_edit(displaced).place = :gate
     @dismiss(edit tx, displaced, "Your seat was taken back from another connection. Goodbye.")
   }
@@ -147,7 +167,7 @@ fn Park.rejoin(edit self, edit tx: Tx, guest: GuestId, ticket: Ticket) {
   @tell(edit tx, guest, @matches.at(id).prompt(mover, seat, Clock.monotonic()))
 }
 
-// Plays on through dusk and the turns of those who have left, until somebody has to move.
+// Plays on through dusk and the turns of those who are gone, until somebody has to move.
 fn Park.proceed(edit self, edit tx: Tx, id: MatchId) {
   claim plays_on(id, old self, self) and uses_only_turns_of(none, old self, self)
   claim if (old @matches).get(id) is some(was) and guest_on_turn(was, was.game.turns_done) is none {
@@ -159,7 +179,7 @@ fn Park.proceed(edit self, edit tx: Tx, id: MatchId) {
 
     match @matches.at(id).game.mover() {
       none => @report_turn(edit tx, id, @matches.at_to_edit(id).game.linger())
-      some(seat) if @matches.at(id).players[seat].guest is none => @pass_for(edit tx, id, seat)
+      some(seat) if @matches.at(id).players[seat].presence is :gone => @pass_for(edit tx, id, seat)
       some(seat) => {
         @restart_clock(id)
         return @prompt(edit tx, id, seat)
@@ -206,6 +226,8 @@ pub fn Park.call_time(edit self, edit tx: Tx, id: MatchId) {
 
   mover = late.game.mover() else panic("a match only waits for a mover")
   @tell_players(edit tx, id, "{late.players[mover].name} ran out of time.")
+  edit presence = @matches.at_to_edit(id).players[mover].presence
+  if presence is :dropped { presence = :gone }
   @pass_for(edit tx, id, mover)
   @proceed(edit tx, id)
 }
@@ -226,7 +248,7 @@ fn Park.report_turn(edit self, edit tx: Tx, id: MatchId, events: [Event]) {
     narration.round_heading returned message
       or (last narration.narrate(_, _, seat) returned message
         and player_at(old @matches, id, seat) is some(player)
-        and player.guest == guest)
+        and player.guest() == guest)
   }
 
   claim only_tells(old self, self)
@@ -234,7 +256,7 @@ fn Park.report_turn(edit self, edit tx: Tx, id: MatchId, events: [Event]) {
   current = copy @matches.at(id)
   names = current.names()
   for seat, player in current.players {
-    guest = player.guest else continue
+    guest = player.guest() else continue
     for event in events { @tell(edit tx, guest, narration.narrate(event, names, seat)) }
     if current.game.is_starting_round() {
       @tell(edit tx, guest, narration.round_heading(current.game.round()))
@@ -248,7 +270,7 @@ fn Park.prompt(edit self, edit tx: Tx, id: MatchId, mover: Seat) {
 
   current = copy @matches.at(id)
   for seat, player in current.players {
-    guest = player.guest else continue
+    guest = player.guest() else continue
     @tell(edit tx, guest, current.prompt(mover, seat, Clock.monotonic()))
   }
 }

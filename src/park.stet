@@ -35,6 +35,9 @@ data Guest {
   notices: Window = Window.new(),  // When they were last told of others' comings and goings.
 }
 
+// How a guest comes to leave the bench or their seat.
+type Exit = quit | drop
+
 data Waiter { guest: GuestId, name: Name }
 
 pub type TurnTime = Duration where it >= 1s
@@ -55,7 +58,7 @@ pub type Park {
   // A guest is only in a seat that's recorded as theirs, so no two are in the same one.
   claim every guest: GuestId {
     if @guests.get(guest)?.place is some(:seated(id, seat)) {
-      player_at(@matches, id, seat) is some(player) and player.guest == guest
+      player_at(@matches, id, seat) is some(player) and player.guest() == guest
     }
   }
   // A ticket only leads to the seat that it was made for.
@@ -127,13 +130,17 @@ pub fn Park.depart(edit self, edit tx: Tx, guest: GuestId) {
   claim uses_only_turns_of(guest, old self, self)
   claim before Game.play(_, _, move) { move is :pass }
 
+  // A guest who quit or was displaced is already back at the gate, so any other has dropped.
+  @leave(edit tx, guest, :drop)
+  @guests.remove(guest)
+}
+
+fn Park.leave(edit self, edit tx: Tx, guest: GuestId, exit: Exit) {
   match @guests.at(guest).place {
     :gate => {}
     :bench => @leave_bench(edit tx, guest)
-    :seated(_, _) => @vacate(edit tx, guest)
+    :seated(_, _) => @vacate(edit tx, guest, exit)
   }
-
-  @guests.remove(guest)
 }
 
 // Carries out a line that a guest typed, or tells them why not.
@@ -176,7 +183,10 @@ fn Park.obey(edit self, edit tx: Tx, guest: GuestId, request: Command) {
     :board => @show_board(edit tx, guest)
     :notes => @show_notes(edit tx, guest)
     :help => @tell(edit tx, guest, help.text)
-    :quit => @dismiss(edit tx, guest, "Goodbye.")
+    :quit => {
+      @dismiss(edit tx, guest, "Goodbye.")
+      @leave(edit tx, guest, :quit)
+    }
   }
 }
 
@@ -194,6 +204,7 @@ fn Park.join(edit self, edit tx: Tx, guest: GuestId, name: Name) {
 fn Park.leave_bench(edit self, edit tx: Tx, guest: GuestId) {
   at = @bench.find_where(waiter => waiter.guest == guest) else panic("the guest is on the bench")
   waiter = @bench.remove(at)
+  @guests.at_to_edit(guest).place = :gate
   @announce_to_bench(edit tx, guest, "{waiter.name} leaves.")
 }
 

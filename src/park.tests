@@ -34,6 +34,9 @@ test "a guest who falls too far behind is let go" {
   outbox = park.take_outbox(1)
   expect outbox.is_last and outbox.text.ends_with("\nYou fell too far behind.\n")
   expect outbox.text.size < 65 << 10
+
+  park.depart(edit tx, 1)
+  expect park.take_outbox(0).text.ends_with("p1's connection dropped.\n")
 }
 
 test "a rival who keeps dropping and rejoining doesn't get a slow reader thrown out" {
@@ -78,6 +81,34 @@ test "a guest hears thirty comings and goings in a minute, and more after that" 
   }
 }
 
+test "drops count toward those thirty" {
+  var tx = Tx.for_test()
+  var park = park_with_match(edit tx), rival = 1
+  ticket = ticket_of(park, rival)
+  _ = tasks.sleep(61s)
+  _ = park.take_outbox(0)
+  for _ in 0..40 {
+    park.depart(edit tx, rival)
+    rival = park.arrive(edit tx)
+    park.hear(edit tx, rival, "rejoin {ticket}")
+  }
+
+  expect park.take_outbox(0).text == "p1's connection dropped.\np1 is back.\n".repeat(15)
+}
+
+test "a guest who quits the bench isn't seated while their connection closes" {
+  var tx = Tx.for_test(), park = Park { turn_time: 60s }
+  for _ in 0..4 {
+    guest = park.arrive(edit tx)
+    park.hear(edit tx, guest, "join p{guest}")
+  }
+
+  park.hear(edit tx, 0, "quit")
+  park.hear(edit tx, 1, "start")
+  park.depart(edit tx, 0)
+  expect park.matches.at(0).names() == ["p1", "p2", "p3"]
+}
+
 test "a connection that has lost its seat can't take it back as it's closed" {
   var tx = Tx.for_test()
   var park = park_with_match(edit tx)
@@ -92,10 +123,10 @@ test "a connection that has lost its seat can't take it back as it's closed" {
   expect park.matches.at(0).game.mover() == 0
 }
 
-test "a match that everyone has left leaves only its result behind" {
+test "a match that everyone has quit leaves only its result behind" {
   var tx = Tx.for_test()
   var park = park_with_match(edit tx)
-  for guest in each([0, 1, 2], [2, 1, 0]) { park.depart(edit tx, guest) }
+  for guest in each([0, 1, 2], [2, 1, 0]) { quit(edit park, edit tx, guest) }
   expect park.guests.is_empty() and park.matches.is_empty()
   expect park.clocks.is_empty() and park.finished.keys() == [0] and park.tickets.size() == 3
 }
@@ -216,6 +247,11 @@ test "the park stays in order through a long, busy day" (seed: Int) {
     ]
 
     park.hear(edit tx, clients[at], lines[rng.below(lines.size)])
+    if rng.chance(0.1) {
+      park.depart(edit tx, clients[at])
+      clients[at] = park.arrive(edit tx)
+    }
+
     _ = tasks.sleep(10s)
     while park.check_clocks() is :late(id) { park.call_time(edit tx, id) }
     replace_dismissed(edit park, edit tx, edit clients)
@@ -265,7 +301,8 @@ fn replace_dismissed(edit park: Park, edit tx: Tx, edit clients: List<GuestId>) 
   }
 }
 
-// Each guest is where their place says, and each match waits on the clock for someone who's here.
+// Each guest is where their place says, and each match waits on the clock for someone who isn't
+// gone.
 fn expect_order(park: Park) {
   expect park.bench.size < 8
   expect park.clocks.keys().map(id => park.matches.at(id).deadline).is_sorted()
@@ -275,10 +312,10 @@ fn expect_order(park: Park) {
     current = park.matches.at(id)
     expect park.clocks.has(id)
     expect 0s < current.deadline - Clock.monotonic() <= park.turn_time
-    expect current.game.mover() is some(mover) and current.players[mover].guest is not none
+    expect current.game.mover() is some(mover) and current.players[mover].presence is not :gone
     for seat, player in current.players {
       seats += 1
-      guest = player.guest else continue
+      guest = player.guest() else continue
       seated += 1
       expect park.guests.at(guest).place == :seated(id, seat)
     }
@@ -352,10 +389,10 @@ fn spy_on_match(seed: u64, secret_seed: u64, players: PlayerCount) -> Report {
       park.hear(edit tx, clients[seat], line)
       if line != "quit" { park.hear(edit tx, bystander, line) }
 
-      // A new connection follows a player who quit, or displaces one who didn't.
+      // A new connection follows a player who quit or dropped, or displaces one who didn't.
       if line == "quit" or public.chance(0.1) {
         heard += park.take_outbox(clients[spy]).text
-        if line == "quit" { park.depart(edit tx, clients[seat]) }
+        if line == "quit" or public.chance(0.5) { park.depart(edit tx, clients[seat]) }
         clients[seat] = park.arrive(edit tx)
         park.hear(edit tx, clients[seat], "rejoin {tickets[seat]}")
       }

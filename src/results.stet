@@ -27,7 +27,7 @@ fn Park.close_match(edit self, edit tx: Tx, id: MatchId) {
       }
     }
 
-    if player.guest is some(guest) { @guests.at_to_edit(guest).place = :gate }
+    if player.guest() is some(guest) { @guests.at_to_edit(guest).place = :gate }
   }
 
   @matches.remove(id)
