@@ -1,12 +1,14 @@
 // Runs the matches: it seats the bench, passes each move to the game, and tells the players.
 part of park
 
+const max_deserted = 100  // How many matches may wait with nobody connected.
+
 pub type MatchId = Int
 
 type Presence =
   | here(GuestId)
   | dropped  // Their connection was lost, and their turn still gets its clock.
-  | gone     // They quit, or their wait ran out, so their turns pass at once.
+  | gone     // They quit, or are no longer waited for, so their turns pass at once.
 
 // A player who's away still has their slips settled, and the secret `ticket` gets them back in.
 data Player { name: Name, ticket: Ticket, presence: Presence }
@@ -138,10 +140,21 @@ fn Park.vacate(edit self, edit tx: Tx, guest: GuestId, exit: Exit) {
   }
 
   player.presence = presence
+  if @matches.at(id).guests().is_empty() { @desert(id) }
   @announce_to_players(edit tx, id, guest, notice)
 
-  // A mover who dropped keeps the deadline that they had.
-  if exit is :quit and @matches.at(id).game.mover() == seat { @proceed(edit tx, id) }
+  // A mover who's still waited for keeps the deadline that they had.
+  mover = @matches.at(id).game.mover() else panic("a match only waits for a mover")
+  if @matches.at(id).players[mover].presence is :gone { @proceed(edit tx, id) }
+}
+
+// A match that has lost its last connection waits if there's room, and otherwise waits for nobody.
+fn Park.desert(edit self, id: MatchId) {
+  if @deserted.size() >= max_deserted {
+    for edit player in @matches.at_to_edit(id).players { player.presence = :gone }
+  }
+
+  @deserted.push_back(id)
 }
 
 // The server may not have noticed that the old connection is dead, so the ticket displaces it. The
@@ -161,6 +174,7 @@ fn Park.rejoin(edit self, edit tx: Tx, guest: GuestId, ticket: Ticket) {
   }
 
   @guests.at_to_edit(guest).place = :seated(id, seat)
+  @deserted.remove(id)
   @announce_to_players(edit tx, id, guest, "{@matches.at(id).players[seat].name} is back.")
   mover = @matches.at(id).game.mover() else panic("a match only waits for a mover")
   if mover != seat { @show_board(edit tx, guest) }

@@ -52,6 +52,7 @@ pub type Park {
   tickets: Table<Ticket, (MatchId, Seat)> = Table(),
   // Matches in the order of their deadlines, which is the order in which their turns began.
   clocks: KeyQueue<MatchId> = KeyQueue(),
+  deserted: KeyQueue<MatchId> = KeyQueue(),   // The matches that nobody is connected to.
   finished: Table<MatchId, Match> = Table(),  // The last matches to end, whose tickets still work.
   finish_order: KeyQueue<MatchId> = KeyQueue(),
 }
@@ -95,6 +96,7 @@ fn Park.visit_tables(edit self, edit visitor: Visitor) {
   @matches.visit(edit visitor)
   @tickets.visit(edit visitor)
   @clocks.visit(edit visitor)
+  @deserted.visit(edit visitor)
   @finished.visit(edit visitor)
   @finish_order.visit(edit visitor)
 }

@@ -128,7 +128,8 @@ test "a match that everyone has quit leaves only its result behind" {
   var park = park_with_match(edit tx)
   for guest in each([0, 1, 2], [2, 1, 0]) { quit(edit park, edit tx, guest) }
   expect park.guests.is_empty() and park.matches.is_empty()
-  expect park.clocks.is_empty() and park.finished.keys() == [0] and park.tickets.size() == 3
+  expect park.clocks.is_empty() and park.deserted.is_empty()
+  expect park.finished.keys() == [0] and park.tickets.size() == 3
 }
 
 // Starts another match of three, and returns their connections.
@@ -209,6 +210,62 @@ test "a ticket shows no match but its own, and tells nobody else" {
 
   expect not park.guests.any((guest, _) => park.has_output(guest))
   expect try_ticket(edit park, edit tx, tickets[1]).ends_with("Waiting for p3.\n")
+}
+
+// Starts matches whose players all drop, and returns a ticket for each.
+fn desert_matches(edit park: Park, edit tx: Tx, count: Size) -> List<Text> {
+  var tickets = List<Text>()
+  for _ in 0..count {
+    guests = add_match(edit park, edit tx)
+    tickets.push(ticket_of(park, guests[0]))
+    for guest in guests { park.depart(edit tx, guest) }
+  }
+
+  tickets
+}
+
+fn is_back_in_round_one(told: Str) -> Bool { told.contains(" is back.\nRound     >1 ") }
+
+test "a hundred matches wait with nobody connected, and the next plays out at once" {
+  var tx = Tx.for_test(), park = Park { turn_time: 60s }
+  tickets = desert_matches(edit park, edit tx, 101)
+  result = try_ticket(edit park, edit tx, tickets[100])
+  expect result.starts_with("That match is over.") and result.contains("The real plumbing")
+  for at in [0, 99] {
+    expect is_back_in_round_one(try_ticket(edit park, edit tx, tickets[at]))
+  }
+}
+
+test "a match makes room for another to wait when it ends, or somebody comes back" {
+  var tx = Tx.for_test(), park = Park { turn_time: 60s }
+  tickets = desert_matches(edit park, edit tx, 100)
+  if each(true, false) {
+    _ = try_ticket(edit park, edit tx, tickets[50])
+  } else {
+    for _ in 0..3 {
+      _ = tasks.sleep(60s)
+      park.call_time(edit tx, 50)
+    }
+  }
+
+  late = desert_matches(edit park, edit tx, 2)
+  expect try_ticket(edit park, edit tx, late[1]).starts_with("That match is over.")
+  expect is_back_in_round_one(try_ticket(edit park, edit tx, late[0]))
+}
+
+test "only the loss of its last connection, by a drop or a quit, ends a match at the limit" {
+  var tx = Tx.for_test(), park = Park { turn_time: 60s }
+  others = each(99, 100)
+  _ = desert_matches(edit park, edit tx, others)
+  guests = add_match(edit park, edit tx)
+  ticket = ticket_of(park, guests[0])
+  for guest in guests[..2] { park.depart(edit tx, guest) }
+  expect park.matches.at(others).game.turns_done == 0
+
+  if each(true, false) { park.hear(edit tx, guests[2], "quit") }
+  park.depart(edit tx, guests[2])
+  told = try_ticket(edit park, edit tx, ticket)
+  expect if others == 99 { is_back_in_round_one(told) } else { told.contains("match is over.") }
 }
 
 fn random_move(edit rng: Rng) -> Text {
@@ -325,6 +382,8 @@ fn expect_order(park: Park) {
   seats += park.finish_order.keys().sum(id => park.finished.at(id).players.size)
   expect park.tickets.size() == seats and park.clocks.size() == park.matches.size()
   expect park.finished.size() == park.finish_order.size()
+  expect park.deserted.keys().sorted()
+    == park.matches.keys_where((_, current) => current.guests().is_empty()).sorted()
 }
 
 // Plumbing whose eruptions depend only on `public`, and so does all that can be read of Anvil. The

@@ -32,6 +32,7 @@ fn Park.close_match(edit self, edit tx: Tx, id: MatchId) {
 
   @matches.remove(id)
   @clocks.remove(id)
+  @deserted.remove(id)
   @finished.put(id, ended)
   @finish_order.push_back(id)
   if @finish_order.size() > max_results { @forget_oldest_result() }
