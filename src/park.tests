@@ -4,8 +4,8 @@ import ./audit
 import ./basin { Chamber, Levels, Pipe, Plumbing, Spring }
 
 // Seats some guests, numbered from 0, at match 0.
-fn park_with_match(edit tx: Tx, players: PlayerCount = 3) -> Park {
-  var park = Park { turn_time: 60s }
+fn park_with_match(edit tx: Tx, players: PlayerCount = 3, turn_time: TurnTime = 60s) -> Park {
+  var park = Park { turn_time }
   for _ in 0..players {
     guest = park.arrive(edit tx)
     park.hear(edit tx, guest, "join p{guest}")
@@ -314,6 +314,80 @@ test "the park stays in order through a long, busy day" (seed: Int) {
     replace_dismissed(edit park, edit tx, edit clients)
     expect_order(park)
   }
+}
+
+// Whose turn it is and for how long, by the rules in README.md, in a match with 3-second turns.
+data Schedule { is_connected: List<Bool>, has_wait: List<Bool>, turn: Int = 0, seconds: Int = 3 }
+
+fn Schedule.is_over(self) -> Bool { @turn >= 16 * @has_wait.size }
+
+fn Schedule.mover(self) -> Int { @turn % @has_wait.size }
+
+fn Schedule.end_turn(edit self) {
+  @turn += 1
+  @seconds = 3
+  while not (@is_over() or @is_connected[@mover()] or @has_wait[@mover()]) { @turn += 1 }
+}
+
+fn Schedule.tick(edit self) {
+  @seconds -= 1
+  if @seconds > 0 { return }
+  @has_wait[@mover()] = false
+  @end_turn()
+}
+
+test "turns follow a plain schedule, however players come and go" (
+  seed: u64,
+  players: PlayerCount,
+) {
+  var rng = random.new(seed), tx = Tx.for_test()
+  var park = park_with_match(edit tx, players, turn_time: 3s)
+  var clients = List.filled_by(players, seat => seat)
+  var model = Schedule {
+    is_connected: List.filled(players, true),
+    has_wait: List.filled(players, false),
+  }
+
+  tickets = clients.map(guest => ticket_of(park, guest))
+  rejoin_chance = rng.float()
+  while not model.is_over() {
+    expect park.matches.at(0).game.turns_done == model.turn
+    expect park.matches.at(0).deadline - Clock.monotonic() == 1s * model.seconds
+
+    seat = if rng.chance(0.5) { model.mover() } else { rng.below(players) }
+    match rng.below(6) {
+      0 if rng.chance(rejoin_chance) => {
+        phone = park.arrive(edit tx)
+        park.hear(edit tx, phone, "rejoin {tickets[seat]}")
+        if model.is_connected[seat] { park.depart(edit tx, clients[seat]) }
+        clients[seat] = phone
+        model.is_connected[seat] = true
+      }
+      1 if model.is_connected[seat] => {
+        park.depart(edit tx, clients[seat])
+        model.is_connected[seat] = false
+        model.has_wait[seat] = true
+      }
+      2 if model.is_connected[seat] and rng.chance(0.3) => {
+        quit(edit park, edit tx, clients[seat])
+        model.is_connected[seat] = false
+        model.has_wait[seat] = false
+        if seat == model.mover() { model.end_turn() }
+      }
+      3 if model.is_connected[seat] => {
+        park.hear(edit tx, clients[seat], "pass")
+        if seat == model.mover() { model.end_turn() }
+      }
+      4 => {
+        _ = tasks.sleep(1s)
+        while park.check_clocks() is :late(id) { park.call_time(edit tx, id) }
+        model.tick()
+      }
+      else => {}
+    }
+  }
+
+  expect try_ticket(edit park, edit tx, tickets[0]).starts_with("That match is over.")
 }
 
 // Guest 0 types nothing for a minute, while two others repeat a short routine a thousand times.
