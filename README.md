@@ -5,7 +5,9 @@ A wagering game for three to eight players, over TCP. Five geysers share hidden 
     stet build
     tmp/main --listen 127.0.0.1:9000 --turn-time 60s
 
-Each player connects with a line-by-line client, such as `nc 127.0.0.1 9000`, and types `join NAME`. Once three have joined, any of them can type `start`, and eight start at once. Later arrivals gather for another match. Nothing is saved or encrypted.
+Each player connects with a line-by-line client, such as `nc 127.0.0.1 9000`, and types `join NAME`. Once three have joined, any of them can type `start`, and eight start at once. Later arrivals gather for another match.
+
+There's one bench, so friends who want a match to themselves run their own server. The game is for a network that its players trust, so nothing is encrypted or saved.
 
 ## How to play
 Anvil, Bellows, Cauldron, Dragon and Ember each have a chamber that fills and heats after every turn. A geyser erupts when its chamber is 100% full and at 100 C. It starts again empty at 20 C, and drains 10% to 30% from each chamber that it's piped to. A sixth chamber, the cavern, does the same but only rumbles.
@@ -26,7 +28,16 @@ A slip pays if its geyser erupts in its round: 45 coins if you claimed it one ro
     Dragon     .  .  .  .  .  .  3  .  .  .  .  .  .  .  .  .  .  .  .  .
     Pays                     45 50 54 57 59 60 61 62 63 64 65 66 67 68 69
 
-`notes` repeats your readings, `help` gives the rules, and `quit` leaves. If your connection drops, `rejoin TICKET` gets your seat back, with the ticket that you were given as the match began.
+`notes` repeats your readings, `help` gives the rules, and `quit` leaves.
+
+## If your connection drops
+`rejoin TICKET` gets your seat back, with the ticket that you were given as the match began.
+
+A drop earns one wait. If it's your turn, the clock runs on to the same deadline, and otherwise your next turn gets the usual clock. Rejoin in time, and you play that turn with the time that's left. If the time runs out, you pass, and your later turns pass at once until you rejoin. A new drop then earns a new wait. `quit` earns none, but your ticket still works.
+
+That holds even if everyone drops together, with one limit. A match that loses its last connection, while 100 others already wait with nobody connected, plays out to its end at once.
+
+Once your match is over, `rejoin TICKET` shows its closing board, standings and diagram. That works for the last 100 matches to end.
 
 ## What's proved
 These hold whatever moves are made and whatever is typed.

@@ -2,6 +2,7 @@
 import ./book { stake }
 import ./calendar { last_round, max_players, min_players, play_rounds }
 import ./game { reading_price, starting_coins }
+import ./park { max_results }
 
 pub const text: Text = """
   Five geysers, Anvil, Bellows, Cauldron, Dragon and Ember, each have a chamber
@@ -23,6 +24,11 @@ pub const text: Text = """
   And also:
     join NAME         wait on the bench for the next match
     start             begin, once {min_players} have joined ({max_players} begin at once)
-    rejoin TICKET     take your seat back, if your connection dropped
+    rejoin TICKET     take your seat back, or see the result if the match is over
     help, quit
+
+  If your connection drops, the match waits once: for the rest of your turn, or
+  else for the whole of your next. Rejoin by then and you lose nothing. After
+  that, or if you quit, your turns pass at once until you rejoin. A ticket shows
+  its match's result until {max_results} more matches have ended.
   """

@@ -178,7 +178,9 @@ test "the board is the same for everyone, and notes are each player's own" with 
 
 test "anyone can ask for help, but only a player has a board and notes" with scenarios {
   with_server(() => {
-    expect say("ann", "help").contains("You start with 100 coins")
+    rules = say("ann", "help")
+    expect rules.contains("You start with 100 coins") and rules.contains("the match waits once")
+    expect rules.contains("result until 100 more matches have ended")
     expect say("ann", each("board", "notes")) == "Sorry. You aren't in a match.\n"
   })
 }
