@@ -7,6 +7,11 @@ spec fn player_at(matches: Table<MatchId, Match>, id: MatchId, seat: Int) -> Pla
 
 spec fn place_of(park: Park, guest: GuestId) -> Place? { park.guests.get(guest)?.place }
 
+spec fn is_deserted(matches: Table<MatchId, Match>, id: MatchId) -> Bool {
+  matches.get(id) is some(current)
+    and every player in current.players { player.presence is not :here(_) }
+}
+
 // Whether the matches, the tickets and everyone's place are as they were.
 spec fn only_tells(was: Park, now: Park) -> Bool {
   identical(now.matches, was.matches)
@@ -22,35 +27,75 @@ spec fn is_seat_of(guest: GuestId, game: Game, seat: Seat, park: Park) -> Bool {
     and identical(current.game, game)
 }
 
-// The guest who is to move after so many turns. There's none at dusk, or if that player has left.
-spec fn guest_on_turn(current: Match, turns_done: Int) -> GuestId? {
-  if turns_done >= play_rounds * current.game.player_count { return none }
-  (try current.players.get(turns_done % current.game.player_count)).guest()
+// Whether the turn after so many is a player's who is here, or still waited for. None is at dusk.
+spec fn is_owed(current: Match, turns_done: Int) -> Bool {
+  turns_done < play_rounds * current.game.player_count
+    and current.players.get(turns_done % current.game.player_count) is some(player)
+    and player.presence is not :gone
 }
 
-// Whether every other guest still has all the turns that they had to come, in every match.
-spec fn uses_only_turns_of(guest: GuestId?, was: Park, now: Park) -> Bool {
+// The turns that a change may use up or give away.
+type Forfeit = no_turn | this_turn(MatchId, Seat) | own_turns(MatchId, Seat) | all_turns(MatchId)
+
+spec fn is_forfeit(forfeit: Forfeit, id: MatchId, game: Game, turn: Int) -> Bool {
+  match forfeit {
+    :no_turn => false
+    :this_turn(at, seat) =>
+      at == id and turn % game.player_count == seat and turn == game.turns_done
+    :own_turns(at, seat) => at == id and turn % game.player_count == seat
+    :all_turns(at) => at == id
+  }
+}
+
+// Whether every other turn that was owed is still to come, and still owed, in every match.
+spec fn keeps_turns(was: Park, now: Park, forfeit: Forfeit) -> Bool {
   every id: MatchId {
     if was.matches.get(id) is some(earlier) {
       every turn: Size {
         if turn >= earlier.game.turns_done
-            and guest_on_turn(earlier, turn) is some(other)
-            and other != guest {
-          now.matches.get(id) is some(later) and later.game.turns_done <= turn
+            and is_owed(earlier, turn)
+            and not is_forfeit(forfeit, id, earlier.game, turn) {
+          now.matches.get(id) is some(later)
+            and later.game.turns_done <= turn
+            and is_owed(later, turn)
         }
       }
     }
   }
 }
 
+spec fn cost_of_moving(guest: GuestId, park: Park) -> Forfeit {
+  if place_of(park, guest) is some(:seated(id, seat)) { :this_turn(id, seat) } else { :no_turn }
+}
+
+// A drop costs nothing, and a quit only the guest's own turns. The exception is a match's last
+// connection, when a hundred other matches have none.
+spec fn cost_of_leaving(guest: GuestId, exit: Exit, park: Park) -> Forfeit {
+  some(:seated(id, seat)) = place_of(park, guest) else return :no_turn
+  is_last = every other: Size {
+    other == seat or player_at(park.matches, id, other)?.presence is not some(:here(_))
+  }
+
+  if is_last and park.deserted.size() >= 100 { return :all_turns(id) }
+  if exit is :quit { :own_turns(id, seat) } else { :no_turn }
+}
+
+// Running out of time costs the mover that turn, and their later ones only if they're away.
+spec fn cost_of_lateness(id: MatchId, park: Park) -> Forfeit {
+  seat = park.matches.get(id)?.game.mover() else return :no_turn
+  is_here = player_at(park.matches, id, seat)?.presence is some(:here(_))
+  if is_here { :this_turn(id, seat) } else { :own_turns(id, seat) }
+}
+
 // Whether each seat has the guest that it had, unless the claimant has its ticket and now sits
-// there.
-spec fn keeps_seats(was: Park, now: Park, claimant: (GuestId, Ticket)?) -> Bool {
+// there, or the leaver sat there and it's now empty.
+spec fn keeps_seats(was: Park, now: Park, claimant: (GuestId, Ticket)?, leaver: GuestId?) -> Bool {
   every id: MatchId {
     every seat: Seat {
       if player_at(was.matches, id, seat) is some(earlier)
           and player_at(now.matches, id, seat) is some(later) {
         later.guest() == earlier.guest()
+          or (earlier.guest() == leaver and later.guest() is none)
           or (claimant is some((guest, ticket))
             and ticket == earlier.ticket
             and later.guest() == guest)

@@ -93,8 +93,9 @@ fn Park.make_move(edit self, edit tx: Tx, guest: GuestId, move: Move) {
     any foul: Foul { advice == foul.advice }
   }
 
-  claim uses_only_turns_of(guest, old self, self) and keeps_deadlines(old self, self)
-  claim keeps_seats(old self, self, claimant: none)
+  claim keeps_turns(old self, self, cost_of_moving(guest, old self))
+  claim keeps_seats(old self, self, claimant: none, leaver: none)
+    and keeps_deadlines(old self, self)
 
   (id, seat) = @seat_of(guest)
   events = @matches.at_to_edit(id).game.play(seat, move) catch foul {
@@ -129,7 +130,9 @@ fn Park.show_notes(edit self, edit tx: Tx, guest: GuestId) {
 }
 
 fn Park.vacate(edit self, edit tx: Tx, guest: GuestId, exit: Exit) {
-  claim uses_only_turns_of(guest, old self, self) and keeps_deadlines(old self, self)
+  claim keeps_turns(old self, self, cost_of_leaving(guest, exit, old self))
+  claim keeps_seats(old self, self, claimant: none, leaver: guest)
+    and keeps_deadlines(old self, self)
 
   :seated(id, seat) =
     replace(edit @guests.at_to_edit(guest).place, :gate) else panic("the guest is seated")
@@ -150,8 +153,11 @@ fn Park.vacate(edit self, edit tx: Tx, guest: GuestId, exit: Exit) {
 
 // A match that has lost its last connection waits if there's room, and otherwise waits for nobody.
 fn Park.desert(edit self, id: MatchId) {
+  proved require is_deserted(@matches, id)
+
   if @deserted.size() >= max_deserted {
-    for edit player in @matches.at_to_edit(id).players { player.presence = :gone }
+    edit players = @matches.at_to_edit(id).players
+    players = players.map(player => Player { ..player, presence: :gone })
   }
 
   @deserted.push_back(id)
@@ -160,8 +166,8 @@ fn Park.desert(edit self, id: MatchId) {
 // The server may not have noticed that the old connection is dead, so the ticket displaces it. The
 // clock isn't restarted, or a player could hold up the match by rejoining again and again.
 fn Park.rejoin(edit self, edit tx: Tx, guest: GuestId, ticket: Ticket) {
-  claim uses_only_turns_of(guest, old self, self) and keeps_deadlines(old self, self)
-  claim keeps_seats(old self, self, claimant: (guest, ticket))
+  claim keeps_turns(old self, self, :no_turn) and keeps_deadlines(old self, self)
+  claim keeps_seats(old self, self, claimant: (guest, ticket), leaver: none)
 
   if @has_joined(guest) { fail Refusal.already_joined }
   (id, seat) = copy (@tickets.get(ticket) else fail Refusal.bad_ticket)
@@ -183,13 +189,13 @@ fn Park.rejoin(edit self, edit tx: Tx, guest: GuestId, ticket: Ticket) {
 
 // Plays on through dusk and the turns of those who are gone, until somebody has to move.
 fn Park.proceed(edit self, edit tx: Tx, id: MatchId) {
-  claim plays_on(id, old self, self) and uses_only_turns_of(none, old self, self)
-  claim if (old @matches).get(id) is some(was) and guest_on_turn(was, was.game.turns_done) is none {
+  claim plays_on(id, old self, self) and keeps_turns(old self, self, :no_turn)
+  claim if (old @matches).get(id) is some(was) and not is_owed(was, was.game.turns_done) {
     has_moved_on(id, old self, self)
   }
 
   while not @matches.at(id).game.is_over() {
-    invariant plays_on(id, old self, self) and uses_only_turns_of(none, old self, self)
+    invariant plays_on(id, old self, self) and keeps_turns(old self, self, :no_turn)
 
     match @matches.at(id).game.mover() {
       none => @report_turn(edit tx, id, @matches.at_to_edit(id).game.linger())
@@ -227,11 +233,9 @@ pub fn Park.call_time(edit self, edit tx: Tx, id: MatchId) {
     any Clock.monotonic() returned now { has_moved_on(id, old self, self) == (now >= was.deadline) }
   }
 
-  // That costs only the mover their turn, and nobody a coin.
-  claim if (old @matches).get(id) is some(was) {
-    uses_only_turns_of(guest_on_turn(was, was.game.turns_done), old self, self)
-  }
-
+  // Until then it costs nobody a turn. After that it only costs the mover, and never a coin.
+  claim has_moved_on(id, old self, self) or keeps_turns(old self, self, :no_turn)
+  claim keeps_turns(old self, self, cost_of_lateness(id, old self))
   claim before Game.play(_, _, move) { move is :pass }
 
   // The player may have moved since the clocks were checked, and even ended the match.

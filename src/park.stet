@@ -72,6 +72,10 @@ pub type Park {
   claim every id: MatchId {
     if @finished.get(id) is some(ended) { ended.game.is_over() and not @matches.has(id) }
   }
+  // Only matches that wait with nobody connected count toward the limit on those.
+  claim every id: MatchId {
+    if @deserted.has(id) { is_deserted(@matches, id) }
+  }
   // A new guest or match never replaces one that's here.
   claim every guest: GuestId {
     if @guests.has(guest) { guest < @next_guest }
@@ -129,7 +133,7 @@ pub fn Park.arrive(edit self, edit tx: Tx) -> GuestId {
 }
 
 pub fn Park.depart(edit self, edit tx: Tx, guest: GuestId) {
-  claim uses_only_turns_of(guest, old self, self)
+  claim keeps_turns(old self, self, cost_of_leaving(guest, :drop, old self))
   claim before Game.play(_, _, move) { move is :pass }
 
   // A guest who quit or was displaced is already back at the gate, so any other has dropped.
@@ -147,7 +151,14 @@ fn Park.leave(edit self, edit tx: Tx, guest: GuestId, exit: Exit) {
 
 // Carries out a line that a guest typed, or tells them why not.
 pub fn Park.hear(edit self, edit tx: Tx, guest: GuestId, line: [u8]) {
-  claim uses_only_turns_of(guest, old self, self)
+  // Only a move or a quit costs anyone a turn.
+  claim if command.parse(line) returns :move(_) {
+    keeps_turns(old self, self, cost_of_moving(guest, old self))
+  } else if command.parse(line) returns :quit {
+    keeps_turns(old self, self, cost_of_leaving(guest, :quit, old self))
+  } else {
+    keeps_turns(old self, self, :no_turn)
+  }
 
   // Coins are only spent on the move that was typed, and for the seat of the guest who typed it.
   claim before Game.play(game, seat, move) {
@@ -157,11 +168,13 @@ pub fn Park.hear(edit self, edit tx: Tx, guest: GuestId, line: [u8]) {
         and typed == move)
   }
 
-  // A seat only changes hands to a guest who typed its ticket.
+  // A seat only changes hands to a guest who typed its ticket, and only empties if its guest quits.
   claim if command.parse(line) returns :rejoin(ticket) {
-    keeps_seats(old self, self, claimant: (guest, ticket))
+    keeps_seats(old self, self, claimant: (guest, ticket), leaver: none)
+  } else if command.parse(line) returns :quit {
+    keeps_seats(old self, self, claimant: none, leaver: guest)
   } else {
-    keeps_seats(old self, self, claimant: none)
+    keeps_seats(old self, self, claimant: none, leaver: none)
   }
 
   // A guest whose connection is ending can't take a seat, or change anything else.
