@@ -17,6 +17,11 @@ claim never uses game.Game.readings_of except [park.Park.show_notes]
 // Likewise for a ticket.
 claim never uses Ticket.expose except [park.Park.show_to_seat]
 
+// And for the plumbing.
+claim never uses game.Game.revealed_plumbing except [park.Match.closing]
+claim never uses park.Match.closing except [park.Park.close_match, park.Park.show_result]
+claim never uses park.Park.show_result except [park.Park.rejoin]
+
 // Hosts matches of Betting on the Geysers.
 data Options is cli.Cli {
   listen: net.Address,        // where players connect

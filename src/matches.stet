@@ -169,6 +169,11 @@ fn Park.rejoin(edit self, edit tx: Tx, guest: GuestId, ticket: Ticket) {
   claim keeps_turns(old self, self, :no_turn) and keeps_deadlines(old self, self)
   claim keeps_seats(old self, self, claimant: (guest, ticket), leaver: none)
 
+  // A result is only shown for a ticket of that match, and to the guest who typed it.
+  claim before Park.show_result(_, _, listener, id) {
+    listener == guest and any seat: Seat { player_at(old @finished, id, seat)?.ticket == ticket }
+  }
+
   if @has_joined(guest) { fail Refusal.already_joined }
   (id, seat) = copy (@tickets.get(ticket) else fail Refusal.bad_ticket)
   if @finished.has(id) { return @show_result(edit tx, guest, id) }
@@ -236,6 +241,12 @@ pub fn Park.call_time(edit self, edit tx: Tx, id: MatchId) {
   // Until then it costs nobody a turn. After that it only costs the mover, and never a coin.
   claim has_moved_on(id, old self, self) or keeps_turns(old self, self, :no_turn)
   claim keeps_turns(old self, self, cost_of_lateness(id, old self))
+
+  // A mover who has run out of time isn't waited for again while they're away.
+  claim if has_moved_on(id, old self, self) and (old @matches).get(id)?.game.mover() is some(seat) {
+    player_at(@matches, id, seat)?.presence is not some(:dropped)
+  }
+
   claim before Game.play(_, _, move) { move is :pass }
 
   // The player may have moved since the clocks were checked, and even ended the match.

@@ -18,6 +18,14 @@ fn Park.close_match(edit self, edit tx: Tx, id: MatchId) {
 
   claim plays_on(id, old self, self) and not @matches.has(id)
 
+  // The result that's kept is this match's, and no other changes.
+  claim every other: MatchId {
+    if @finished.get(other) is some(kept) {
+      source = if other == id { old @matches } else { old @finished }
+      identical(source.get(other), kept)
+    }
+  }
+
   ended = copy @matches.at(id)
   @tell_players(edit tx, id, ended.closing())
   for done, player in ended.players {
@@ -55,5 +63,15 @@ fn Park.forget_oldest_result(edit self) {
 }
 
 fn Park.show_result(edit self, edit tx: Tx, guest: GuestId, id: MatchId) {
+  // Only this guest is told, and only of this match.
+  claim before Match.closing(ended) { identical((old @finished).get(id), ended) }
+  claim before Park.tell(_, _, listener, message) {
+    listener == guest
+      and last Match.closing returned closing
+      and message == "That match is over.\n{closing}"
+  }
+
+  claim only_tells(old self, self)
+
   @tell(edit tx, guest, "That match is over.\n{@finished.at(id).closing()}")
 }
