@@ -62,22 +62,25 @@ These hold whatever moves are made and whatever is typed.
 - Take two matches that agree on all that's public, but differ in their levels, rates, pipes and what was measured. They refuse a move alike. If the same chambers blow, a turn has the same events in both, apart from its reading, and they still agree afterward.
 - With the same players and clock, they have the same board and prompts, whatever their tickets. A seat's notes come only from its own readings.
 - A reading is only put into words in the report of a turn and in notes, and a player is only sent those of their own seat. The line that others are told is the same whatever was measured.
-- A ticket is only spelled out to the player in its seat. A match gives out its plumbing only once it's over.
+- A ticket is only spelled out to the player in its seat. A match gives out its plumbing only once it's over, and only in its closing lines.
+- A result that's shown for a ticket is that of the ticket's own match, and goes only to whoever typed it. That the last 100 are kept and shown, and who is sent the closing lines as a match ends, are only tested.
 - These proofs are about each kind of message. That no secret shows in any other line, or in which messages are sent and in what order, is only tested. Nothing checks how long a reply takes.
 
 **Seats and the clock**
 - A connection speaks only as itself, and a seat has one connection at most. Once a match has begun, a command only gives a seat to someone who typed its ticket. Nothing that's typed on a connection has any effect once the server has decided to close it.
 - A command can only bet or measure as it was read, for the seat of whoever typed it. That a line is read as it was meant is only tested.
-- Neither a command nor leaving uses up a turn of another player who's connected. That nobody can get another player disconnected, as by flooding them with notices, is only tested.
+- A player who's connected, or has dropped and is still waited for, only loses a turn by moving, quitting or running out of time. The one exception is a match that loses its last connection while 100 others have none. That such a match does play out, and that a player who has quit isn't waited for, are only tested. So is that nobody can get another player disconnected, as by flooding them with notices.
+- Running out of time costs a connected player just that turn. One who has dropped is then no longer waited for.
 - Once a line has been read as a move, it ends the turn exactly if the rules allow it. That other valid commands are carried out is only tested.
-- A deadline stays as it is until its turn ends. When time is called, the match moves on exactly if the deadline has come, and of the connected players only the mover loses a turn. That a deadline is one turn's time away, and that time is called then, are only tested.
+- A deadline stays as it is until its turn ends, however often anyone drops and rejoins. When time is called, the match moves on exactly if the deadline has come, and nobody but the mover loses a turn that they were owed. That a deadline is one turn's time away, and that time is called then, are only tested.
 
 ## What's only tested
 - Whole matches, against a plain model.
+- Whose turn it is and how long they have, against a plain schedule, as players drop, quit and rejoin.
 - That random plumbing is connected and lively, and that measuring beats guessing.
 - Reading commands, the wording, the drawing of the board, and the standings.
 - The closing diagram. A test reads it as a player would, runs that plumbing, and expects each eruption, level and tide mark that the player heard.
-- All that one player and a bystander are sent before the diagram, including refusals and rejoins. It has to be the same in two matches whose tickets, hidden plumbing and other players' readings differ.
-- Players who act at once, and 200 real connections.
+- All that one player and a bystander are sent before the diagram, including refusals, drops and rejoins. It has to be the same in two matches whose tickets, hidden plumbing and other players' readings differ.
+- Players who act at once, 200 real connections, and both limits of 100 on the built server.
 
 Indexes and number ranges are checked at run time, and the proofs are about the changes that pass those checks. A failed check drops the change that it was in.
