@@ -14,14 +14,22 @@ None.
 8. Unless I've quit, or my match loses its last connection while 100 others wait with nobody connected, I never lose a turn before a turn's time has run out on me.
 9. Dropping and rejoining, however often, never makes a turn last longer than the turn time.
 10. A ticket shows only its own match's plumbing, and only once that match is over.
+11. Nothing that another player is sent shows where my probes are or what they found.
+12. My outlook depends only on my own notes and on what everyone has seen, and asking for it changes nothing.
+13. Every probe report is true, and for a geyser that I've probed, the outlook's water and heat are the real ones.
 
 ## Other rules
-- One player moves in each turn, and may pass. The others learn only that a reading was taken.
+- One player moves in each turn, and may pass. The others learn only that a reading was taken, or a probe lowered.
 - There's one bench. Friends who want a match to themselves run their own server.
 - The game is for a network that its players trust, so nothing is encrypted or saved.
 - In a turn, every chamber fills and heats first, then those that are ready blow, and then their neighbors are drained. So two that are ready together both blow.
 - A reading shows the level before that turn's advance.
 - A tide mark names the last of the geyser's neighbors to blow, and gives their pipe's full drain, even if there was less water to lose. Of two that blew in the same turn, it names the one that's lower on the board.
+- A probe works from its own turn's advance to the end of the match, at dusk too, and while its owner is away. Its report gives the pipe's full drain, even if there was less to lose, both blew together, or its owner knew it already.
+- Reports follow a turn's eruptions and settlements, in board order by probed geyser and then by neighbor.
+- A probe is refused first for being out of turn, then for a geyser that the player has already probed, then for being their fourth, and last for too few coins.
+- An outlook's levels are those before the current turn's advance. Each starts from the latest reading of that geyser and gauge. A known pipe drains both ways, and counts even for a drain that came before the player learned of it.
+- An outlook's due rounds run from the current turn's advance to the end of round 20.
 - Plumbing is drawn again until every chamber blows at least twice, and the pipes change the rounds of at least four.
 - Seats go in the order of joining. A name only has to differ from the others on the bench.
 - A refused command costs no coins and no turn, but the clock keeps running.
