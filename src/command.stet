@@ -35,7 +35,8 @@ pub fn parse(line: [u8]) -> Command fails Mistake {
     ["rejoin", ..] => fail Mistake.bad_rejoin
     ["water", geyser] => :move(:measure(parse_geyser(geyser), :water))
     ["temp" | "temperature", geyser] => :move(:measure(parse_geyser(geyser), :temperature))
-    ["water" | "temp" | "temperature", ..] => fail Mistake.bad_geyser
+    ["probe", geyser] => :move(:probe(parse_geyser(geyser)))
+    ["water" | "temp" | "temperature" | "probe", ..] => fail Mistake.bad_geyser
     ["bet", geyser, round] => {
       :move(:bet(parse_geyser(geyser), parse_round(round) else fail Mistake.bad_bet))
     }

@@ -15,8 +15,9 @@ test "a name is one short, plain word" {
 test "a geyser goes by its name or first letter, and the cavern is out of reach" {
   expect parse(each("water c", "Water Cauldron")) == :move(:measure(:cauldron, :water))
   expect parse(each("temp e", "temperature ember")) == :move(:measure(:ember, :temperature))
+  expect parse(each("probe d", "PROBE dragon")) == :move(:probe(:dragon))
   expect parse(
-    each("water", "water cavern", "temp f", "temp a b", "bet cavern 3")
+    each("water", "water cavern", "probe", "probe cavern", "temp f", "temp a b", "bet cavern 3")
   ) fails :bad_geyser
 }
 
@@ -35,7 +36,7 @@ fn listed_commands() -> List<List<Text>> {
     .map(usage => usage.words().map(word => copy word))
 }
 
-expect listed_commands().size == 11
+expect listed_commands().size == 12
 
 test "a command that help lists is known by its first word, whatever follows" {
   usage = each(listed_commands())

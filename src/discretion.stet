@@ -1,7 +1,7 @@
 // Proves that boards, prompts and notes give away no secret. Nothing calls this code.
 part of park
 
-// Whether two matches differ only in their tickets, their readings and what's underground.
+// Whether two matches differ only in their tickets, their notes and what's underground.
 spec fn are_twins(one: Match, other: Match) -> Bool {
   look_alike(one.game, other.game)
     and one.deadline == other.deadline
@@ -37,5 +37,5 @@ pub fn notes_keep_secrets(one: Match, other: Match, seat: Seat) -> Bool {
 
   claim result
 
-  one.game.readings_of(seat) != other.game.readings_of(seat) or one.notes(seat) == other.notes(seat)
+  one.game.notes_of(seat) != other.game.notes_of(seat) or one.notes(seat) == other.notes(seat)
 }

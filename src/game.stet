@@ -1,5 +1,5 @@
 // The rules of one match. It knows seats, but not names, connections or the clock.
-part forecast, secrecy
+part forecast, probes, secrecy
 
 import ./basin { Basin, Chamber, Geyser, Level, Pipe, Plumbing, Rate }
 import ./book {
@@ -11,7 +11,7 @@ pub const starting_coins = 100
 pub const reading_price = 1
 
 pub type Gauge = water | temperature
-pub type Move = measure(Geyser, Gauge) | bet(Geyser, Round) | pass
+pub type Move = measure(Geyser, Gauge) | probe(Geyser) | bet(Geyser, Round) | pass
 
 // What a gauge showed at the start of a turn, before the chambers advanced.
 pub data Reading {
@@ -27,13 +27,25 @@ pub data Reading {
 // A clue to the plumbing: the last of a chamber's neighbors to blow, and what their pipe drains.
 pub data TideMark { neighbor: Chamber, drain: Level }
 
-pub type Event = measured(Reading) | claimed(Bet) | passed(Seat) | blew(Eruption) | settled(Slip)
+// Something that one seat has learned in private.
+pub type Note = reading(Reading) | probe(Probe)
 
-pub table Foul  | advice: Str {
-  not_your_turn | "It isn't your turn."
-  too_poor      | "You don't have enough coins for that."
-  round_begun   | "You can only bet on a round that hasn't begun."
-  slip_taken    | "That slip already has an owner."
+pub fn Note.owner(self) -> Seat {
+  match self {
+    :reading(reading) => reading.owner
+    :probe(probe) => probe.owner()
+  }
+}
+
+pub type Event = noted(Note) | claimed(Bet) | passed(Seat) | blew(Eruption) | settled(Slip)
+
+pub table Foul   | advice: Str {
+  not_your_turn  | "It isn't your turn."
+  too_poor       | "You don't have enough coins for that."
+  round_begun    | "You can only bet on a round that hasn't begun."
+  slip_taken     | "That slip already has an owner."
+  already_probed | "You already have a probe there."
+  no_probes_left | "You've used your three probes."
 }
 
 pub type Game {
@@ -42,7 +54,7 @@ pub type Game {
   basin: Basin,  // Private, so that no message can be made from a hidden level or pipe.
   pub readonly eruptions: List<Eruption> = [],
   pub readonly book: Book = Book.new(),
-  readings: List<Reading> = [],
+  notes: List<Note> = [],  // Every seat's, in the order that they arose.
 }
   claim @turns_done <= last_round * @player_count
   claim every method { @player_count == old @player_count }
@@ -70,7 +82,7 @@ pub type Game {
   }
   // It's in order, and has none twice.
   claim is_in_order(@eruptions)
-  claim every seat: Seat { purse(seat, @readings, @book.slips) >= 0 }
+  claim every seat: Seat { purse(seat, @notes, @book.slips) >= 0 }
 
 spec fn basin_after(plumbing: Plumbing, turns: Int) -> Basin {
   claim result.plumbing == plumbing
@@ -86,10 +98,15 @@ spec fn is_in_order(eruptions: [Eruption]) -> Bool {
   }
 }
 
-spec fn purse(seat: Seat, readings: [Reading], slips: [Slip]) -> Int {
+spec fn purse(seat: Seat, notes: [Note], slips: [Slip]) -> Int {
   starting_coins
-    - reading_price * readings.count(reading => reading.owner == seat)
+    - reading_price * reading_count(seat, notes)
+    - probe_price * probe_count(seat, notes)
     + slips.sum(slip => if slip.bet.owner == seat { promised_payout(slip) - stake } else { 0 })
+}
+
+spec fn reading_count(seat: Seat, notes: [Note]) -> Int {
+  notes.count(note => note is :reading(reading) and reading.owner == seat)
 }
 
 pub fn Game.new(take plumbing: Plumbing, player_count: PlayerCount) -> Game {
@@ -122,27 +139,33 @@ pub fn Game.round(self) -> Round { round_of(@turn(), @player_count) }
 
 // A purse isn't stored, but worked out from the records, so nothing can be paid or charged twice.
 pub fn Game.coins(self, seat: Seat) -> Int {
-  claim result == purse(seat, @readings, @book.slips)
+  claim result == purse(seat, @notes, @book.slips)
 
   starting_coins
-    - reading_price * @readings.count(reading => reading.owner == seat)
+    - reading_price * @notes.count(note => note is :reading(reading) and reading.owner == seat)
+    - probe_price * @probes_used(seat)
     + @book.slips.sum(slip => if slip.bet.owner == seat { slip.winnings() - stake } else { 0 })
 }
 
-pub fn Game.readings_of(self, seat: Seat) -> List<Reading> {
-  claim every reading: Reading {
-    result.has(reading) == (@readings.has(reading) and reading.owner == seat)
+pub fn Game.notes_of(self, seat: Seat) -> List<Note> {
+  claim every note: Note {
+    result.has(note) == (@notes.has(note) and note.owner() == seat)
   }
 
-  @readings.filter(reading => reading.owner == seat)
+  @notes.filter(note => note.owner() == seat)
 }
 
 pub spec fn is_allowed(game: Game, seat: Seat, move: Move) -> Bool {
-  coins = purse(seat, game.readings, game.book.slips)
+  coins = purse(seat, game.notes, game.book.slips)
   game.turns_done < play_rounds * game.player_count
     and seat == game.turns_done % game.player_count
     and match move {
       :measure(_, _) => coins >= reading_price
+      :probe(geyser) => {
+        coins >= probe_price
+          and probe_count(seat, game.notes) < 3
+          and not has_probed(seat, geyser, game.notes)
+      }
       :bet(geyser, round) => {
         coins >= stake
           and game.turns_done < (round - 1) * game.player_count
@@ -226,25 +249,36 @@ pub fn Game.play(edit self, seat: Seat, move: Move) -> List<Event> fails Foul {
 
   // A reading goes to the player who paid for it, and is true.
   claim if succeeds and move is :measure(geyser, gauge) {
-    result[0] is :measured(reading)
-      and @readings == old @readings + [reading]
+    result[0] is :noted(:reading(reading))
+      and @notes == old @notes + [Note.reading(reading)]
       and (reading.owner, reading.geyser, reading.gauge) == (seat, geyser, gauge)
       and is_true(reading, old self)
   }
 
+  // So do both of a probe's.
+  claim if succeeds and move is :probe(geyser) {
+    result[0] is :noted(:probe(probe))
+      and @notes == old @notes + [Note.probe(probe)]
+      and (probe.water.gauge, probe.temperature.gauge) == (Gauge.water, Gauge.temperature)
+      and every reading in [probe.water, probe.temperature] {
+        (reading.owner, reading.geyser) == (seat, geyser) and is_true(reading, old self)
+      }
+  }
+
   claim if move is not :bet(_, _) { @book.slips.size == (old self).book.slips.size }
-  claim if move is not :measure(_, _) { @readings == old @readings }
+  claim if move is :bet(_, _) | :pass { @notes == old @notes }
 
   // A move never costs anybody else a coin.
   claim every other: Seat {
     if other != seat {
-      purse(other, @readings, @book.slips) >= purse(other, old @readings, (old self).book.slips)
+      purse(other, @notes, @book.slips) >= purse(other, old @notes, (old self).book.slips)
     }
   }
 
   if @mover() != seat { fail Foul.not_your_turn }
   deed: Event = match move {
-    :measure(geyser, gauge) => :measured(@measure(seat, geyser, gauge))
+    :measure(geyser, gauge) => :noted(:reading(@measure(seat, geyser, gauge)))
+    :probe(geyser) => :noted(:probe(@lower_probe(seat, geyser)))
     :bet(geyser, round) => :claimed(@claim_slip(seat, geyser, round))
     :pass => :passed(seat)
   }
@@ -265,13 +299,19 @@ pub fn Game.linger(edit self) -> List<Event> {
   claim is_news(result, old self, self)
 
   // Dusk adds no slip or reading.
-  claim @book.slips.size == (old self).book.slips.size and @readings == old @readings
+  claim @book.slips.size == (old self).book.slips.size and @notes == old @notes
 
   @advance()
 }
 
 fn Game.measure(edit self, owner: Seat, geyser: Geyser, gauge: Gauge) -> Reading fails Foul {
   if @coins(owner) < reading_price { fail Foul.too_poor }
+  reading = @read_gauge(owner, geyser, gauge)
+  @notes.push(:reading(reading))
+  reading
+}
+
+fn Game.read_gauge(self, owner: Seat, geyser: Geyser, gauge: Gauge) -> Reading {
   levels = @basin.levels[Int(geyser)]
   spring = @basin.plumbing.springs[Int(geyser)]
   (level, rate) = match gauge {
@@ -280,9 +320,7 @@ fn Game.measure(edit self, owner: Seat, geyser: Geyser, gauge: Gauge) -> Reading
   }
 
   tide_mark = if gauge is :water { @tide_mark(geyser) } else { none }
-  reading = Reading { owner, turn: @turn(), geyser, gauge, level, rate, tide_mark }
-  @readings.push(reading)
-  reading
+  Reading { owner, turn: @turn(), geyser, gauge, level, rate, tide_mark }
 }
 
 fn Game.tide_mark(self, geyser: Geyser) -> TideMark? {

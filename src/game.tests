@@ -20,15 +20,16 @@ test "seats move in order for sixteen rounds, and dusk lasts four more" {
 test "a reading costs a coin, and shows the level before the chambers advance" {
   var game = quiet_game()
   expect game.play(0, :measure(:anvil, :water))[0]
-    is :measured(Reading { level: 100, rate: 200, .. })
+    is :noted(:reading(Reading { level: 100, rate: 200, .. }))
   expect game.play(1, :measure(:anvil, :temperature))[0]
-    is :measured(Reading { level: 700, rate: 400, .. })
+    is :noted(:reading(Reading { level: 700, rate: 400, .. }))
   expect [game.coins(0), game.coins(1), game.coins(2)] == [99, 99, 100]
 }
 
 fn tide_mark_read(take game: Game, geyser: Geyser, gauge: Gauge) -> TideMark? {
   seat = game.mover() else panic("it isn't dusk")
-  :measured(reading) = game.play(seat, :measure(geyser, gauge))[0] else panic("it's a reading")
+  :noted(:reading(reading)) =
+    game.play(seat, :measure(geyser, gauge))[0] else panic("it's a reading")
   reading.tide_mark
 }
 
@@ -178,7 +179,7 @@ fn bot_move(edit rng: Rng, game: Game, seat: Seat, style: Style) -> Move {
 }
 
 fn surveyed_bet(game: Game, seat: Seat) -> Move? {
-  reading = try game.readings.last_where(each => each.owner == seat)
+  some(:reading(reading)) = game.notes.last_where(each => each.owner() == seat) else return none
   full_turn = try Turn.of(reading.turn + (1000 - reading.level) / reading.rate)
   round = try Round.of(round_of(full_turn, game.player_count))
   if round <= game.round() or game.book.find(reading.geyser, round) is not none { return none }

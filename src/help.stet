@@ -1,7 +1,7 @@
 // The rules, as a player is told them.
 import ./book { stake }
 import ./calendar { last_round, max_players, min_players, play_rounds }
-import ./game { reading_price, starting_coins }
+import ./game { max_probes, probe_price, reading_price, starting_coins }
 import ./park { max_results }
 
 pub const text: Text = """
@@ -16,6 +16,7 @@ pub const text: Text = """
   On your turn (a geyser's first letter will do):
     water GEYSER      read its water in private, and perhaps find a pipe, for {reading_price} coin
     temp GEYSER       read its temperature in private, for {reading_price} coin
+    probe GEYSER      read both, and leave one of your {max_probes} probes there, for {probe_price} coins
     bet GEYSER ROUND  claim the only slip on that eruption, for {stake} coins
     pass              do nothing
   At any time in a match:

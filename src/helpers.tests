@@ -1,4 +1,5 @@
 // Matches with known plumbing, for the tests of several modules.
+import arrays
 import ./basin { Levels, Pipe, Plumbing, Spring }
 import ./game { Event, Game }
 
@@ -20,4 +21,28 @@ pub fn skip_turns(edit game: Game, count: Int) -> List<Event> {
   }
 
   events.filter(event => event is not :passed(_))
+}
+
+// For three players, with six pipes. Anvil and the cavern blow together in turn 4.
+pub fn lively_game() -> Game {
+  springs = arrays.map(
+    [(80, 80), (60, 50), (70, 50), (60, 60), (60, 80), (80, 80)],
+    ((inflow, heating)) => Spring { inflow, heating },
+  )
+
+  start = arrays.map(
+    [(700, 800), (100, 300), (200, 200), (300, 500), (0, 400), (700, 700)],
+    ((water, heat)) => Levels { water, heat },
+  )
+
+  pipes: List<Pipe> = [
+    Pipe { left: :anvil, right: :dragon, drain: 150 },
+    Pipe { left: :anvil, right: :ember, drain: 300 },
+    Pipe { left: :bellows, right: :cauldron, drain: 200 },
+    Pipe { left: :bellows, right: :ember, drain: 100 },
+    Pipe { left: :cauldron, right: :dragon, drain: 250 },
+    Pipe { left: :dragon, right: :cavern, drain: 100 },
+  ]
+
+  Game.new(Plumbing { springs, start, pipes }, 3)
 }

@@ -12,7 +12,7 @@ import ./timekeeper
 
 // A reading is only put into words by the functions whose claims say who is sent it.
 claim never uses narration.describe_reading except [park.Park.report_turn, park.Park.show_notes]
-claim never uses game.Game.readings_of except [park.Park.show_notes]
+claim never uses game.Game.notes_of except [park.Park.show_notes]
 
 // Likewise for a ticket.
 claim never uses Ticket.expose except [park.Park.show_to_seat]

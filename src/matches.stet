@@ -35,7 +35,7 @@ fn Match.board(self) -> Board {
 }
 
 fn Match.notes(self, seat: Seat) -> Text {
-  notes = @game.readings_of(seat).map(each => narration.describe_reading(each, @game.player_count))
+  notes = @game.notes_of(seat).map(note => narration.describe_note(note, @game.player_count))
   if notes.is_empty() { "You have no readings." } else { notes.join("\n") }
 }
 
@@ -307,7 +307,7 @@ fn Park.prompt(edit self, edit tx: Tx, id: MatchId, mover: Seat) {
 fn Match.prompt(self, mover: Seat, listener: Seat, now: MonotonicTime) -> Text {
   if listener != mover { return "Waiting for {@players[mover].name}." }
   seconds_left = max(@deadline - now, 0s).ms().ceil_div(1000)
-  "{@board().draw()}\nYour turn ({seconds_left}s): water GEYSER, temp GEYSER, bet GEYSER ROUND or pass."
+  "{@board().draw()}\nYour turn ({seconds_left}s): water, temp or probe GEYSER, bet GEYSER ROUND, or pass."
 }
 
 fn Park.tell_players(edit self, edit tx: Tx, id: MatchId, message: Str) {

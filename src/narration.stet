@@ -3,13 +3,14 @@ import ./basin { boiling, full }
 import ./book { Bet, Eruption, Slip }
 import ./calendar { PlayerCount, Round, Seat, Turn, last_round, play_rounds, round_of }
 import ./command { Name }
-import ./game { Event, Reading, TideMark, projected_level }
+import ./game { Event, Note, Probe, Reading, TideMark, projected_level }
 
 // `names` has a name for each seat.
 pub fn narrate(event: Event, names: [Name], listener: Seat) -> Text {
   match event {
-    :measured(reading) if reading.owner == listener => describe_reading(reading, names.size)
-    :measured(reading) => "{names[reading.owner]} takes a private reading."
+    :noted(note) if note.owner() == listener => describe_note(note, names.size)
+    :noted(:reading(reading)) => "{names[reading.owner]} takes a private reading."
+    :noted(:probe(probe)) => "{names[probe.owner()]} lowers a probe."
     :claimed(bet) => "{names[bet.owner]} claims {slip_title(bet)}, to win {bet.prize()}."
     :passed(seat) => "{names[seat]} passes."
     :blew(eruption) => describe_eruption(eruption)
@@ -21,7 +22,16 @@ pub fn narrate(event: Event, names: [Name], listener: Seat) -> Text {
 pub proof fn readings_are_private(one: Reading, other: Reading, names: [Name], listener: Seat) {
   require one.owner == other.owner, one.owner < names.size, listener != one.owner
 
-  claim narrate(:measured(one), names, listener) == narrate(:measured(other), names, listener)
+  claim narrate(:noted(:reading(one)), names, listener)
+    == narrate(:noted(:reading(other)), names, listener)
+}
+
+// Likewise wherever a probe was lowered.
+pub proof fn probes_are_private(one: Probe, other: Probe, names: [Name], listener: Seat) {
+  require one.owner() == other.owner(), one.owner() < names.size, listener != one.owner()
+
+  claim narrate(:noted(:probe(one)), names, listener)
+    == narrate(:noted(:probe(other)), names, listener)
 }
 
 pub fn round_heading(round: Int) -> Text {
@@ -41,6 +51,14 @@ pub fn standings(names: [Name], coins: [Int]) -> Text {
   verb = if winners.size == 1 { "wins" } else { "share" }
   lines.push("{winners.join(" and ")} {verb} the match.")
   lines.join("\n")
+}
+
+pub fn describe_note(note: Note, player_count: PlayerCount) -> Text {
+  match note {
+    :reading(reading) => describe_reading(reading, player_count)
+    :probe(probe) =>
+      [probe.water, probe.temperature].map(each => describe_reading(each, player_count)).join("\n")
+  }
 }
 
 pub fn describe_reading(reading: Reading, player_count: PlayerCount) -> Text {

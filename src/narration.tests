@@ -7,10 +7,10 @@ const water = Reading { owner: 0, turn: 4, geyser: :dragon, gauge: :water, level
 const on_ember = Bet { owner: 1, geyser: :ember, round: 5, claimed_in: 2 }
 
 test "a reading is told in full to its owner, and nobody else" {
-  expect narrate(:measured(water), names, 0)
+  expect narrate(:noted(:reading(water)), names, 0)
     == "Reading in round 2: Dragon is 62.5% full, and gains 22.5% a round.\n"
       + "  Unless it's drained, it's full in round 3, on turn 2 of 3."
-  expect narrate(:measured(water), names, each(1, 2)) == "ann takes a private reading."
+  expect narrate(:noted(:reading(water)), names, each(1, 2)) == "ann takes a private reading."
 }
 
 expect describe_reading(
@@ -44,7 +44,7 @@ test "a forecast names the turn of the eruption" (
   start = [Levels { water: level, heat: level }; 6]
   var game = Game.new(Plumbing { springs: [spring; 6], start, pipes: [] }, players)
   _ = skip_turns(edit game, skipped)
-  :measured(reading) =
+  :noted(:reading(reading)) =
     game.play(skipped % players, :measure(geyser, gauge))[0] else panic("it's a reading")
   _ = skip_turns(edit game, 20 * players - game.turns_done)
 

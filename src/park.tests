@@ -2,6 +2,7 @@ import clock { FakeRandom }
 import random { Rng }
 import ./audit
 import ./basin { Chamber, Levels, Pipe, Plumbing, Spring }
+import ./helpers { lively_game }
 
 // Seats some guests, numbered from 0, at match 0.
 fn park_with_match(edit tx: Tx, players: PlayerCount = 3, turn_time: TurnTime = 60s) -> Park {
@@ -13,6 +14,46 @@ fn park_with_match(edit tx: Tx, players: PlayerCount = 3, turn_time: TurnTime = 
 
   if players < max_players { park.hear(edit tx, 0, "start") }
   park
+}
+
+// A match on the plumbing of `lively_game`. Ann, Bob and Cat are guests 0, 1 and 2.
+pub type Trio { park: Park, tx: Tx }
+
+pub fn Trio.new() -> Trio {
+  var tx = Tx.for_test(), park = Park { turn_time: 60s }
+  for name in ["ann", "bob", "cat"] { park.hear(edit tx, park.arrive(edit tx), "join {name}") }
+  park.hear(edit tx, 0, "start")
+  park.matches.at_to_edit(0).game = lively_game()
+  for guest in 0..3 { _ = park.take_outbox(guest) }
+  Trio { park, tx }
+}
+
+pub fn Trio.say(edit self, guest: GuestId, line: Str) { @park.hear(edit @tx, guest, line) }
+
+// The lines that a guest has been sent since they last looked.
+pub fn Trio.heard(edit self, guest: GuestId) -> List<Text> {
+  @park.take_outbox(guest).text.lines().map(line => copy line)
+}
+
+// The lines that a guest is sent as a result of this one.
+pub fn Trio.ask(edit self, guest: GuestId, line: Str) -> List<Text> {
+  _ = @heard(guest)
+  @say(guest, line)
+  @heard(guest)
+}
+
+// Everyone passes until a round begins, or the match ends.
+pub fn Trio.pass_until(edit self, round: Int) {
+  while @park.matches.has(0) and @park.matches.at(0).game.round() < round {
+    @say(@park.matches.at(0).game.mover() else panic("it isn't dusk"), "pass")
+  }
+}
+
+// Returns the new connection.
+pub fn Trio.rejoin(edit self, seat: Seat) -> GuestId {
+  guest = @park.arrive(edit @tx)
+  @say(guest, "rejoin {@park.matches.at(0).players[seat].ticket.expose()}")
+  guest
 }
 
 test "a move made just as time is called counts, and doesn't cost the next player their turn" {

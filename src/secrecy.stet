@@ -1,17 +1,17 @@
-// Proves that a turn gives away nothing but its eruptions, and a reading to its buyer. Each
+// Proves that a turn gives away nothing but its eruptions, and a note to its owner. Each
 // function plays a turn in two matches that differ only in their secrets. Nothing calls them.
 part of game
 
 // Whether two matches agree on all that's public. Their levels, rates and pipes may differ, and so
-// may where each reading was taken, of what, and what it said.
+// may where each reading was taken or probe lowered, and all that it found.
 pub spec fn look_alike(one: Game, other: Game) -> Bool {
   one.player_count == other.player_count
     and one.turns_done == other.turns_done
     and one.eruptions == other.eruptions
     and one.book.slips == other.book.slips
     and every seat: Seat {
-      one.readings.count(reading => reading.owner == seat)
-        == other.readings.count(reading => reading.owner == seat)
+      reading_count(seat, one.notes) == reading_count(seat, other.notes)
+        and probe_count(seat, one.notes) == probe_count(seat, other.notes)
     }
 }
 
@@ -21,14 +21,15 @@ fn Game.answer(edit self, seat: Seat, move: Move) -> Answer {
   :accepted(@play(seat, move) catch foul { return :refused(foul) })
 }
 
-// Whether two answers are the same, apart from a reading that this seat bought.
+// Whether two answers are the same, apart from a reading or a probe that this seat bought.
 spec fn sound_alike(one: Answer, other: Answer, seat: Seat) -> Bool {
   if one == other { return true }
   :accepted(events) = one else return false
   :accepted(other_events) = other else return false
-  events.first() is some(:measured(reading))
-    and other_events.first() is some(:measured(other_reading))
-    and (reading.owner, other_reading.owner) == (seat, seat)
+  events.first() is some(:noted(note))
+    and other_events.first() is some(:noted(other_note))
+    and (note, other_note) is (:reading(_), :reading(_)) | (:probe(_), :probe(_))
+    and (note.owner(), other_note.owner()) == (seat, seat)
     and events[1..] == other_events[1..]
 }
 
@@ -40,7 +41,13 @@ pub fn move_keeps_secrets(
   other_move: Move,
 ) -> ProofOnly<Bool> fails nothing {
   proved require look_alike(one, other)
-  proved require move == other_move or (move is :measure(_, _) and other_move is :measure(_, _))
+  proved require move == other_move
+    or (move, other_move) is (:measure(_, _), :measure(_, _)) | (:probe(_), :probe(_))
+
+  // A refusal may remind the mover of where their own probe is.
+  proved require if move is :probe(geyser) and other_move is :probe(other_geyser) {
+    has_probed(seat, geyser, one.notes) == has_probed(seat, other_geyser, other.notes)
+  }
 
   claim result
 
