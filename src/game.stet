@@ -28,12 +28,13 @@ pub data Reading {
 pub data TideMark { neighbor: Chamber, drain: Level }
 
 // Something that one seat has learned in private.
-pub type Note = reading(Reading) | probe(Probe)
+pub type Note = reading(Reading) | probe(Probe) | report(Report)
 
 pub fn Note.owner(self) -> Seat {
   match self {
     :reading(reading) => reading.owner
     :probe(probe) => probe.owner()
+    :report(report) => report.owner
   }
 }
 
@@ -220,13 +221,21 @@ spec fn has_ends(pipe: Pipe, one: Chamber, other: Chamber) -> Bool {
   (pipe.left, pipe.right) == (one, other) or (pipe.right, pipe.left) == (one, other)
 }
 
-// Whether these events are all that was added to the record: the eruptions, and then the
-// settlements.
-spec fn is_news(events: [Event], was: Game, now: Game) -> Bool {
+// Whether these events are all that was added to the record, apart from any note that was bought:
+// the eruptions, the settlements, and then the probes' reports.
+spec fn is_news(events: [Event], was: Game, now: Game, bought: [Note]) -> Bool {
+  earlier_notes = was.notes + bought
   was.eruptions.is_prefix_of(now.eruptions)
+    and earlier_notes.is_prefix_of(now.notes)
+    and now.notes[earlier_notes.size..].all(note => note is :report(_))
     and events
       == now.eruptions[was.eruptions.size..].map(eruption => Event.blew(eruption))
         + newly_settled(was.book.slips, now.book.slips).map(slip => Event.settled(slip))
+        + now.notes[earlier_notes.size..].map(note => Event.noted(note))
+}
+
+spec fn notes_in(event: Event) -> [Note] {
+  if event is :noted(note) { [note] } else { [] }
 }
 
 // Makes a seat's move, and advances the chambers.
@@ -236,7 +245,10 @@ pub fn Game.play(edit self, seat: Seat, move: Move) -> List<Event> fails Foul {
   claim if succeeds { @turns_done == old @turns_done + 1 }
 
   // The first event is the move, and the rest are just what came of this turn.
-  claim if succeeds { result.size > 0 and is_news(result[1..], old self, self) }
+  claim if succeeds {
+    result.size > 0 and is_news(result[1..], old self, self, bought: notes_in(result[0]))
+  }
+
   claim if succeeds and move is :pass { result[0] == :passed(seat) }
 
   // A slip goes to the player who asked for it, at the odds of this round, and is still open.
@@ -250,7 +262,6 @@ pub fn Game.play(edit self, seat: Seat, move: Move) -> List<Event> fails Foul {
   // A reading goes to the player who paid for it, and is true.
   claim if succeeds and move is :measure(geyser, gauge) {
     result[0] is :noted(:reading(reading))
-      and @notes == old @notes + [Note.reading(reading)]
       and (reading.owner, reading.geyser, reading.gauge) == (seat, geyser, gauge)
       and is_true(reading, old self)
   }
@@ -258,7 +269,6 @@ pub fn Game.play(edit self, seat: Seat, move: Move) -> List<Event> fails Foul {
   // So do both of a probe's.
   claim if succeeds and move is :probe(geyser) {
     result[0] is :noted(:probe(probe))
-      and @notes == old @notes + [Note.probe(probe)]
       and (probe.water.gauge, probe.temperature.gauge) == (Gauge.water, Gauge.temperature)
       and every reading in [probe.water, probe.temperature] {
         (reading.owner, reading.geyser) == (seat, geyser) and is_true(reading, old self)
@@ -266,7 +276,6 @@ pub fn Game.play(edit self, seat: Seat, move: Move) -> List<Event> fails Foul {
   }
 
   claim if move is not :bet(_, _) { @book.slips.size == (old self).book.slips.size }
-  claim if move is :bet(_, _) | :pass { @notes == old @notes }
 
   // A move never costs anybody else a coin.
   claim every other: Seat {
@@ -296,10 +305,10 @@ pub fn Game.linger(edit self) -> List<Event> {
   require @mover() is none, not @is_over()
 
   claim @turns_done == old @turns_done + 1
-  claim is_news(result, old self, self)
 
-  // Dusk adds no slip or reading.
-  claim @book.slips.size == (old self).book.slips.size and @notes == old @notes
+  // Dusk adds no slip, reading or probe.
+  claim is_news(result, old self, self, bought: [])
+  claim @book.slips.size == (old self).book.slips.size
 
   @advance()
 }
@@ -344,7 +353,7 @@ fn Game.claim_slip(edit self, owner: Seat, geyser: Geyser, round: Round) -> Bet 
 }
 
 fn Game.advance(edit self) -> List<Event> {
-  claim is_news(result, old self, self)
+  claim is_news(result, old self, self, bought: [])
 
   turn = @turn()
   round = @round()
@@ -355,5 +364,9 @@ fn Game.advance(edit self) -> List<Event> {
     .map(chamber => Eruption { chamber, round, turn })
   @eruptions.extend(blows)
   settled = @book.settle(@eruptions, @turns_done / @player_count)
-  blows.map(eruption => Event.blew(eruption)) + settled.map(slip => Event.settled(slip))
+  reports = new_reports(@notes, @basin).map(report => Note.report(report))
+  @notes.extend(reports)
+  blows.map(eruption => Event.blew(eruption))
+    + settled.map(slip => Event.settled(slip))
+    + reports.map(note => Event.noted(note))
 }

@@ -10,8 +10,9 @@ import ./talk
 import ./ticket { Ticket }
 import ./timekeeper
 
-// A reading is only put into words by the functions whose claims say who is sent it.
+// A note is only put into words by the functions whose claims say who is sent it.
 claim never uses narration.describe_reading except [park.Park.report_turn, park.Park.show_notes]
+claim never uses narration.describe_note except [park.Park.report_turn, park.Park.show_notes]
 claim never uses game.Game.notes_of except [park.Park.show_notes]
 
 // Likewise for a ticket.

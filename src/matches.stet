@@ -275,7 +275,8 @@ fn Park.report_turn(edit self, edit tx: Tx, id: MatchId, events: [Event]) {
   // Apart from headings, a guest is only sent what was narrated for their own seat.
   claim before Park.tell(_, _, guest, message) {
     narration.round_heading returned message
-      or (last narration.narrate(_, _, seat) returned message
+      or (last narration.narrate(_, _, seat) returned some(narrated)
+        and narrated == message
         and player_at(old @matches, id, seat) is some(player)
         and player.guest() == guest)
   }
@@ -286,7 +287,10 @@ fn Park.report_turn(edit self, edit tx: Tx, id: MatchId, events: [Event]) {
   names = current.names()
   for seat, player in current.players {
     guest = player.guest() else continue
-    for event in events { @tell(edit tx, guest, narration.narrate(event, names, seat)) }
+    for event in events {
+      if narration.narrate(event, names, seat) is some(message) { @tell(edit tx, guest, message) }
+    }
+
     if current.game.is_starting_round() {
       @tell(edit tx, guest, narration.round_heading(current.game.round()))
     }

@@ -1,16 +1,20 @@
 // Puts what happens in a match into words, for one listener at a time.
-import ./basin { boiling, full }
+import ./basin { Chamber, Level, boiling, full }
 import ./book { Bet, Eruption, Slip }
 import ./calendar { PlayerCount, Round, Seat, Turn, last_round, play_rounds, round_of }
 import ./command { Name }
 import ./game { Event, Note, Probe, Reading, TideMark, projected_level }
 
-// `names` has a name for each seat.
-pub fn narrate(event: Event, names: [Name], listener: Seat) -> Text {
+// `names` has a name for each seat. Returns none if the listener isn't told of the event at all.
+pub fn narrate(event: Event, names: [Name], listener: Seat) -> Text? {
+  // Only the reports of another's probes go unmentioned, and they always do.
+  claim (result is none) == (event is :noted(:report(report)) and report.owner != listener)
+
   match event {
     :noted(note) if note.owner() == listener => describe_note(note, names.size)
     :noted(:reading(reading)) => "{names[reading.owner]} takes a private reading."
     :noted(:probe(probe)) => "{names[probe.owner()]} lowers a probe."
+    :noted(:report(_)) => none
     :claimed(bet) => "{names[bet.owner]} claims {slip_title(bet)}, to win {bet.prize()}."
     :passed(seat) => "{names[seat]} passes."
     :blew(eruption) => describe_eruption(eruption)
@@ -58,6 +62,8 @@ pub fn describe_note(note: Note, player_count: PlayerCount) -> Text {
     :reading(reading) => describe_reading(reading, player_count)
     :probe(probe) =>
       [probe.water, probe.temperature].map(each => describe_reading(each, player_count)).join("\n")
+    :report(report) =>
+      "Your probe shows that {report.geyser.title} {describe_drain(report.neighbor, report.drain)}."
   }
 }
 
@@ -75,13 +81,15 @@ pub fn describe_reading(reading: Reading, player_count: PlayerCount) -> Text {
     }
   }
 
-  clue = reading.tide_mark.map(mark => "\n  {describe_tide_mark(mark)}") else ""
+  clue = reading.tide_mark.map(
+    mark => "\n  A tide mark shows that it {describe_drain(mark.neighbor, mark.drain)}."
+  ) else ""
   "Reading in round {round_of(reading.turn, player_count)}: {reading.geyser.title} {facts}{clue}"
 }
 
-fn describe_tide_mark(mark: TideMark) -> Text {
-  neighbor = if mark.neighbor is :cavern { "the cavern" } else { mark.neighbor.title }
-  "A tide mark shows that it loses {tenths(mark.drain)}% when {neighbor} blows."
+fn describe_drain(neighbor: Chamber, drain: Level) -> Text {
+  title = if neighbor is :cavern { "the cavern" } else { neighbor.title }
+  "loses {tenths(drain)}% when {title} blows"
 }
 
 // Whether a turn is the first to end with the reading's level at its target.

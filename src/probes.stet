@@ -1,4 +1,4 @@
-// A probe reads both of a geyser's gauges, and then stays there for the rest of the match.
+// A probe reads both of a geyser's gauges, and then stays there to feel its neighbors blow.
 part of game
 
 pub const probe_price = 5
@@ -10,6 +10,9 @@ pub data Probe { water: Reading, temperature: Reading }
 pub fn Probe.owner(self) -> Seat { @water.owner }
 
 pub fn Probe.geyser(self) -> Geyser { @water.geyser }
+
+// What a probe found when it first felt a neighbor blow.
+pub data Report { owner: Seat, geyser: Geyser, neighbor: Chamber, drain: Level }
 
 spec fn has_probed(seat: Seat, geyser: Geyser, notes: [Note]) -> Bool {
   any note in notes {
@@ -41,4 +44,24 @@ fn Game.lower_probe(edit self, owner: Seat, geyser: Geyser) -> Probe fails Foul 
 
   @notes.push(:probe(probe))
   probe
+}
+
+// What the probes felt in the latest turn and never had before, by geyser and then by neighbor.
+fn new_reports(notes: [Note], now: Basin) -> List<Report> {
+  var reports = List<Report>()
+  for note in notes {
+    :probe(probe) = note else continue
+    for neighbor in Chamber.all {
+      report = probe.feel(neighbor, now) else continue
+      if not notes.has(:report(report)) { reports.push(report) }
+    }
+  }
+
+  reports.sorted_by(report => Int(report.geyser))
+}
+
+fn Probe.feel(self, neighbor: Chamber, now: Basin) -> Report? {
+  if not now.has_blown(neighbor) { return none }
+  pipe = try now.plumbing.pipes.first_where(each => each.joins(@geyser(), neighbor))
+  Report { owner: @owner(), geyser: @geyser(), neighbor, drain: pipe.drain }
 }

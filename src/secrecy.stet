@@ -21,16 +21,27 @@ fn Game.answer(edit self, seat: Seat, move: Move) -> Answer {
   :accepted(@play(seat, move) catch foul { return :refused(foul) })
 }
 
-// Whether two answers are the same, apart from a reading or a probe that this seat bought.
+// Whether two answers are the same, apart from a reading or a probe that this seat bought, and
+// anyone's reports.
 spec fn sound_alike(one: Answer, other: Answer, seat: Seat) -> Bool {
   if one == other { return true }
   :accepted(events) = one else return false
   :accepted(other_events) = other else return false
-  events.first() is some(:noted(note))
-    and other_events.first() is some(:noted(other_note))
+  events.first() is some(deed)
+    and other_events.first() is some(other_deed)
+    and (deed == other_deed or are_like_purchases(deed, other_deed, seat))
+    and without_reports(events[1..]) == without_reports(other_events[1..])
+}
+
+spec fn are_like_purchases(one: Event, other: Event, seat: Seat) -> Bool {
+  one is :noted(note)
+    and other is :noted(other_note)
     and (note, other_note) is (:reading(_), :reading(_)) | (:probe(_), :probe(_))
     and (note.owner(), other_note.owner()) == (seat, seat)
-    and events[1..] == other_events[1..]
+}
+
+spec fn without_reports(events: [Event]) -> [Event] {
+  events.filter(event => event is not :noted(:report(_)))
 }
 
 pub fn move_keeps_secrets(
@@ -70,5 +81,5 @@ pub fn dusk_keeps_secrets(edit one: Game, edit other: Game) -> ProofOnly<Bool> f
   events = one.linger()
   other_events = other.linger()
   if one.basin.blown != other.basin.blown { return proof_only(true) }
-  proof_only(events == other_events and look_alike(one, other))
+  proof_only(without_reports(events) == without_reports(other_events) and look_alike(one, other))
 }
