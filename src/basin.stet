@@ -13,6 +13,7 @@ pub table Chamber | title: Str {
 
 pub const chamber_count = 6
 pub type Geyser = Chamber where it != :cavern
+pub const geysers: [Geyser; 5] = [:anvil, :bellows, :cauldron, :dragon, :ember]
 
 // Water is in tenths of a percent of the chamber, and heat is in tenths of a degree Celsius.
 pub type Level = Int where 0 <= it <= 1000

@@ -21,6 +21,7 @@ const every_fourth = Spring { inflow: 250, heating: 800 }
 const every_fifth = Spring { inflow: 200, heating: 800 }
 
 expect Chamber.all.size == chamber_count
+expect Chamber.all.filter_map(chamber => Geyser.of(chamber)) == geysers
 
 test "a geyser waits for whichever comes last, water or heat" {
   plumbing = two_geysers(every_fourth, Spring { inflow: 1000, heating: 160 })

@@ -1,5 +1,5 @@
 // What a player can type.
-import ./basin { Chamber, Geyser }
+import ./basin { Geyser, geysers }
 import ./calendar { Round, last_round }
 import ./game { Move }
 import ./ticket { Ticket }
@@ -9,7 +9,16 @@ pub type Name = Text where 1 <= it.size <= 12 and it.bytes.all(is_name_byte)
 
 fn is_name_byte(byte: u8) -> Bool { byte is 'a'..='z' | '0'..='9' | '_' }
 
-pub type Command = join(Name) | rejoin(Ticket) | start | move(Move) | board | notes | help | quit
+pub type Command =
+  | join(Name)
+  | rejoin(Ticket)
+  | start
+  | move(Move)
+  | board
+  | notes
+  | outlook
+  | help
+  | quit
 
 pub type Mistake = unknown_command | bad_name | bad_rejoin | bad_geyser | bad_bet | not_alone(Text)
 
@@ -49,17 +58,17 @@ pub fn parse(line: [u8]) -> Command fails Mistake {
 
 // The commands that are typed by themselves.
 table lone_command(word: Str) -> Command? {
-  "start" => :start
-  "pass"  => :move(:pass)
-  "board" => :board
-  "notes" => :notes
-  "help"  => :help
-  "quit"  => :quit
-  else    => none
+  "start"   => :start
+  "pass"    => :move(:pass)
+  "board"   => :board
+  "notes"   => :notes
+  "outlook" => :outlook
+  "help"    => :help
+  "quit"    => :quit
+  else      => none
 }
 
 fn parse_geyser(word: Str) -> Geyser fails Mistake {
-  geysers = Chamber.all.filter_map(chamber => Geyser.of(chamber))
   geysers.first_where(geyser => word == geyser.name or word == geyser.name.first_bytes(1))
     else fail Mistake.bad_geyser
 }

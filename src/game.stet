@@ -6,6 +6,7 @@ import ./book {
   Bet, Book, Eruption, Slip, fair_outcome, keeps_slips, newly_settled, promised_payout, stake,
 }
 import ./calendar { PlayerCount, Round, Seat, Turn, last_round, play_rounds, round_of }
+import ./outlook { Knowledge }
 
 pub const starting_coins = 100
 pub const reading_price = 1
@@ -36,6 +37,25 @@ pub fn Note.owner(self) -> Seat {
     :probe(probe) => probe.owner()
     :report(report) => report.owner
   }
+}
+
+pub fn Note.reading_of(self, gauge: Gauge) -> Reading? {
+  match self {
+    :reading(reading) if reading.gauge == gauge => reading
+    :probe(probe) => if gauge is :water { probe.water } else { probe.temperature }
+    :reading(_) | :report(_) => none
+  }
+}
+
+// The pipe that a report or a tide mark gives.
+pub fn Note.named_pipe(self) -> Pipe? {
+  if self is :report(report) {
+    return Pipe { left: report.geyser, right: report.neighbor, drain: report.drain }
+  }
+
+  reading = try @reading_of(:water)
+  mark = try reading.tide_mark
+  Pipe { left: reading.geyser, right: mark.neighbor, drain: mark.drain }
 }
 
 pub type Event = noted(Note) | claimed(Bet) | passed(Seat) | blew(Eruption) | settled(Slip)
@@ -154,6 +174,15 @@ pub fn Game.notes_of(self, seat: Seat) -> List<Note> {
   }
 
   @notes.filter(note => note.owner() == seat)
+}
+
+pub fn Game.knowledge_of(self, seat: Seat) -> Knowledge {
+  Knowledge {
+    notes: @notes_of(seat),
+    eruptions: @eruptions,
+    turns_done: @turns_done,
+    player_count: @player_count,
+  }
 }
 
 pub spec fn is_allowed(game: Game, seat: Seat, move: Move) -> Bool {

@@ -70,10 +70,14 @@ fn is_lively(plumbing: Plumbing, player_count: PlayerCount) -> Bool {
     and Chamber.all.count(chamber => piped[Int(chamber)] != plugged[Int(chamber)]) >= min_delayed
 }
 
-// For each chamber, the rounds in which it will blow.
-fn forecast(plumbing: Plumbing, player_count: PlayerCount) -> List<List<Int>> {
+// For each chamber, the rounds in which it will blow, if the plumbing starts after so many turns.
+pub fn forecast(
+  plumbing: Plumbing,
+  player_count: PlayerCount,
+  turns_done: Size = 0,
+) -> List<List<Int>> {
   var trial = Basin.new(plumbing), rounds = List.filled(basin.chamber_count, List<Int>())
-  for turn in 1..=last_round * player_count {
+  for turn in turns_done + 1..=last_round * player_count {
     trial = trial.next()
     for at, has_blown in trial.blown {
       if has_blown { rounds[at].push(round_of(turn, player_count)) }

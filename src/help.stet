@@ -21,7 +21,8 @@ pub const text: Text = """
     pass              do nothing
   At any time in a match:
     board             show eruptions (^), slips (by player number), prizes and coins
-    notes             show your readings
+    notes             show your readings and your probes' reports
+    outlook           show what your notes add up to, and when each geyser is due
   And also:
     join NAME         wait on the bench for the next match
     start             begin, once {min_players} have joined ({max_players} begin at once)

@@ -3,6 +3,11 @@ import arrays
 import ./basin { Levels, Pipe, Plumbing, Spring }
 import ./game { Event, Game }
 
+// The seats of a match of three.
+pub const ann = 0
+pub const bob = 1
+pub const cat = 2
+
 // For three players. Anvil erupts in turns 5, 10 and so on, which are in rounds 2 and 4. It's piped
 // to Bellows, and no other chamber ever blows.
 pub fn quiet_game() -> Game {

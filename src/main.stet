@@ -13,7 +13,7 @@ import ./timekeeper
 // A note is only put into words by the functions whose claims say who is sent it.
 claim never uses narration.describe_reading except [park.Park.report_turn, park.Park.show_notes]
 claim never uses narration.describe_note except [park.Park.report_turn, park.Park.show_notes]
-claim never uses game.Game.notes_of except [park.Park.show_notes]
+claim never uses game.Game.notes_of except [park.Park.show_notes, park.Park.show_outlook]
 
 // Likewise for a ticket.
 claim never uses Ticket.expose except [park.Park.show_to_seat]

@@ -176,12 +176,27 @@ test "the board is the same for everyone, and notes are each player's own" with 
   })
 }
 
-test "anyone can ask for help, but only a player has a board and notes" with scenarios {
+test "anyone can ask for help, but only a player has a board, notes and an outlook" with scenarios {
   with_server(() => {
     rules = say("ann", "help")
     expect rules.contains("You start with 100 coins") and rules.contains("the match waits once")
     expect rules.contains("result until 100 more matches have ended")
-    expect say("ann", each("board", "notes")) == "Sorry. You aren't in a match.\n"
+    expect say("ann", each("board", "notes", "outlook")) == "Sorry. You aren't in a match.\n"
+  })
+}
+
+test "a probe or an outlook is refused like the commands beside it" with scenarios {
+  with_server(() => {
+    _ = start_match(trio)
+    for place in ["", "cavern"] {
+      refusal = say("ann", "probe {place}")
+      expect refusal.starts_with("Sorry. Name one geyser")
+        and refusal == say("ann", "water {place}")
+    }
+
+    expect say("ann", "outlook d") == "Sorry. Type outlook by itself.\n"
+    _ = join("dee")
+    expect say("dee", "outlook") == "Sorry. You aren't in a match.\n"
   })
 }
 

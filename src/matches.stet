@@ -39,6 +39,13 @@ fn Match.notes(self, seat: Seat) -> Text {
   if notes.is_empty() { "You have no readings." } else { notes.join("\n") }
 }
 
+fn Match.outlook(self, seat: Seat) -> Text {
+  @game.knowledge_of(seat)
+    .outlook()
+    .map(prospect => narration.describe_prospect(prospect))
+    .join("\n")
+}
+
 // Seats everyone on the bench, in the order that they joined.
 fn Park.start_match(edit self, edit tx: Tx) {
   claim keeps_matches(old self, self)
@@ -127,6 +134,11 @@ fn Park.show_notes(edit self, edit tx: Tx, guest: GuestId) {
 
   (id, seat) = @seat_of(guest)
   @tell(edit tx, guest, @matches.at(id).notes(seat))
+}
+
+fn Park.show_outlook(edit self, edit tx: Tx, guest: GuestId) {
+  (id, seat) = @seat_of(guest)
+  @tell(edit tx, guest, @matches.at(id).outlook(seat))
 }
 
 fn Park.vacate(edit self, edit tx: Tx, guest: GuestId, exit: Exit) {

@@ -4,6 +4,7 @@ import ./book { Bet, Eruption, Slip }
 import ./calendar { PlayerCount, Round, Seat, Turn, last_round, play_rounds, round_of }
 import ./command { Name }
 import ./game { Event, Note, Probe, Reading, TideMark, projected_level }
+import ./outlook { Prospect }
 
 // `names` has a name for each seat. Returns none if the listener isn't told of the event at all.
 pub fn narrate(event: Event, names: [Name], listener: Seat) -> Text? {
@@ -119,6 +120,21 @@ fn when_reached(reading: Reading, target: Int, player_count: PlayerCount) -> Tex
   round = round_of(turn, player_count)
   if round > last_round { return "only after the match" }
   "in round {round}, on turn {(turn - 1) % player_count + 1} of {player_count}"
+}
+
+pub fn describe_prospect(prospect: Prospect) -> Text {
+  title = prospect.geyser.title
+  if prospect.water is none and prospect.heat is none { return "{title}: no readings." }
+
+  water = prospect.water.map(level => "{tenths(level)}% full") else "water unknown"
+  heat = prospect.heat.map(level => "{tenths(level)} C") else "heat unknown"
+  due = match prospect.due {
+    [] => "Not due again"
+    [round] => "Due in round {round}"
+    else => "Due in rounds {prospect.due.map(round => "{round}").join(", ")}"
+  }
+
+  "{title}: {water}, {heat}. {due}."
 }
 
 fn describe_eruption(eruption: Eruption) -> Text {

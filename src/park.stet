@@ -13,6 +13,7 @@ import ./game { Event, Foul, Game, Move, is_allowed, look_alike }
 import ./geology
 import ./help
 import ./narration
+import ./outlook { Knowledge }
 import ./ticket { Ticket }
 
 const max_outbox_size = 64 << 10  // A client that falls further behind than this is disconnected.
@@ -197,6 +198,7 @@ fn Park.obey(edit self, edit tx: Tx, guest: GuestId, request: Command) {
     :move(move) => @make_move(edit tx, guest, move)
     :board => @show_board(edit tx, guest)
     :notes => @show_notes(edit tx, guest)
+    :outlook => @show_outlook(edit tx, guest)
     :help => @tell(edit tx, guest, help.text)
     :quit => {
       @dismiss(edit tx, guest, "Goodbye.")

@@ -49,6 +49,17 @@ pub fn Trio.pass_until(edit self, round: Int) {
   }
 }
 
+// Ann makes one of these moves in each round, from the first.
+pub fn after_moves(moves: [Text]) -> Trio {
+  var trio = Trio.new()
+  for done, move in moves {
+    trio.say(0, move)
+    trio.pass_until(done + 2)
+  }
+
+  trio
+}
+
 // Returns the new connection.
 pub fn Trio.rejoin(edit self, seat: Seat) -> GuestId {
   guest = @park.arrive(edit @tx)

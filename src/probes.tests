@@ -1,9 +1,5 @@
-import ./helpers { quiet_game, skip_turns }
-import ./park { Trio }
-
-const ann = 0
-const bob = 1
-const cat = 2
+import ./helpers { ann, bob, cat, quiet_game, skip_turns }
+import ./park { Trio, after_moves }
 
 const dragon_readings: List<Text> = [
   "Reading in round 1: Dragon is 30.0% full, and gains 18.0% a round.",
@@ -42,17 +38,6 @@ test "each player has three probes, for different geysers" {
   expect trio.ask(ann, "probe d") == ["Sorry. You already have a probe there."]
   expect trio.ask(ann, "board").has("1 ann (85)  2 bob (95)  3 cat (100)")
   expect trio.ask(ann, "pass")[0] == "ann passes."
-}
-
-// Ann makes one of these moves in each round, from the first.
-fn after_moves(moves: [Text]) -> Trio {
-  var trio = Trio.new()
-  for done, move in moves {
-    trio.say(ann, move)
-    trio.pass_until(done + 2)
-  }
-
-  trio
 }
 
 // These cost 90 coins, and none is settled before dusk.

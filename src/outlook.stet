@@ -1,0 +1,117 @@
+// Works out what one player's notes add up to.
+import ./basin {
+  Geyser, Level, Levels, Pipe, Plumbing, Rate, Spring, boiling, chamber_count, cold, full, geysers,
+}
+import ./book { Eruption }
+import ./calendar { PlayerCount }
+import ./game { Gauge, Note, Reading }
+import ./geology
+
+// Only a player's own notes and what everyone has seen go in here, so an outlook can't correct
+// itself from anything hidden.
+pub data Knowledge {
+  notes: List<Note>,
+  eruptions: List<Eruption>,
+  turns_done: Size,
+  player_count: PlayerCount,
+}
+
+// One geyser's line of an outlook. A level is none if its gauge hasn't been read.
+pub data Prospect { geyser: Geyser, water: Level?, heat: Level?, due: List<Int> }
+
+pub fn Knowledge.outlook(self) -> List<Prospect> {
+  rounds = geology.forecast(@supposed_plumbing(), @player_count, @turns_done)
+  geysers.map(geyser => Prospect {
+    geyser,
+    water: @estimate(geyser, :water)?.level,
+    heat: @estimate(geyser, :temperature)?.level,
+    due: rounds[Int(geyser)],
+  })
+}
+
+// What a gauge should show now, and its gain in each turn.
+data Estimate { level: Level, rate: Rate }
+
+fn Knowledge.estimate(self, geyser: Geyser, gauge: Gauge) -> Estimate? {
+  reading = try latest_reading(@notes, geyser, gauge)
+  pipes = known_pipes(@notes)
+  var level = reading.level
+  for turn in reading.turn..@turns_done + 1 {
+    level = next_level(level, reading, pipes, blown_in(turn, @eruptions))
+  }
+
+  Estimate { level, rate: reading.rate }
+}
+
+fn latest_reading(notes: [Note], geyser: Geyser, gauge: Gauge) -> Reading? {
+  for note in reverse notes {
+    if note.reading_of(gauge) is some(reading) and reading.geyser == geyser { return reading }
+  }
+
+  none
+}
+
+// A pipe counts once, however often it's named, and from whichever end.
+fn known_pipes(notes: [Note]) -> List<Pipe> {
+  var pipes = List<Pipe>()
+  for note in notes {
+    pipe = note.named_pipe() else continue
+    if not pipes.any(known => known.joins(pipe.left, pipe.right)) { pipes.push(pipe) }
+  }
+
+  pipes
+}
+
+fn blown_in(turn: Int, eruptions: [Eruption]) -> [Bool; chamber_count] {
+  var blown = [false; chamber_count]
+  for eruption in eruptions {
+    if eruption.turn == turn { blown[Int(eruption.chamber)] = true }
+  }
+
+  blown
+}
+
+// Carries the level of a reading's gauge through a turn in which these chambers blew.
+fn next_level(
+  level: Level,
+  reading: Reading,
+  pipes: [Pipe],
+  blown: [Bool; chamber_count],
+) -> Level {
+  has_erupted = blown[Int(reading.geyser)]
+  match reading.gauge {
+    :temperature if has_erupted => cold
+    :temperature => min(level + reading.rate, boiling)
+    :water if has_erupted => 0
+    :water => {
+      var water: Level = min(level + reading.rate, full)
+      for pipe in pipes {
+        if (pipe.left == reading.geyser and blown[Int(pipe.right)])
+            or (pipe.right == reading.geyser and blown[Int(pipe.left)]) {
+          water = max(water - pipe.drain, 0)
+        }
+      }
+
+      water
+    }
+  }
+}
+
+// Plumbing that starts from the player's estimates, and has only the pipes that they know.
+fn Knowledge.supposed_plumbing(self) -> Plumbing {
+  // A chamber with no readings would need 1,000 turns to fill, so it never blows.
+  var springs = [Spring { inflow: 1, heating: 1 }; chamber_count]
+  var start = [Levels { water: 0, heat: cold }; chamber_count]
+  for geyser in geysers {
+    (read_water, read_heat) = (@estimate(geyser, :water), @estimate(geyser, :temperature))
+    if read_water is none and read_heat is none { continue }
+
+    // An unread gauge reaches the top in every turn, so the other decides.
+    water = read_water else Estimate { level: full, rate: full }
+    heat = read_heat else Estimate { level: boiling, rate: boiling }
+    springs[Int(geyser)] = Spring { inflow: water.rate, heating: heat.rate }
+    start[Int(geyser)] = Levels { water: water.level, heat: heat.level }
+  }
+
+  Plumbing { springs, start, pipes: known_pipes(@notes) }
+}
