@@ -9,7 +9,13 @@ const column_width = 13
 // Amounts are in tenths. `mark` is the line that a water reading should now end with.
 data Tank { water: Int, inflow: Int, heat: Int, heating: Int, mark: Text? = none }
 data Duct { from: Int, to: Int, drain: Int }
-data Survey { tanks: List<Tank>, ducts: List<Duct> }
+
+data Survey {
+  tanks: List<Tank>,
+  ducts: List<Duct>,
+  // Those that lead to one of the player's probes, and haven't been reported.
+  unfelt: List<Duct> = [],
+}
 
 fn read_diagram(transcript: Str, players: Int) -> Survey {
   lines = (transcript.cut_text("--- The real plumbing ---\n").1 else panic("no diagram")).lines()
@@ -57,21 +63,36 @@ fn Survey.run_turn(edit self) -> List<Int> {
   for at in ready {
     @tanks[at].water = 0
     @tanks[at].heat = 200
-    name = if at == cavern { "the cavern" } else { titles[at] }
     for duct in @ducts.filter(duct => duct.from == at) {
       edit tank = @tanks[duct.to]
       tank.water = max(tank.water - duct.drain, 0)
-      tank.mark = "  A tide mark shows that it loses {decimal(duct.drain)}% when {name} blows."
+      tank.mark = "  A tide mark shows that it {duct.effect()}."
     }
   }
 
   ready
 }
 
+// What the player's probes should report, after a turn in which these chambers blew.
+fn Survey.reports(edit self, blown: [Int]) -> List<Text> {
+  felt = @unfelt.filter(duct => blown.has(duct.from)).sorted_by(duct => (duct.to, duct.from))
+  @unfelt.retain(duct => not blown.has(duct.from))
+  felt.map(duct => "Your probe shows that {titles[duct.to]} {duct.effect()}.")
+}
+
+fn Duct.effect(self) -> Text {
+  name = if @from == cavern { "the cavern" } else { titles[@from] }
+  "loses {decimal(@drain)}% when {name} blows"
+}
+
+fn geyser_in(reading: Str) -> Int {
+  titles.find_where(title => reading.contains(title)) else panic("a reading names a geyser")
+}
+
 // What a reading should say now, apart from its forecast. Only the choice of geyser and gauge is
 // taken from the line that was told.
 fn Survey.reading(self, told: Str, round: Int, players: Int) -> List<Text> {
-  at = titles.find_where(title => told.contains(title)) else panic("a reading names a geyser")
+  at = geyser_in(told)
   tank = @tanks[at]
   opening = "Reading in round {round}: {titles[at]} is"
   if not told.contains("%") {
@@ -84,17 +105,41 @@ fn Survey.reading(self, told: Str, round: Int, players: Int) -> List<Text> {
   if tank.mark is some(mark) { [facts, mark] } else { [facts] }
 }
 
+// Returns what the player should have been told of a move.
+fn Survey.follow_move(edit self, told: [Text], round: Int, players: Int) -> List<Text> {
+  if not told[0].starts_with("Reading") { return told }
+  if told.size == 2 {
+    @unfelt += @ducts.filter(duct => duct.to == geyser_in(told[0]))
+  }
+
+  told.flat_map(line => @reading(line, round, players))
+}
+
 fn is_move(line: Str) -> Bool {
-  line.words().list() is ["Reading", ..] | [_, "passes." | "takes" | "claims", ..]
+  line.words().list() is ["Reading", ..] | [_, "passes." | "takes" | "lowers" | "claims", ..]
 }
 
 fn is_audited(line: Str) -> Bool {
-  is_move(line) or ["--- Round", "erupts", "tide mark"].any(words => line.contains(words))
+  is_move(line)
+    or ["--- Round", "erupts", "tide mark", "Your probe"].any(words => line.contains(words))
+}
+
+// The lines that tell of each move. There's one, except for the two readings of the player's probe.
+fn moves_in(lines: [Str]) -> List<List<Text>> {
+  var moves = List<List<Text>>(), was_reading = false
+  for line in lines.filter(line => is_move(line)) {
+    is_reading = line.starts_with("Reading")
+    if not (was_reading and is_reading) { moves.push([]) }
+    moves[moves.size - 1].push(line)
+    was_reading = is_reading
+  }
+
+  moves
 }
 
 pub fn expect_honest_match(transcript: Str, players: Int) {
   heard = transcript.lines().filter(line => is_audited(line))
-  moves = heard.filter(line => is_move(line))
+  moves = moves_in(heard)
   expect moves.size == 16 * players
 
   var survey = read_diagram(transcript, players), expected = List<Text>()
@@ -102,18 +147,18 @@ pub fn expect_honest_match(transcript: Str, players: Int) {
   for round in 1..=20 {
     expected.push("--- Round {round} of 20{if round > 16 { ", at dusk" } else { "" }} ---")
     for seat in 0..players {
-      match moves.get((round - 1) * players + seat) {
-        some(line) if line.starts_with("Reading") =>
-          expected += survey.reading(line, round, players)
-        some(line) => expected.push(line)
-        none => {}
+      if moves.get((round - 1) * players + seat) is some(move) {
+        expected += survey.follow_move(move, round, players)
       }
 
-      for at in survey.run_turn() {
+      blown = survey.run_turn()
+      for at in blown {
         blows.add((at, round))
         rumble = "The ground rumbles, but no geyser erupts."
         expected.push(if at == cavern { rumble } else { "*** {titles[at]} erupts! ***" })
       }
+
+      expected += survey.reports(blown)
     }
   }
 

@@ -322,7 +322,12 @@ test "only the loss of its last connection, by a drop or a quit, ends a match at
 
 fn random_move(edit rng: Rng) -> Text {
   geyser = Char(u8('a' + rng.below(5)))
-  lines: List<Text> = ["water {geyser}", "temp {geyser}", "bet {geyser} {rng.between(1, 20)}"]
+  lines: List<Text> = [
+    "water {geyser}",
+    "temp {geyser}",
+    "probe {geyser}",
+    "bet {geyser} {rng.between(1, 20)}",
+  ]
   lines[rng.below(lines.size)]
 }
 
@@ -351,8 +356,8 @@ test "the park stays in order through a long, busy day" (seed: Int) {
       "join p{rng.below(12)}",
       "rejoin {rng.choice(park.tickets.keys())?.expose() else "none"}",
       "bet {Char(u8('a' + rng.below(5)))} {rng.below(22)}",
-      "water {Char(u8('a' + rng.below(5)))}",
-      rng.choice<Text>(["start", "pass", "board", "notes", "temp c", "quit"]) else "",
+      "{["water", "probe"][rng.below(2)]} {Char(u8('a' + rng.below(5)))}",
+      rng.choice<Text>(["start", "pass", "board", "notes", "outlook", "temp c", "quit"]) else "",
     ]
 
     park.hear(edit tx, clients[at], lines[rng.below(lines.size)])
@@ -457,7 +462,7 @@ test "whatever the others do, a guest is sent little in a minute" (seed: u64, is
       "rejoin {tickets[1 + rng.below(2)]}",
       "quit",
       random_move(edit rng),
-      rng.choice<Text>(["start", "pass", "board", "notes", "help", "dance"]) else "",
+      rng.choice<Text>(["start", "pass", "board", "notes", "outlook", "help", "dance"]) else "",
     ]
 
     (at, copy lines[rng.below(lines.size)])
