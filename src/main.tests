@@ -126,6 +126,24 @@ test "when everyone grabs at one slip, it gets one owner" with scenarios {
   })
 }
 
+test "when everyone probes and asks for an outlook at once, each sees only their own"
+    with scenarios {
+  with_server(() => {
+    _ = start_match(trio)
+    replies = simulate(only: [], () => {
+      tasks.map(trio, player => say(player, "probe {player.first_bytes(1)}\noutlook"))
+    })
+
+    expect not replies[0].contains("Sorry.")
+    for seat, title in ["Anvil", "Bellows", "Cauldron"] {
+      was_early = replies[seat].contains("Sorry. It isn't your turn.")
+      expect replies[seat].count("Reading in") == if was_early { 0 } else { 2 }
+      expect replies[seat].count(": no readings.") == if was_early { 5 } else { 4 }
+      expect replies[seat].contains("{title}: no readings.") == was_early
+    }
+  })
+}
+
 test "when everyone starts at once, there's one match" with scenarios {
   with_server(() => {
     for player in trio { _ = join(player) }

@@ -1,7 +1,7 @@
 import clock { FakeRandom }
 import random { Rng }
 import ./audit
-import ./basin { Chamber, Levels, Pipe, Plumbing, Spring }
+import ./basin { Chamber, Geyser, Levels, Pipe, Plumbing, Spring, geysers }
 import ./helpers { lively_game }
 
 // Seats some guests, numbered from 0, at match 0.
@@ -518,8 +518,8 @@ fn expect_order(park: Park) {
 }
 
 // Plumbing whose eruptions depend only on `public`, and so does all that can be read of Anvil. The
-// other levels and rates, and all the pipes, come from `secret`. They don't change an eruption,
-// since every chamber is full well before it boils.
+// other levels, rates and pipes come from `secret`. They don't change an eruption, since every
+// other chamber is full well before it boils.
 fn disguised_plumbing(edit public: Rng, edit secret: Rng) -> Plumbing {
   var springs = [Spring { inflow: 70, heating: 90 }; 6], start = [Levels { water: 0, heat: 200 }; 6]
   for at in 1..6 {
@@ -532,7 +532,9 @@ fn disguised_plumbing(edit public: Rng, edit secret: Rng) -> Plumbing {
     }
   }
 
-  var pipes = List<Pipe>()
+  var pipes: List<Pipe> = [
+    Pipe { left: :anvil, right: Chamber.all[public.between(1, 5)], drain: 100 },
+  ]
   for _ in 0..secret.between(1, 4) {
     ends = secret.sample(Chamber.all[1..], 2)
     pipes.push(Pipe { left: ends[0], right: ends[1], drain: 10 * secret.between(1, 5) })
@@ -541,11 +543,21 @@ fn disguised_plumbing(edit public: Rng, edit secret: Rng) -> Plumbing {
   Plumbing { springs, start, pipes }
 }
 
+// Picks a geyser where a seat of match 0 has no probe.
+fn unprobed(edit rng: Rng, park: Park, seat: Seat) -> Geyser {
+  notes = park.matches.at(0).game.notes_of(seat)
+  free = geysers.filter(geyser => {
+    not notes.any(note => note is :probe(probe) and probe.geyser() == geyser)
+  })
+
+  free[rng.below(free.size)]
+}
+
 // All that was sent to the player in one seat, and to a bystander.
 data Report { heard: Text, overheard: Text }
 
 // Plays a match of random commands, drops and delays. `secret_seed` decides the tickets, the hidden
-// parts of the plumbing, and what the other seats measure.
+// parts of the plumbing, and what the other seats measure and probe.
 fn spy_on_match(seed: u64, secret_seed: u64, players: PlayerCount) -> Report {
   with Random = FakeRandom { seed: secret_seed } {
     var public = random.new(seed), secret = random.new(secret_seed), tx = Tx.for_test()
@@ -564,14 +576,17 @@ fn spy_on_match(seed: u64, secret_seed: u64, players: PlayerCount) -> Report {
         "{["water", "temp"][secret.below(2)]} {Chamber.all[secret.below(5)].name}"
       }
 
+      probe = "probe {if seat == spy { "anvil" } else { unprobed(edit secret, park, seat).name }}"
       bet = "bet {Chamber.all[public.below(5)].name} {public.between(1, 20)}"
       lines: List<Text> = [
         measurement,
         measurement,
+        probe,
         bet,
         bet,
         "board",
         "notes",
+        "outlook",
         "rejoin 00",
         "quit",
       ]
