@@ -1,4 +1,5 @@
 import random { Rng }
+import ./basin { geysers }
 import ./geology
 import ./helpers { quiet_game, skip_turns }
 
@@ -166,8 +167,9 @@ test "a whole match agrees with a plain model" (seed: Int, players: PlayerCount)
 }
 
 // A guesser bets blindly on every other turn. A surveyor reads a geyser's water, and bets on the
-// round in which it would be full, if there's still time.
-type Style = guesser | surveyor
+// round in which it would be full, if there's still time. A watcher buys nothing, and bets that a
+// geyser will repeat its last gap. A prober lowers three probes, and bets by the outlook.
+type Style = guesser | surveyor | watcher | prober
 
 fn bot_move(edit rng: Rng, game: Game, seat: Seat, style: Style) -> Move {
   geyser = Chamber.all[rng.below(5)]
@@ -175,7 +177,29 @@ fn bot_move(edit rng: Rng, game: Game, seat: Seat, style: Style) -> Move {
     :guesser if game.round() % 2 == 1 => :pass
     :guesser => :bet(geyser, rng.between(game.round() + 1, last_round))
     :surveyor => surveyed_bet(game, seat) else :measure(geyser, :water)
+    :watcher => first_bet(game, each => repeated_gap(game, each)) else :pass
+    :prober if game.round() <= max_probes => :probe(geysers[(seat + game.round()) % 5])
+    :prober => {
+      outlook = game.knowledge_of(seat).outlook()
+      first_bet(game, each => outlook[Int(each)].due.first()) else :pass
+    }
   }
+}
+
+// A bet on the first geyser whose expected round is still on sale.
+fn first_bet(game: Game, expected_round: fn(Geyser) -> Int?) -> Move? {
+  for geyser in geysers {
+    round = Round.of(expected_round(geyser) else continue) else continue
+    if round > game.round() and game.book.find(geyser, round) is none { return :bet(geyser, round) }
+  }
+
+  none
+}
+
+fn repeated_gap(game: Game, geyser: Geyser) -> Int? {
+  blows = game.eruptions.filter(eruption => eruption.chamber == geyser)
+  [earlier, latest] = blows.last_items(2) else return none
+  (2 * latest.turn - earlier.turn).ceil_div(game.player_count)
 }
 
 fn surveyed_bet(game: Game, seat: Seat) -> Move? {
@@ -186,13 +210,13 @@ fn surveyed_bet(game: Game, seat: Seat) -> Move? {
   :bet(reading.geyser, round)
 }
 
-// The coins that a style ends with, on average, when it alternates seats with the other.
-fn mean_coins(style: Style, players: PlayerCount) -> Int {
+// The coins that a style ends with, on average, when it alternates seats with a rival.
+fn mean_coins(style: Style, rival: Style, players: PlayerCount) -> Int {
   var total = 0, count = 0
   for seed in 0..300 {
     var rng = random.new(seed)
     var game = Game.new(geology.make_plumbing(edit rng, players), players)
-    styles = List.filled_by(players, seat => Style.all[(seat + seed) % 2])
+    styles = List.filled_by(players, seat => [style, rival][(seat + seed) % 2])
     while game.mover() is some(seat) {
       move = bot_move(edit rng, game, seat, styles[seat])
       _ = game.play(seat, move) catch _ { game.play(seat, :pass) }
@@ -211,6 +235,11 @@ fn mean_coins(style: Style, players: PlayerCount) -> Int {
 
 test "guessing loses coins, and measuring wins them" {
   players: PlayerCount = each(3, 8)
-  expect mean_coins(:guesser, players) < starting_coins
-  expect mean_coins(:surveyor, players) > starting_coins
+  expect mean_coins(:guesser, :surveyor, players) < starting_coins
+  expect mean_coins(:surveyor, :guesser, players) > starting_coins
+}
+
+test "probes and an outlook beat watching the board" {
+  players: PlayerCount = each(3, 8)
+  expect mean_coins(:prober, :watcher, players) > mean_coins(:watcher, :prober, players)
 }
