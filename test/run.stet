@@ -23,7 +23,8 @@ fn main() {
   if exec.stop(server, :term, 10s) is not :exited(0) { panic("the server didn't stop cleanly") }
 }
 
-// Takes a reading in odd rounds and bets in even ones, and passes if that's refused.
+// Lowers a probe or takes a reading in odd rounds, bets in even ones, and passes if that's refused.
+// Asks for an outlook before each move.
 fn play(server: net.Conn, number: Int) -> Text {
   var transcript = Text(), round = 0
   server.add("join p{number}\n".bytes)
@@ -36,8 +37,9 @@ fn play(server: net.Conn, number: Int) -> Text {
 
     round += 1
     geyser = ["a", "b", "c", "d", "e"][(number + round) % 5]
-    move = if round % 2 == 1 { "water {geyser}" } else { "bet {geyser} {round + 1 + number % 4}" }
-    server.add("{move}\n".bytes)
+    tool = if round <= 5 { "probe" } else { "water" }
+    move = if round % 2 == 1 { "{tool} {geyser}" } else { "bet {geyser} {round + 1 + number % 4}" }
+    server.add("outlook\n{move}\n".bytes)
   }
 
   if round != 16 { panic("a player had {round} turns") }
@@ -60,10 +62,12 @@ fn check(transcript: Str, name: Str) {
     }
   }
 
-  if readings != 8 { panic("{name} saw {readings} readings") }
+  // Three probes give two readings each, and five more are bought.
+  if readings != 11 { panic("{name} saw {readings} readings") }
+  if transcript.count("\nEmber: ") != 16 { panic("{name} missed an outlook") }
   refused = transcript.count("Sorry. That slip already has an owner.")
   if claimed + refused != 8 { panic("{name} claimed {claimed} and was refused {refused}") }
   if settled != claimed { panic("{name} claimed {claimed} and settled {settled}") }
-  if final_coins != coins - readings - 10 * claimed { panic("{name}'s coins don't add up") }
+  if final_coins != coins - 3 * 5 - 5 - 10 * claimed { panic("{name}'s coins don't add up") }
   if not transcript.contains("The real plumbing") { panic("{name} saw no diagram") }
 }
