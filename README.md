@@ -18,6 +18,7 @@ You start with 100 coins, and get one turn in each of 16 rounds. The geysers run
 |-|-|-|
 | `water dragon` | 1 | Its water, how fast it fills, and a tide mark from the last neighbor to blow |
 | `temp d` | 1 | Its temperature, and how fast it heats |
+| `probe d` | 5 | Both readings, and a probe that stays there to find its pipes |
 | `bet dragon 7` | 10 | The only slip for Dragon in round 7, if that round hasn't begun |
 | `pass` | 0 | Nothing. This also happens if your time runs out |
 
@@ -28,7 +29,29 @@ A slip pays if its geyser erupts in its round: 45 coins if you claimed it one ro
     Dragon     .  .  .  .  .  .  3  .  .  .  .  .  .  .  .  .  .  .  .  .
     Pays                     45 50 54 57 59 60 61 62 63 64 65 66 67 68 69
 
-`notes` repeats your readings, `help` gives the rules, and `quit` leaves.
+`notes` repeats your readings and your probes' reports in the order that they arose, `outlook` does the sums on them, `help` gives the rules, and `quit` leaves.
+
+## Probes and the outlook
+You have three probes for a match, each for a different geyser. Others may probe the same one, and are only told that you lowered a probe. It stays until the match ends, and reports to you the first time that it feels each neighbor blow:
+
+    Your probe shows that Dragon loses 15.0% when Anvil blows.
+
+`outlook` is private and free, at any time in a match:
+
+    Anvil: 16.0% full, heat unknown. Due in rounds 7, 11, 16.
+    Bellows: water unknown, 60.0 C. Due in round 19.
+    Cauldron: no readings.
+    Dragon: 41.0% full, 86.0 C. Not due again.
+    Ember: no readings.
+
+Each level is your latest reading, carried forward to now by the eruptions and rumbles so far, and the pipes that your tide marks and probes have named. Those levels are then run on together to round 20. A geyser is due when each of its gauges that you've read is at the top.
+
+An outlook uses nothing hidden, so it can be wrong:
+- It misses a drain through any pipe that you don't know.
+- It doesn't wait for a gauge that you haven't read.
+- It takes it that the cavern, and any geyser that you haven't read, will never blow again.
+
+A probed geyser's levels are always the real ones, though its due rounds can still be wrong.
 
 ## If your connection drops
 `rejoin TICKET` gets your seat back, with the ticket that you were given as the match began.

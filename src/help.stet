@@ -1,5 +1,5 @@
 // The rules, as a player is told them.
-import ./book { stake }
+import ./book { prize, stake }
 import ./calendar { last_round, max_players, min_players, play_rounds }
 import ./game { max_probes, probe_price, reading_price, starting_coins }
 import ./park { max_results }
@@ -28,6 +28,18 @@ pub const text: Text = """
     start             begin, once {min_players} have joined ({max_players} begin at once)
     rejoin TICKET     take your seat back, or see the result if the match is over
     help, quit
+
+  A slip pays if its geyser erupts in its round, and earlier bets pay more: {prize(1)}
+  coins if you claimed it one round ahead, then {prize(2)}, {prize(3)}, {prize(4)} and {prize(5)}, and one more
+  for each further round.
+
+  A probe stays until the match ends. The first time that it feels each neighbor
+  blow, it tells you alone how much water their pipe drains.
+
+  An outlook carries your latest readings forward, by the eruptions so far and the
+  pipes that your tide marks and probes have named. It can be wrong, since it
+  misses any other pipe, doesn't wait for a gauge that you haven't read, and takes
+  it that the cavern and the geysers that you haven't read will never blow.
 
   If your connection drops, the match waits once: for the rest of your turn, or
   else for the whole of your next. Rejoin by then and you lose nothing. After
