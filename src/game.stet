@@ -306,6 +306,16 @@ pub fn Game.play(edit self, seat: Seat, move: Move) -> List<Event> fails Foul {
 
   claim if move is not :bet(_, _) { @book.slips.size == (old self).book.slips.size }
 
+  // The mover is charged for one reading or one probe, and never for a probe's readings as well.
+  claim if succeeds {
+    every payer: Seat {
+      is_reading = payer == seat and move is :measure(_, _)
+      is_probe = payer == seat and move is :probe(_)
+      reading_count(payer, @notes) == reading_count(payer, old @notes) + Int(is_reading)
+        and probe_count(payer, @notes) == probe_count(payer, old @notes) + Int(is_probe)
+    }
+  }
+
   // A move never costs anybody else a coin.
   claim every other: Seat {
     if other != seat {
@@ -383,6 +393,12 @@ fn Game.claim_slip(edit self, owner: Seat, geyser: Geyser, round: Round) -> Bet 
 
 fn Game.advance(edit self) -> List<Event> {
   claim is_news(result, old self, self, bought: [])
+
+  // A report is free.
+  claim every seat: Seat {
+    reading_count(seat, @notes) == reading_count(seat, old @notes)
+      and probe_count(seat, @notes) == probe_count(seat, old @notes)
+  }
 
   turn = @turn()
   round = @round()

@@ -44,6 +44,18 @@ spec fn without_reports(events: [Event]) -> [Event] {
   events.filter(event => event is not :noted(:report(_)))
 }
 
+proof fn public_news(events: [Event], was: Game, now: Game, bought: [Note]) {
+  require is_news(events, was, now, bought)
+
+  spec public = now.eruptions[was.eruptions.size..].map(eruption => Event.blew(eruption))
+    + newly_settled(was.book.slips, now.book.slips).map(slip => Event.settled(slip))
+  claim without_reports(events) == public
+
+  spec reports = now.notes[(was.notes + bought).size..].map(note => Event.noted(note))
+  prove without_reports(public) == public
+  prove without_reports(reports) == []
+}
+
 pub fn move_keeps_secrets(
   edit one: Game,
   edit other: Game,
@@ -70,6 +82,16 @@ pub fn move_keeps_secrets(
     return proof_only(true)  // Everyone may see what blows.
   }
 
+  if answer is :accepted(events) and other_answer is :accepted(other_events) {
+    proof public_news(events[1..], old one, one, notes_in(events[0]))
+    proof public_news(other_events[1..], old other, other, notes_in(other_events[0]))
+    prove one.eruptions == other.eruptions
+    prove one.book.slips == other.book.slips
+    prove without_reports(events[1..]) == without_reports(other_events[1..])
+    prove events[0] == other_events[0] or are_like_purchases(events[0], other_events[0], seat)
+    prove look_alike(one, other)
+  }
+
   proof_only(sound_alike(answer, other_answer, seat) and look_alike(one, other))
 }
 
@@ -81,5 +103,8 @@ pub fn dusk_keeps_secrets(edit one: Game, edit other: Game) -> ProofOnly<Bool> f
   events = one.linger()
   other_events = other.linger()
   if one.basin.blown != other.basin.blown { return proof_only(true) }
+  proof public_news(events, old one, one, [])
+  proof public_news(other_events, old other, other, [])
+  prove look_alike(one, other)
   proof_only(without_reports(events) == without_reports(other_events) and look_alike(one, other))
 }
