@@ -1,4 +1,4 @@
-// Proves that boards, prompts and notes give away no secret. Nothing calls this code.
+// Proves that boards, prompts, notes and outlooks give away no secret. Nothing calls this code.
 part of park
 
 // Whether two matches differ only in their tickets, their notes and what's underground.
@@ -38,4 +38,12 @@ pub fn notes_keep_secrets(one: Match, other: Match, seat: Seat) -> Bool {
   claim result
 
   one.game.notes_of(seat) != other.game.notes_of(seat) or one.notes(seat) == other.notes(seat)
+}
+
+pub fn outlook_keeps_secrets(one: Match, other: Match, seat: Seat) -> Bool {
+  proved require are_twins(one, other)
+
+  claim result
+
+  one.game.notes_of(seat) != other.game.notes_of(seat) or one.outlook(seat) == other.outlook(seat)
 }

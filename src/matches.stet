@@ -137,6 +137,17 @@ fn Park.show_notes(edit self, edit tx: Tx, guest: GuestId) {
 }
 
 fn Park.show_outlook(edit self, edit tx: Tx, guest: GuestId) {
+  // Only the guest who asked is told, and they get the outlook of their own seat.
+  claim before Park.tell(_, _, listener, message) {
+    listener == guest
+      and place_of(old self, guest) is some(:seated(id, seat))
+      and (old @matches).get(id) is some(current)
+      and message == current.outlook(seat)
+  }
+
+  // Nothing else changes.
+  claim only_tells(old self, self) and identical(self, Park { ..old self, guests: @guests })
+
   (id, seat) = @seat_of(guest)
   @tell(edit tx, guest, @matches.at(id).outlook(seat))
 }
