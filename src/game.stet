@@ -104,6 +104,13 @@ pub type Game {
   // It's in order, and has none twice.
   claim is_in_order(@eruptions)
   claim every seat: Seat { purse(seat, @notes, @book.slips) >= 0 }
+  // Every note is true, and no probe misses a neighbor that blows.
+  claim every note in @notes { is_true_note(note, @basin.plumbing, @turns_done) }
+  claim every note in @notes {
+    if note is :probe(probe) {
+      misses_nothing(probe, @notes, @eruptions, @basin.plumbing.pipes)
+    }
+  }
 
 spec fn basin_after(plumbing: Plumbing, turns: Int) -> Basin {
   claim result.plumbing == plumbing
@@ -232,14 +239,41 @@ spec fn is_true_mark(
 ) -> Bool {
   mark = found
     else return every each in eruptions { not are_neighbors(geyser, each.chamber, pipes) }
-  (any pipe in pipes {
-    has_ends(pipe, geyser, mark.neighbor) and pipe.drain == mark.drain
-  })
-    and any latest in eruptions {
-      latest.chamber == mark.neighbor and every each in eruptions {
-        if are_neighbors(geyser, each.chamber, pipes) { each.turn <= latest.turn }
-      }
+  has_pipe(geyser, mark.neighbor, mark.drain, pipes) and any latest in eruptions {
+    latest.chamber == mark.neighbor and every each in eruptions {
+      if are_neighbors(geyser, each.chamber, pipes) { each.turn <= latest.turn }
     }
+  }
+}
+
+// Whether a note is true of this plumbing, and from no later than the turn that's being played.
+spec fn is_true_note(note: Note, plumbing: Plumbing, turns_done: Int) -> Bool {
+  match note {
+    :reading(reading) => was_true(reading, plumbing, turns_done)
+    :probe(Probe { water, temperature }) => {
+      was_true(water, plumbing, turns_done)
+        and was_true(temperature, plumbing, turns_done)
+        and (water.gauge, temperature.gauge) is (:water, :temperature)
+        and (water.geyser, water.turn) == (temperature.geyser, temperature.turn)
+    }
+    :report(report) => has_pipe(report.geyser, report.neighbor, report.drain, plumbing.pipes)
+  }
+}
+
+spec fn was_true(reading: Reading, plumbing: Plumbing, turns_done: Int) -> Bool {
+  spring = plumbing.springs[Int(reading.geyser)]
+  reading.turn <= turns_done + 1
+    and reading.level == real_level(reading, basin_after(plumbing, reading.turn - 1))
+    and reading.rate == (if reading.gauge is :water { spring.inflow } else { spring.heating })
+    and if reading.tide_mark is some(mark) {
+      has_pipe(reading.geyser, mark.neighbor, mark.drain, plumbing.pipes)
+    } else {
+      true
+    }
+}
+
+spec fn has_pipe(one: Chamber, other: Chamber, drain: Int, pipes: [Pipe]) -> Bool {
+  any pipe in pipes { has_ends(pipe, one, other) and pipe.drain == drain }
 }
 
 spec fn are_neighbors(one: Chamber, other: Chamber, pipes: [Pipe]) -> Bool {
@@ -409,8 +443,8 @@ fn Game.advance(edit self) -> List<Event> {
     .map(chamber => Eruption { chamber, round, turn })
   @eruptions.extend(blows)
   settled = @book.settle(@eruptions, @turns_done / @player_count)
-  reports = new_reports(@notes, @basin).map(report => Note.report(report))
-  @notes.extend(reports)
+  prove every seat: Seat { purse(seat, @notes, @book.slips) >= 0 }
+  reports = add_reports(edit @notes, @basin)
   blows.map(eruption => Event.blew(eruption))
     + settled.map(slip => Event.settled(slip))
     + reports.map(note => Event.noted(note))
