@@ -1,5 +1,6 @@
 // The underground: chambers that fill and heat, and drain their neighbors when they blow. Nothing
 // here knows about players, bets or readings.
+part pipework
 
 // Each geyser has a chamber. The cavern has no vent, so when it blows the ground only rumbles.
 pub table Chamber | title: Str {
@@ -52,7 +53,7 @@ pub fn Basin.new(take plumbing: Plumbing) -> Basin { Basin { levels: plumbing.st
 pub fn Basin.has_blown(self, chamber: Chamber) -> Bool { @blown[Int(chamber)] }
 
 // All that a chamber's pipes drain from it, when these chambers blow.
-spec fn drained(at: Int, pipes: [Pipe], blown: [Bool; chamber_count]) -> Int {
+pub spec fn drained(at: Int, pipes: [Pipe], blown: [Bool; chamber_count]) -> Int {
   claim result >= 0
 
   pipes.sum(pipe => {

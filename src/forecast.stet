@@ -7,7 +7,7 @@ pub spec fn projected_level(reading: Reading, turn: Int) -> Int {
 }
 
 // What the reading's gauge would show in this basin.
-spec fn real_level(reading: Reading, now: Basin) -> Int {
+pub spec fn real_level(reading: Reading, now: Basin) -> Int {
   levels = now.levels[Int(reading.geyser)]
   if reading.gauge is :water { levels.water } else { levels.heat }
 }

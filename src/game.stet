@@ -1,12 +1,14 @@
 // The rules of one match. It knows seats, but not names, connections or the clock.
 part forecast, probes, secrecy
 
-import ./basin { Basin, Chamber, Geyser, Level, Pipe, Plumbing, Rate }
+import ./basin {
+  Basin, Chamber, Geyser, Level, Pipe, Plumbing, Rate, are_distinct, are_neighbors, has_pipe,
+}
 import ./book {
   Bet, Book, Eruption, Slip, fair_outcome, keeps_slips, newly_settled, promised_payout, stake,
 }
 import ./calendar { PlayerCount, Round, Seat, Turn, last_round, play_rounds, round_of }
-import ./outlook { Knowledge }
+import ./outlook { Knowledge, is_informed }
 
 pub const starting_coins = 100
 pub const reading_price = 1
@@ -112,7 +114,7 @@ pub type Game {
     }
   }
 
-spec fn basin_after(plumbing: Plumbing, turns: Int) -> Basin {
+pub spec fn basin_after(plumbing: Plumbing, turns: Int) -> Basin {
   claim result.plumbing == plumbing
 
   if turns <= 0 { Basin.new(plumbing) } else { basin_after(plumbing, turns - 1).next() }
@@ -247,7 +249,7 @@ spec fn is_true_mark(
 }
 
 // Whether a note is true of this plumbing, and from no later than the turn that's being played.
-spec fn is_true_note(note: Note, plumbing: Plumbing, turns_done: Int) -> Bool {
+pub spec fn is_true_note(note: Note, plumbing: Plumbing, turns_done: Int) -> Bool {
   match note {
     :reading(reading) => was_true(reading, plumbing, turns_done)
     :probe(Probe { water, temperature }) => {
@@ -260,7 +262,7 @@ spec fn is_true_note(note: Note, plumbing: Plumbing, turns_done: Int) -> Bool {
   }
 }
 
-spec fn was_true(reading: Reading, plumbing: Plumbing, turns_done: Int) -> Bool {
+pub spec fn was_true(reading: Reading, plumbing: Plumbing, turns_done: Int) -> Bool {
   spring = plumbing.springs[Int(reading.geyser)]
   reading.turn <= turns_done + 1
     and reading.level == real_level(reading, basin_after(plumbing, reading.turn - 1))
@@ -270,18 +272,6 @@ spec fn was_true(reading: Reading, plumbing: Plumbing, turns_done: Int) -> Bool 
     } else {
       true
     }
-}
-
-spec fn has_pipe(one: Chamber, other: Chamber, drain: Int, pipes: [Pipe]) -> Bool {
-  any pipe in pipes { has_ends(pipe, one, other) and pipe.drain == drain }
-}
-
-spec fn are_neighbors(one: Chamber, other: Chamber, pipes: [Pipe]) -> Bool {
-  any pipe in pipes { has_ends(pipe, one, other) }
-}
-
-spec fn has_ends(pipe: Pipe, one: Chamber, other: Chamber) -> Bool {
-  (pipe.left, pipe.right) == (one, other) or (pipe.right, pipe.left) == (one, other)
 }
 
 // Whether these events are all that was added to the record, apart from any note that was bought:

@@ -1,6 +1,8 @@
 // Makes up the plumbing for a match.
 import random { Rng }
-import ./basin { Basin, Chamber, Levels, Pipe, Plumbing, Rate, Spring, boiling, cold, full }
+import ./basin {
+  Basin, Chamber, Levels, Pipe, Plumbing, Rate, Spring, are_distinct, has_ends, boiling, cold, full,
+}
 import ./calendar { PlayerCount, last_round, round_of }
 
 const pipe_count = 6
@@ -10,6 +12,8 @@ const min_delayed = 4
 // Rates are scaled to the number of players, so that the geysers keep the same pace in rounds. It's
 // slow enough for a player to take two readings and still have time to bet.
 pub fn make_plumbing(edit rng: Rng, player_count: PlayerCount) -> Plumbing {
+  claim are_distinct(result.pipes)
+
   loop {
     var springs = [Spring { inflow: 1, heating: 1 }; basin.chamber_count]
     var start = [Levels { water: 0, heat: cold }; basin.chamber_count]
@@ -38,14 +42,22 @@ fn make_levels(edit rng: Rng) -> Levels {
 
 // Joins each chamber to an earlier one, so that all are connected, and then closes a loop.
 fn make_pipes(edit rng: Rng) -> List<Pipe> {
+  claim are_distinct(result)
+
   var order = copy Chamber.all[..], pipes = List<Pipe>()
   rng.shuffle(edit order)
+  proof permutation_distinct(order, Chamber.all, chamber => chamber)
   for at in 1..order.size {
+    invariant are_tidy(pipes)
+    invariant every pipe in pipes { order[..at].has(pipe.left) and order[..at].has(pipe.right) }
+
     earlier = order[rng.below(at)]
     pipes.push(make_pipe(edit rng, order[at], earlier))
   }
 
   while pipes.size < pipe_count {
+    invariant are_tidy(pipes)
+
     ends = rng.sample(order, 2)
     pipe = make_pipe(edit rng, ends[0], ends[1])
     if not pipes.any(other => other.left == pipe.left and other.right == pipe.right) {
@@ -53,7 +65,18 @@ fn make_pipes(edit rng: Rng) -> List<Pipe> {
     }
   }
 
-  pipes.sorted_by(pipe => (Int(pipe.left), Int(pipe.right)))
+  spec unsorted = pipes
+  pipes.sort_by(pipe => (Int(pipe.left), Int(pipe.right)))
+  proof permutation_all_pairs(
+    pipes,
+    unsorted,
+    (one, other) => not has_ends(one, other.left, other.right),
+  )
+  pipes
+}
+
+spec fn are_tidy(pipes: [Pipe]) -> Bool {
+  are_distinct(pipes) and every pipe in pipes { Int(pipe.left) <= Int(pipe.right) }
 }
 
 fn make_pipe(edit rng: Rng, one: Chamber, other: Chamber) -> Pipe {

@@ -1,10 +1,15 @@
 // Works out what one player's notes add up to.
+part accuracy
+
 import ./basin {
   Geyser, Level, Levels, Pipe, Plumbing, Rate, Spring, boiling, chamber_count, cold, full, geysers,
+  Chamber, are_distinct, are_neighbors, drained, known_pipes_drain_alike,
 }
 import ./book { Eruption }
 import ./calendar { PlayerCount }
-import ./game { Gauge, Note, Reading }
+import ./game {
+  Gauge, Note, Probe, Reading, basin_after, is_true_note, misses_nothing, real_level, was_true,
+}
 import ./geology
 
 // Only a player's own notes and what everyone has seen go in here, so an outlook can't correct
@@ -33,26 +38,38 @@ pub fn Knowledge.outlook(self) -> List<Prospect> {
 data Estimate { level: Level, rate: Rate }
 
 fn Knowledge.estimate(self, geyser: Geyser, gauge: Gauge) -> Estimate? {
+  claim is_real_if_probed(result?.level, self, geyser, gauge, @turns_done)
+
   reading = try latest_reading(@notes, geyser, gauge)
   pipes = known_pipes(@notes)
   var level = reading.level
   for turn in reading.turn..@turns_done + 1 {
-    level = next_level(level, reading, pipes, blown_in(turn, @eruptions))
+    invariant is_real_if_probed(level, self, geyser, gauge, turn - 1)
+
+    blown = blown_in(turn, @eruptions)
+    proof stays_real(level, self, reading, gauge, pipes, turn, blown)
+    level = next_level(level, reading, pipes, blown)
   }
 
   Estimate { level, rate: reading.rate }
 }
 
 fn latest_reading(notes: [Note], geyser: Geyser, gauge: Gauge) -> Reading? {
-  for note in reverse notes {
-    if note.reading_of(gauge) is some(reading) and reading.geyser == geyser { return reading }
+  claim match result {
+    some(latest) => latest.geyser == geyser and is_latest(latest, gauge, notes)
+    none => every note in notes { note.reading_of(gauge)?.geyser != geyser }
   }
 
-  none
+  notes
+    .filter_map(note => note.reading_of(gauge))
+    .filter(reading => reading.geyser == geyser)
+    .max_by(reading => reading.turn)
 }
 
 // A pipe counts once, however often it's named, and from whichever end.
 fn known_pipes(notes: [Note]) -> List<Pipe> {
+  claim are_named(result, notes)
+
   var pipes = List<Pipe>()
   for note in notes {
     pipe = note.named_pipe() else continue
@@ -63,6 +80,8 @@ fn known_pipes(notes: [Note]) -> List<Pipe> {
 }
 
 fn blown_in(turn: Int, eruptions: [Eruption]) -> [Bool; chamber_count] {
+  claim every chamber: Chamber { result[Int(chamber)] == blew_in(turn, chamber, eruptions) }
+
   var blown = [false; chamber_count]
   for eruption in eruptions {
     if eruption.turn == turn { blown[Int(eruption.chamber)] = true }
@@ -78,6 +97,8 @@ fn next_level(
   pipes: [Pipe],
   blown: [Bool; chamber_count],
 ) -> Level {
+  claim result == level_after(level, reading, pipes, blown)
+
   has_erupted = blown[Int(reading.geyser)]
   match reading.gauge {
     :temperature if has_erupted => cold

@@ -34,7 +34,12 @@ spec fn is_from(report: Report, probe: Probe, neighbor: Chamber) -> Bool {
 }
 
 // Whether a probe has reported each neighbor that has blown since it was lowered.
-spec fn misses_nothing(probe: Probe, notes: [Note], eruptions: [Eruption], pipes: [Pipe]) -> Bool {
+pub spec fn misses_nothing(
+  probe: Probe,
+  notes: [Note],
+  eruptions: [Eruption],
+  pipes: [Pipe],
+) -> Bool {
   every eruption in eruptions {
     if eruption.turn >= probe.water.turn
         and are_neighbors(probe.water.geyser, eruption.chamber, pipes) {
@@ -149,4 +154,22 @@ fn Probe.feel(self, neighbor: Chamber, now: Basin) -> Report? {
   if not now.has_blown(neighbor) { return none }
   pipe = try now.plumbing.pipes.first_where(each => each.joins(@geyser(), neighbor))
   Report { owner: @owner(), geyser: @geyser(), neighbor, drain: pipe.drain }
+}
+
+// A seat's outlook has the real water and heat of each geyser that it has probed.
+pub fn outlook_is_real(game: Game, seat: Seat, geyser: Geyser) -> Bool {
+  proved require has_probed(seat, geyser, game.notes), are_distinct(game.basin.plumbing.pipes)
+
+  claim result
+
+  knowledge = game.knowledge_of(seat)
+  prove every note in game.notes {
+    if note is :probe(probe) and probe.owner() == seat {
+      is_informed(knowledge, probe, game.basin.plumbing)
+    }
+  }
+
+  prospect = knowledge.outlook()[Int(geyser)]
+  real = game.basin.levels[Int(geyser)]
+  prospect.geyser == geyser and prospect.water == real.water and prospect.heat == real.heat
 }
