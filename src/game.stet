@@ -356,7 +356,16 @@ pub fn Game.play(edit self, seat: Seat, move: Move) -> List<Event> fails Foul {
   }
 
   spec moved = self
+  prove every other: Seat {
+    other == seat
+      or purse(other, @notes, @book.slips) == purse(other, old @notes, (old self).book.slips)
+  }
+
   news = @advance()
+  prove every other: Seat {
+    purse(other, @notes, @book.slips) >= purse(other, moved.notes, moved.book.slips)
+  }
+
   prove if move is :bet(_, _) { @book.slips[@book.slips.size - 1].outcome is :open }
   prove newly_settled(moved.book.slips, @book.slips)
     == newly_settled((old self).book.slips, @book.slips)
