@@ -100,12 +100,6 @@ proof fn stays_real(
       }
     }
   } by {
-    spec now = basin_after(plumbing, turn)
-    prove was_true(reading, plumbing, knowledge.turns_done) and probe.water.turn <= turn
-    prove now == basin_after(plumbing, turn - 1).next()
-    prove every chamber: Chamber { blown[Int(chamber)] == now.has_blown(chamber) }
-    prove every at in 0..chamber_count { blown[at] == now.has_blown(Chamber.all[at]) }
-    prove blown == now.blown
     if not blown[Int(reading.geyser)] {
       known_pipes_drain_alike(reading.geyser, pipes, plumbing.pipes, blown)
     }

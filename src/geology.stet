@@ -48,7 +48,7 @@ fn make_pipes(edit rng: Rng) -> List<Pipe> {
   rng.shuffle(edit order)
   proof permutation_distinct(order, Chamber.all, chamber => chamber)
   for at in 1..order.size {
-    invariant are_tidy(pipes)
+    invariant are_distinct(pipes) and every pipe in pipes { Int(pipe.left) <= Int(pipe.right) }
     invariant every pipe in pipes { order[..at].has(pipe.left) and order[..at].has(pipe.right) }
 
     earlier = order[rng.below(at)]
@@ -56,8 +56,6 @@ fn make_pipes(edit rng: Rng) -> List<Pipe> {
   }
 
   while pipes.size < pipe_count {
-    invariant are_tidy(pipes)
-
     ends = rng.sample(order, 2)
     pipe = make_pipe(edit rng, ends[0], ends[1])
     if not pipes.any(other => other.left == pipe.left and other.right == pipe.right) {
@@ -65,18 +63,7 @@ fn make_pipes(edit rng: Rng) -> List<Pipe> {
     }
   }
 
-  spec unsorted = pipes
-  pipes.sort_by(pipe => (Int(pipe.left), Int(pipe.right)))
-  proof permutation_all_pairs(
-    pipes,
-    unsorted,
-    (one, other) => not has_ends(one, other.left, other.right),
-  )
-  pipes
-}
-
-spec fn are_tidy(pipes: [Pipe]) -> Bool {
-  are_distinct(pipes) and every pipe in pipes { Int(pipe.left) <= Int(pipe.right) }
+  pipes.sorted_by(pipe => (Int(pipe.left), Int(pipe.right)))
 }
 
 fn make_pipe(edit rng: Rng, one: Chamber, other: Chamber) -> Pipe {

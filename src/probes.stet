@@ -129,15 +129,9 @@ fn new_reports(notes: [Note], now: Basin) -> List<Report> {
   }
 
   var reports = List<Report>()
-  for done, note in notes {
-    invariant every earlier in notes[..done] {
-      every neighbor: Chamber { is_covered(earlier, neighbor, now, notes, reports) }
-    }
-
+  for note in notes {
     :probe(probe) = note else continue
-    spec found = reports
     for at, neighbor in Chamber.all {
-      invariant every report in found { reports.has(report) }
       invariant every earlier: Chamber {
         if Int(earlier) < at { is_covered(note, earlier, now, notes, reports) }
       }

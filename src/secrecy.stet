@@ -51,9 +51,7 @@ proof fn public_news(events: [Event], was: Game, now: Game, bought: [Note]) {
     + newly_settled(was.book.slips, now.book.slips).map(slip => Event.settled(slip))
   claim without_reports(events) == public
 
-  spec reports = now.notes[(was.notes + bought).size..].map(note => Event.noted(note))
   prove without_reports(public) == public
-  prove without_reports(reports) == []
 }
 
 pub fn move_keeps_secrets(
@@ -86,10 +84,6 @@ pub fn move_keeps_secrets(
     proof public_news(events[1..], old one, one, notes_in(events[0]))
     proof public_news(other_events[1..], old other, other, notes_in(other_events[0]))
     prove one.eruptions == other.eruptions
-    prove one.book.slips == other.book.slips
-    prove without_reports(events[1..]) == without_reports(other_events[1..])
-    prove events[0] == other_events[0] or are_like_purchases(events[0], other_events[0], seat)
-    prove look_alike(one, other)
   }
 
   proof_only(sound_alike(answer, other_answer, seat) and look_alike(one, other))
@@ -103,6 +97,8 @@ pub fn dusk_keeps_secrets(edit one: Game, edit other: Game) -> ProofOnly<Bool> f
   events = one.linger()
   other_events = other.linger()
   if one.basin.blown != other.basin.blown { return proof_only(true) }
+
+  // In both matches, what's left of the events comes from the public record.
   proof public_news(events, old one, one, [])
   proof public_news(other_events, old other, other, [])
   prove look_alike(one, other)
