@@ -74,17 +74,23 @@ These hold whatever moves are made and whatever is typed.
 - A slip goes to the seat that claimed it, is never sold twice, and never changes its owner or terms.
 - A slip is won exactly if its geyser erupts in its round, and is otherwise lost when that round ends. Once settled, it stays so.
 - A won slip pays the prize that's given above, and an open or lost one pays nothing. For the same round, an earlier bet has a larger prize.
-- A move is accepted exactly if it's that seat's turn, they can pay, and any slip is free and for a later round. A refused move changes nothing. Nobody goes into debt, or pays for another's move. The prices, the starting coins and the totals that players are shown are only tested.
-- A turn's events are its move, and then just the eruptions and settlements that it added to the record. Dusk adds no slip or reading. That every event then reaches every player is only tested.
+- A move is accepted exactly if it's that seat's turn, they can pay, any slip is free and for a later round, and any probe is one of their three and their first at that geyser. A refused move changes nothing. Nobody goes into debt, or pays for another's move. A probe's readings and reports cost nothing more. The prices, the starting coins, the totals that players are shown and which reason a refusal gives are only tested.
+- A turn's events are its move, and then just the eruptions, settlements and reports that it added to the record, in that order. Dusk adds no slip, reading or probe. That every event then reaches every player who should hear it is only tested.
 
 **Readings**
 - A reading has its true turn, level and rate. A water reading has a tide mark exactly if a neighbor has blown, and it gives the real pipe to the last that did. Which it names in a tie is only tested.
 - A forecast names the round and turn in which the level would reach its target. The level does rise that way until the geyser erupts or its water is drained, and the geyser never erupts sooner. The rest of the reading's sentence is only tested.
 
+**Probes and the outlook**
+- A probe's two readings are true in the same way, and every report gives a real pipe and its full drain.
+- A probe's owner has a report for each neighbor that has blown since it was lowered. That each comes just once, no sooner and in board order is only tested.
+- For a geyser that a player has probed, their outlook's water and heat are the real ones. Its other levels, its due rounds and its wording are only tested.
+- Showing an outlook changes no match, clock or seat, and tells nobody but the player who asked.
+
 **Secrets**
-- Take two matches that agree on all that's public, but differ in their levels, rates, pipes and what was measured. They refuse a move alike. If the same chambers blow, a turn has the same events in both, apart from its reading, and they still agree afterward.
-- With the same players and clock, they have the same board and prompts, whatever their tickets. A seat's notes come only from its own readings.
-- A reading is only put into words in the report of a turn and in notes, and a player is only sent those of their own seat. The line that others are told is the same whatever was measured.
+- Take two matches that agree on all that's public, but differ in their levels, rates, pipes and what was measured or probed. They refuse a move alike, unless it's for a probe that the mover already has in just one of them. If the same chambers blow, a turn has the same events in both, apart from its readings and reports, and they still agree afterward.
+- With the same players and clock, they have the same board and prompts, whatever their tickets. A seat's notes come only from its own readings and reports, and its outlook only from those and what's public.
+- A reading or a probe's report is only put into words in the account of a turn and in notes, and a player is only sent those of their own seat. The line that others are told is the same whatever was measured, or wherever a probe was lowered, and they're told nothing of a report.
 - A ticket is only spelled out to the player in its seat. A match gives out its plumbing only once it's over, and only in its closing lines.
 - A result that's shown for a ticket is that of the ticket's own match, and goes only to whoever typed it. That the last 100 are kept and shown, and who is sent the closing lines as a match ends, are only tested.
 - These proofs are about each kind of message. That no secret shows in any other line, or in which messages are sent and in what order, is only tested. Nothing checks how long a reply takes.
@@ -98,12 +104,12 @@ These hold whatever moves are made and whatever is typed.
 - A deadline stays as it is until its turn ends, however often anyone drops and rejoins. When time is called, the match moves on exactly if the deadline has come, and nobody but the mover loses a turn that they were owed. That a deadline is one turn's time away, and that time is called then, are only tested.
 
 ## What's only tested
-- Whole matches, against a plain model.
+- Whole matches, and the mover's outlook in each turn, against plain models.
 - Whose turn it is and how long they have, against a plain schedule, as players drop, quit and rejoin.
-- That random plumbing is connected and lively, and that measuring beats guessing.
+- That random plumbing is connected and lively, that measuring beats guessing, and that probes and an outlook beat watching the board.
 - Reading commands, the wording, the drawing of the board, and the standings.
-- The closing diagram. A test reads it as a player would, runs that plumbing, and expects each eruption, level and tide mark that the player heard.
-- All that one player and a bystander are sent before the diagram, including refusals, drops and rejoins. It has to be the same in two matches whose tickets, hidden plumbing and other players' readings differ.
+- The closing diagram. A test reads it as a player would, runs that plumbing, and expects each eruption, level, tide mark and report that the player heard.
+- All that one player and a bystander are sent before the diagram, including refusals, drops and rejoins. It has to be the same in two matches whose tickets, hidden plumbing and other players' readings and probes differ.
 - Players who act at once, 200 real connections, and both limits of 100 on the built server.
 
 Indexes and number ranges are checked at run time, and the proofs are about the changes that pass those checks. A failed check drops the change that it was in.
