@@ -262,7 +262,7 @@ pub spec fn is_true_note(note: Note, plumbing: Plumbing, turns_done: Int) -> Boo
   }
 }
 
-pub spec fn was_true(reading: Reading, plumbing: Plumbing, turns_done: Int) -> Bool {
+spec fn was_true(reading: Reading, plumbing: Plumbing, turns_done: Int) -> Bool {
   spring = plumbing.springs[Int(reading.geyser)]
   reading.turn <= turns_done + 1
     and reading.level == real_level(reading, basin_after(plumbing, reading.turn - 1))

@@ -1,7 +1,7 @@
 // Makes up the plumbing for a match.
 import random { Rng }
 import ./basin {
-  Basin, Chamber, Levels, Pipe, Plumbing, Rate, Spring, are_distinct, has_ends, boiling, cold, full,
+  Basin, Chamber, Levels, Pipe, Plumbing, Rate, Spring, are_distinct, boiling, cold, full,
 }
 import ./calendar { PlayerCount, last_round, round_of }
 
@@ -80,7 +80,8 @@ fn is_lively(plumbing: Plumbing, player_count: PlayerCount) -> Bool {
     and Chamber.all.count(chamber => piped[Int(chamber)] != plugged[Int(chamber)]) >= min_delayed
 }
 
-// For each chamber, the rounds in which it will blow, if the plumbing starts after so many turns.
+// For each chamber, the rounds in which it will blow. The plumbing's starting levels are taken to
+// be those after `turns_done`.
 pub fn forecast(
   plumbing: Plumbing,
   player_count: PlayerCount,

@@ -2,14 +2,12 @@
 part accuracy
 
 import ./basin {
-  Geyser, Level, Levels, Pipe, Plumbing, Rate, Spring, boiling, chamber_count, cold, full, geysers,
-  Chamber, are_distinct, are_neighbors, drained, known_pipes_drain_alike,
+  Chamber, Geyser, Level, Levels, Pipe, Plumbing, Rate, Spring, are_distinct, are_neighbors,
+  boiling, chamber_count, cold, drained, full, geysers, known_pipes_drain_alike,
 }
 import ./book { Eruption }
 import ./calendar { PlayerCount }
-import ./game {
-  Gauge, Note, Probe, Reading, basin_after, is_true_note, misses_nothing, real_level, was_true,
-}
+import ./game { Gauge, Note, Probe, Reading, basin_after, is_true_note, misses_nothing, real_level }
 import ./geology
 
 // Only a player's own notes and what everyone has seen go in here, so an outlook can't correct
