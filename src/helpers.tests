@@ -1,5 +1,4 @@
 // Matches with known plumbing, for the tests of several modules.
-import arrays
 import ./basin { Levels, Pipe, Plumbing, Spring }
 import ./game { Event, Game }
 
@@ -30,15 +29,23 @@ pub fn skip_turns(edit game: Game, count: Int) -> List<Event> {
 
 // For three players, with six pipes. Anvil and the cavern blow together in turn 4.
 pub fn lively_game() -> Game {
-  springs = arrays.map(
-    [(80, 80), (60, 50), (70, 50), (60, 60), (60, 80), (80, 80)],
-    ((inflow, heating)) => Spring { inflow, heating },
-  )
+  springs = [
+    Spring { inflow: 80, heating: 80 },
+    Spring { inflow: 60, heating: 50 },
+    Spring { inflow: 70, heating: 50 },
+    Spring { inflow: 60, heating: 60 },
+    Spring { inflow: 60, heating: 80 },
+    Spring { inflow: 80, heating: 80 },
+  ]
 
-  start = arrays.map(
-    [(700, 800), (100, 300), (200, 200), (300, 500), (0, 400), (700, 700)],
-    ((water, heat)) => Levels { water, heat },
-  )
+  start = [
+    Levels { water: 700, heat: 800 },
+    Levels { water: 100, heat: 300 },
+    Levels { water: 200, heat: 200 },
+    Levels { water: 300, heat: 500 },
+    Levels { water: 0, heat: 400 },
+    Levels { water: 700, heat: 700 },
+  ]
 
   pipes: List<Pipe> = [
     Pipe { left: :anvil, right: :dragon, drain: 150 },
