@@ -1,7 +1,7 @@
 # Notes
 
 ## Open questions
-None.
+- Should `done` end a match over the head of a player whose connection has just dropped? The ticket for `done` only counts those who are connected, but that would take turns from a player whom rule 8 protects. So for now, a dropped player who isn't done and has a turn left still gets their one wait.
 
 ## Rules that must always hold
 1. The plumbing is fixed before the first turn, and nothing that we bet or measure changes what the geysers do.
@@ -11,12 +11,14 @@ None.
 5. An earlier bet on a slip pays more than a later one.
 6. My readings are true, and nobody else sees them.
 7. Nobody can move for me, spend coins that they don't have, or hold up the match.
-8. Unless I've quit, or my match loses its last connection while 100 others wait with nobody connected, I never lose a turn before a turn's time has run out on me.
+8. Unless I've quit, or I'm done and nobody wants to play on, or my match loses its last connection while 100 others wait with nobody connected, I never lose a turn before a turn's time has run out on me.
 9. Dropping and rejoining, however often, never makes a turn last longer than the turn time.
 10. A ticket shows only its own match's plumbing, and only once that match is over.
 11. Nothing that another player is sent shows where my probes are or what they found.
 12. My outlook depends only on my own notes and on what everyone has seen, and asking for it changes nothing.
 13. Every probe report is true, and for a geyser that I've probed, the outlook's water and heat are the real ones.
+14. A match that ends because everyone is done has the same eruptions, payouts and standings as if we'd passed each remaining turn by hand.
+15. Typing `done` costs no coins, and never restarts the clock.
 
 ## Other rules
 - One player moves in each turn, and may pass. The others learn only that a reading was taken, or a probe lowered.
@@ -35,8 +37,11 @@ None.
 - A refused command costs no coins and no turn, but the clock keeps running.
 - A seated player has dropped if their connection ends for any reason but `quit` or being displaced by their ticket, even if the server ended it. The others are told that it dropped, and not that they left.
 - Each drop earns one wait: the rest of the player's turn, or else the whole of their next. If that runs out, or they quit, their turns pass at once until they rejoin. Their slips are still settled.
-- A match waits in the same way with nobody connected. But if it loses its last connection, by a drop or a `quit`, while 100 others wait like that, it plays out to its end at once.
+- A match waits in the same way with nobody connected, so long as somebody wants to play on. But if it loses its last connection, by a drop or a `quit`, while 100 others wait like that, it plays out to its end at once.
+- A player stays done until they take a reading, lower a probe or claim a slip, even if they drop or quit.
+- A match plays out as soon as nobody wants to play on. A player wants to if they aren't done, and are either connected, or have dropped and are still waited for with a turn left. So a drop after a player's last turn can end it too.
+- If a match plays out because a dropped player's wait ran out, `Everyone is done.` follows their pass and all that came of it.
 - A ticket gets its seat back until its match ends, even after `quit`. It displaces any connection that's in the seat, and doesn't restart the clock.
 - A ticket of one of the last 100 matches to end, however they ended, shows the closing lines that its players were or would have been sent. That takes no seat, tells nobody else, and can be repeated. Someone on the bench or in a match is refused.
-- A guest is told of others who join, leave, drop or come back at most 30 times in any minute, and further such notices are dropped. Moves, eruptions and prompts are never dropped.
+- A guest is told of others who join, leave, drop or come back at most 30 times in any minute, and further such notices are dropped. Moves, eruptions, prompts and the news that a player is done are never dropped.
 - A line over 256 bytes ends the connection. So do 64 KB of unread messages, and ten silent minutes before a first `join` or in the middle of a line.
