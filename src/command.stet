@@ -17,6 +17,7 @@ pub type Command =
   | board
   | notes
   | outlook
+  | done
   | help
   | quit
 
@@ -63,6 +64,7 @@ table lone_command(word: Str) -> Command? {
   "board"   => :board
   "notes"   => :notes
   "outlook" => :outlook
+  "done"    => :done
   "help"    => :help
   "quit"    => :quit
   else      => none

@@ -36,7 +36,7 @@ fn listed_commands() -> List<List<Text>> {
     .map(usage => usage.words().map(word => copy word))
 }
 
-expect listed_commands().size == 13
+expect listed_commands().size == 14
 
 test "a command that help lists is known by its first word, whatever follows" {
   usage = each(listed_commands())

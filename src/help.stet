@@ -23,6 +23,7 @@ pub const text: Text = """
     board             show eruptions (^), slips (by player number), prizes and coins
     notes             show your readings and your probes' reports
     outlook           show what your notes add up to, and when each geyser is due
+    done              offer to pass all your remaining turns
   And also:
     join NAME         wait on the bench for the next match
     start             begin, once {min_players} have joined ({max_players} begin at once)

@@ -462,3 +462,15 @@ test "a match that nobody comes back to ends after a wait for each" with scenari
     expect result.contains("That match is over.\n") and result.count(" 100 coins\n") == 3
   })
 }
+
+test "done is typed by itself, and only in a match" with scenarios {
+  with_server(() => {
+    _ = receive("ann")
+    expect say("ann", "done") == "Sorry. You aren't in a match.\n"
+    _ = join("ann")
+    expect say("ann", "done") == "Sorry. You aren't in a match.\n"
+    _ = start_match(trio)
+    expect say("ann", "done now") == "Sorry. Type done by itself.\n"
+    expect say("ann", "DONE") == "ann is done.\n"
+  })
+}

@@ -11,7 +11,12 @@ type Presence =
   | gone     // They quit, or are no longer waited for, so their turns pass at once.
 
 // A player who's away still has their slips settled, and the secret `ticket` gets them back in.
-data Player { name: Name, ticket: Ticket, presence: Presence }
+data Player {
+  name: Name,
+  ticket: Ticket,
+  presence: Presence,
+  is_done: Bool = false,  // They've offered to pass all their remaining turns.
+}
 
 fn Player.guest(self) -> GuestId? {
   if @presence is :here(guest) { guest } else { none }
@@ -109,6 +114,7 @@ fn Park.make_move(edit self, edit tx: Tx, guest: GuestId, move: Move) {
     return @refuse(edit tx, guest, foul.advice)
   }
 
+  if move is not :pass { @matches.at_to_edit(id).players[seat].is_done = false }
   @report_turn(edit tx, id, events)
   @proceed(edit tx, id)
 }

@@ -1,5 +1,5 @@
 // The state that all connections share: who is here, and what each has yet to be told.
-part discretion, fair_play, matches, results
+part discretion, done, fair_play, matches, results
 
 import random
 import rate_limit { Window, WindowLimit }
@@ -93,6 +93,7 @@ table Refusal    | advice: Str {
   not_on_bench   | "Only those on the bench can start a match."
   too_few        | "A match needs at least {min_players} players."
   not_playing    | "You aren't in a match."
+  already_done   | "You're already done."
   bad_ticket     | "That ticket isn't for any match in progress."
 }
 
@@ -199,6 +200,7 @@ fn Park.obey(edit self, edit tx: Tx, guest: GuestId, request: Command) {
     :board => @show_board(edit tx, guest)
     :notes => @show_notes(edit tx, guest)
     :outlook => @show_outlook(edit tx, guest)
+    :done => @mark_done(edit tx, guest)
     :help => @tell(edit tx, guest, help.text)
     :quit => {
       @dismiss(edit tx, guest, "Goodbye.")

@@ -60,6 +60,13 @@ pub fn after_moves(moves: [Text]) -> Trio {
   trio
 }
 
+pub fn Trio.wait(edit self, time: Duration) {
+  _ = tasks.sleep(time)
+  while @park.check_clocks() is :late(id) { @park.call_time(edit @tx, id) }
+}
+
+pub fn Trio.drop(edit self, guest: GuestId) { @park.depart(edit @tx, guest) }
+
 // Returns the new connection.
 pub fn Trio.rejoin(edit self, seat: Seat) -> GuestId {
   guest = @park.arrive(edit @tx)
