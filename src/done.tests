@@ -60,3 +60,155 @@ test "a player is still done when they rejoin" {
 
   expect trio.ask(trio.rejoin(bob), "done") == already_done
 }
+
+fn final_standings(told: [Text]) -> List<Text> {
+  top = told.find("--- Final standings ---") else panic("the match isn't over")
+  told[top + 1..top + 4].map(line => line.words().list().join(" "))
+}
+
+fn is_played_out(told: [Text]) -> Bool {
+  told.has("Everyone is done.") and told.last() == "Type join NAME to play again, or quit."
+}
+
+// Everyone makes a move in round 1, and is done on Ann's turn in round 2.
+fn done_in_round_two() -> Trio {
+  var trio = Trio.new()
+  for guest, move in ["probe d", "bet a 2", "bet d 4"] { trio.say(guest, move) }
+  for guest in [ann, bob] { trio.say(guest, "done") }
+  _ = trio.heard(ann)
+  trio.say(cat, "done")
+  trio
+}
+
+test "once everyone is done, the match plays out with no prompts" {
+  var trio = done_in_round_two()
+  told = trio.heard(ann)
+  expect told[..10] == [
+    "cat is done.",
+    "Everyone is done.",
+    "ann passes.",
+    "*** Anvil erupts! ***",
+    "The ground rumbles, but no geyser erupts.",
+    "bob wins 45 on Anvil in round 2!",
+    "Your probe shows that Dragon loses 15.0% when Anvil blows.",
+    "Your probe shows that Dragon loses 10.0% when the cavern blows.",
+    "bob passes.",
+    "cat passes.",
+  ]
+
+  rounds = told.join("\n").split_text("--- Round ").map(round => copy round)
+  expect rounds.any(round => round.starts_with("4 of") and round.contains("cat loses on Dragon"))
+  expect rounds.any(round => round.starts_with("8 of") and round.contains("when Cauldron blows."))
+  expect not told.any(line => line.starts_with("Your turn") or line.starts_with("Waiting for"))
+  expect final_standings(told) == ["bob 135 coins", "ann 95 coins", "cat 90 coins"]
+  expect is_played_out(told) and is_played_out(trio.heard(each(bob, cat)))
+}
+
+test "nobody is done when the same players start again" {
+  var trio = done_in_round_two()
+  for guest, name in ["ann", "bob", "cat"] { trio.say(guest, "join {name}") }
+  trio.say(ann, "start")
+  expect trio.ask(ann, "done") == ["ann is done."]
+  expect trio.ask(ann, "pass") == ["ann passes.", "Waiting for bob."]
+}
+
+test "a player who changed their mind has to be done again" {
+  var trio = Trio.new()
+  for line in ["done", "water a"] { trio.say(ann, line) }
+  trio.say(bob, "done")
+  expect trio.ask(cat, "done") == ["cat is done."]
+
+  told = trio.ask(ann, "done")
+  expect told[..3] == ["ann is done.", "Everyone is done.", "bob passes."]
+  expect final_standings(told) == ["bob 100 coins", "cat 100 coins", "ann 99 coins"]
+}
+
+test "a player who was refused and then passed doesn't have to be done again" {
+  var trio = Trio.new()
+  for line in ["done", "bet a 1", "pass"] { trio.say(ann, line) }
+  trio.say(bob, "done")
+  expect is_played_out(trio.ask(cat, "done"))
+}
+
+test "the match plays out when the last who wasn't done quits, and their ticket shows the result" {
+  var trio = Trio.new()
+  mover = each(ann, bob, cat)
+  for guest in 0..mover { trio.say(guest, "pass") }
+  for guest in [ann, bob] { trio.say(guest, "done") }
+  for guest in [ann, bob] { _ = trio.heard(guest) }
+  expect trio.ask(cat, "quit") == ["Goodbye."]
+
+  told = trio.heard(each(ann, bob))
+  expect told[..3]
+    == ["cat has left.", "Everyone is done.", "{["ann", "bob", "cat"][mover]} passes."]
+  expect is_played_out(told)
+
+  result = trio.heard(trio.rejoin(cat))
+  expect result[1] == "That match is over." and told.last_items(result.size - 2) == result[2..]
+}
+
+test "a player who has quit doesn't count, unless they've come back" {
+  var trio = Trio.new()
+  trio.say(cat, "quit")
+  trio.say(ann, "done")
+  is_back = each(false, true)
+  if is_back { _ = trio.rejoin(cat) }
+  expect is_played_out(trio.ask(bob, "done")) == not is_back
+}
+
+// Ann and Bob are done and have passed, and Cat dropped before or after they were done.
+fn waiting_for_cat() -> Trio {
+  var trio = Trio.new()
+  drops_first = each(true, false)
+  if drops_first { trio.drop(cat) }
+  for guest in [ann, bob] { trio.say(guest, "done") }
+  if not drops_first { trio.drop(cat) }
+  for guest in [ann, bob] { trio.say(guest, "pass") }
+  expect trio.heard(ann).last() == "Waiting for cat."
+  trio
+}
+
+test "a dropped player who isn't done can still come back and play" {
+  var trio = waiting_for_cat()
+  trio.wait(59s)
+  expect trio.ask(trio.rejoin(cat), "bet a 2")[0] == "cat claims Anvil in round 2, to win 45."
+}
+
+test "the match plays out when a dropped player's wait runs out" {
+  var trio = waiting_for_cat()
+  trio.wait(60s)
+  told = trio.heard(ann)
+  expect told[..6] == [
+    "cat ran out of time.",
+    "cat passes.",
+    "",
+    "--- Round 2 of 20 ---",
+    "Everyone is done.",
+    "ann passes.",
+  ]
+  expect is_played_out(told)
+}
+
+test "a dropped player who's done isn't waited for" {
+  var trio = Trio.new()
+  trio.say(ann, "done")
+  trio.drop(ann)
+  trio.say(bob, "done")
+  expect is_played_out(trio.ask(cat, "done"))
+}
+
+test "in the last round, a dropped player only counts until they've had their turn" {
+  var trio = Trio.new()
+  trio.pass_until(16)
+  has_moved = each(false, true)
+  if has_moved { trio.say(ann, "pass") }
+  drops_first = each(true, false)
+  if drops_first { trio.drop(ann) }
+  for guest in [bob, cat] { trio.say(guest, "done") }
+  if not drops_first {
+    expect trio.heard(bob).last() == "cat is done."
+    trio.drop(ann)
+  }
+
+  expect is_played_out(trio.heard(bob)) == has_moved
+}

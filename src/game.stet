@@ -158,6 +158,11 @@ pub fn Game.mover(self) -> Seat? {
   if @turns_done < play_rounds * @player_count { @turns_done % @player_count } else { none }
 }
 
+// Whether a seat has yet to move in the last round of play.
+pub fn Game.has_turn_left(self, seat: Seat) -> Bool {
+  @turns_done <= (play_rounds - 1) * @player_count + seat
+}
+
 // The turn that's about to be played.
 pub fn Game.turn(self) -> Turn {
   require not @is_over()

@@ -174,6 +174,7 @@ fn Park.vacate(edit self, edit tx: Tx, guest: GuestId, exit: Exit) {
   player.presence = presence
   if @matches.at(id).guests().is_empty() { @desert(id) }
   @announce_to_players(edit tx, id, guest, notice)
+  if @matches.at(id).is_everyone_done() { return @play_out(edit tx, id) }
 
   // A mover who's still waited for keeps the deadline that they had.
   mover = @matches.at(id).game.mover() else panic("a match only waits for a mover")
@@ -287,7 +288,7 @@ pub fn Park.call_time(edit self, edit tx: Tx, id: MatchId) {
   edit presence = @matches.at_to_edit(id).players[mover].presence
   if presence is :dropped { presence = :gone }
   @pass_for(edit tx, id, mover)
-  @proceed(edit tx, id)
+  if @matches.at(id).is_everyone_done() { @play_out(edit tx, id) } else { @proceed(edit tx, id) }
 }
 
 fn Park.pass_for(edit self, edit tx: Tx, id: MatchId, mover: Seat) {

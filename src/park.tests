@@ -70,7 +70,8 @@ pub fn Trio.drop(edit self, guest: GuestId) { @park.depart(edit @tx, guest) }
 // Returns the new connection.
 pub fn Trio.rejoin(edit self, seat: Seat) -> GuestId {
   guest = @park.arrive(edit @tx)
-  @say(guest, "rejoin {@park.matches.at(0).players[seat].ticket.expose()}")
+  current = @park.matches.get(0) else @park.finished.at(0)
+  @say(guest, "rejoin {current.players[seat].ticket.expose()}")
   guest
 }
 
