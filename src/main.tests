@@ -474,3 +474,34 @@ test "done is typed by itself, and only in a match" with scenarios {
     expect say("ann", "DONE") == "ann is done.\n"
   })
 }
+
+test "when everyone is done at once, the match plays out once" with scenarios {
+  with_server(() => {
+    _ = start_match(trio)
+    replies = simulate(only: [], () => tasks.map(trio, player => say(player, "done")))
+    for reply in replies {
+      expect reply.count(" is done.\n") == 4 and reply.count("Everyone is done.\n") == 1
+      expect reply.count(" passes.\n") == 48 and reply.count("The real plumbing") == 1
+    }
+  })
+}
+
+test "a bet that races the last done is either made or refused, and the match agrees"
+    with scenarios {
+  with_server(() => {
+    _ = start_match(trio)
+    for player in ["ann", "bob"] { _ = say(player, "done") }
+    replies = simulate(only: [], () => {
+      tasks.map(
+        ["ann", "cy"],
+        player => say(player, if player == "cy" { "done" } else { "bet a 5" }),
+      )
+    })
+
+    was_late = replies[0].ends_with("Sorry. You aren't in a match.\n")
+    for reply in replies {
+      expect reply.contains("Everyone is done.") == was_late
+      expect reply.contains("ann claims Anvil in round 5") == not was_late
+    }
+  })
+}

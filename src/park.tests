@@ -354,6 +354,49 @@ test "the closing diagram explains all that each player heard" (seed: u64, playe
   }
 }
 
+// What each player is sent after some random turns, as the rest are passed by hand or by `done`.
+fn ending(seed: u64, players: PlayerCount, by_hand: Bool) -> List<Text> {
+  with Random = FakeRandom { seed } {
+    var rng = random.new(seed), tx = Tx.for_test()
+    var park = park_with_match(edit tx, players)
+    for turn in 0..rng.below(16 * players) {
+      park.hear(edit tx, turn % players, random_move(edit rng))
+      park.hear(edit tx, turn % players, "pass")  // In case that was refused.
+    }
+
+    for guest in 0..players { _ = park.take_outbox(guest) }
+    if by_hand {
+      while park.matches.get(0)?.game.mover() is some(mover) { park.hear(edit tx, mover, "pass") }
+    } else {
+      for guest in 0..players { park.hear(edit tx, guest, "done") }
+    }
+
+    List.filled_by(players, guest => park.take_outbox(guest).text)
+  }
+}
+
+fn without_prompts(told: Str) -> Text {
+  var kept = List<Text>()
+  for line in told.lines() {
+    if line.starts_with("Your turn") {
+      kept.truncate(kept.find_last_where(top => top.starts_with("Round ")) else panic("no board"))
+    } else if not line.starts_with("Waiting for") {
+      kept.push(line)
+    }
+  }
+
+  "{kept.join("\n")}\n"
+}
+
+test "a match that plays out is told just as if it were passed by hand, but for the prompts" (
+  seed: u64,
+  players: PlayerCount,
+) {
+  offers = List.filled_by(players, seat => "p{seat} is done.\n").join("")
+  expect ending(seed, players, by_hand: false) == ending(seed, players, by_hand: true)
+    .map(told => "{offers}Everyone is done.\n{without_prompts(told)}")
+}
+
 // Ten clients do whatever they like, and so does the clock. A panic anywhere fails the test.
 test "the park stays in order through a long, busy day" (seed: Int) {
   var rng = random.new(seed), tx = Tx.for_test(), park = Park { turn_time: 60s }
@@ -366,6 +409,7 @@ test "the park stays in order through a long, busy day" (seed: Int) {
       "bet {Char(u8('a' + rng.below(5)))} {rng.below(22)}",
       "{["water", "probe"][rng.below(2)]} {Char(u8('a' + rng.below(5)))}",
       rng.choice<Text>(["start", "pass", "board", "notes", "outlook", "temp c", "quit"]) else "",
+      "done",
     ]
 
     park.hear(edit tx, clients[at], lines[rng.below(lines.size)])
@@ -382,7 +426,13 @@ test "the park stays in order through a long, busy day" (seed: Int) {
 }
 
 // Whose turn it is and for how long, by the rules in README.md, in a match with 3-second turns.
-data Schedule { is_connected: List<Bool>, has_wait: List<Bool>, turn: Int = 0, seconds: Int = 3 }
+data Schedule {
+  is_connected: List<Bool>,
+  has_wait: List<Bool>,
+  is_done: List<Bool>,
+  turn: Int = 0,
+  seconds: Int = 3,
+}
 
 fn Schedule.is_over(self) -> Bool { @turn >= 16 * @has_wait.size }
 
@@ -401,9 +451,24 @@ fn Schedule.tick(edit self) {
   @end_turn()
 }
 
+// Everyone who's connected has to be done, and so has anyone with a turn that would be waited for.
+fn Schedule.skip_to_end_if_done(edit self) {
+  players = @has_wait.size
+  for seat in 0..players {
+    if @is_connected[seat] and not @is_done[seat] { return }
+  }
+
+  for turn in @turn..16 * players {
+    if @has_wait[turn % players] and not @is_done[turn % players] { return }
+  }
+
+  @turn = 16 * players
+}
+
 test "turns follow a plain schedule, however players come and go" (
   seed: u64,
   players: PlayerCount,
+  anyone_is_done: Bool,
 ) {
   var rng = random.new(seed), tx = Tx.for_test()
   var park = park_with_match(edit tx, players, turn_time: 3s)
@@ -411,16 +476,18 @@ test "turns follow a plain schedule, however players come and go" (
   var model = Schedule {
     is_connected: List.filled(players, true),
     has_wait: List.filled(players, false),
+    is_done: List.filled(players, false),
   }
 
   tickets = clients.map(guest => ticket_of(park, guest))
   rejoin_chance = rng.float()
+  first_done_turn = rng.below(16 * players)
   while not model.is_over() {
     expect park.matches.at(0).game.turns_done == model.turn
     expect park.matches.at(0).deadline - Clock.monotonic() == 1s * model.seconds
 
     seat = if rng.chance(0.5) { model.mover() } else { rng.below(players) }
-    match rng.below(6) {
+    match rng.below(7) {
       0 if rng.chance(rejoin_chance) => {
         phone = park.arrive(edit tx)
         park.hear(edit tx, phone, "rejoin {tickets[seat]}")
@@ -440,16 +507,27 @@ test "turns follow a plain schedule, however players come and go" (
         if seat == model.mover() { model.end_turn() }
       }
       3 if model.is_connected[seat] => {
-        park.hear(edit tx, clients[seat], "pass")
-        if seat == model.mover() { model.end_turn() }
+        is_reading = rng.chance(0.3)
+        park.hear(edit tx, clients[seat], if is_reading { "water a" } else { "pass" })
+        if seat == model.mover() {
+          if is_reading { model.is_done[seat] = false }
+          model.end_turn()
+        }
       }
       4 => {
         _ = tasks.sleep(1s)
         while park.check_clocks() is :late(id) { park.call_time(edit tx, id) }
         model.tick()
       }
+      5 if anyone_is_done and model.turn >= first_done_turn and model.is_connected[seat] => {
+        park.hear(edit tx, clients[seat], "done")
+        model.is_done[seat] = true
+      }
       else => {}
     }
+
+    // Without `done`, this rule has to make no difference.
+    if anyone_is_done { model.skip_to_end_if_done() }
   }
 
   expect try_ticket(edit park, edit tx, tickets[0]).starts_with("That match is over.")
@@ -469,6 +547,7 @@ test "whatever the others do, a guest is sent little in a minute" (seed: u64, is
       "join zoe{at}",
       "rejoin {tickets[1 + rng.below(2)]}",
       "quit",
+      "done",
       random_move(edit rng),
       rng.choice<Text>(["start", "pass", "board", "notes", "outlook", "help", "dance"]) else "",
     ]
@@ -509,6 +588,7 @@ fn expect_order(park: Park) {
     expect park.clocks.has(id)
     expect 0s < current.deadline - Clock.monotonic() <= park.turn_time
     expect current.game.mover() is some(mover) and current.players[mover].presence is not :gone
+    expect not current.is_everyone_done()
     for seat, player in current.players {
       seats += 1
       guest = player.guest() else continue
@@ -595,6 +675,7 @@ fn spy_on_match(seed: u64, secret_seed: u64, players: PlayerCount) -> Report {
         "board",
         "notes",
         "outlook",
+        "done",
         "rejoin 00",
         "quit",
       ]
