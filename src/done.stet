@@ -2,20 +2,44 @@
 part of park
 
 fn Park.mark_done(edit self, edit tx: Tx, guest: GuestId) {
+  // It ends the match exactly if the others are done, and otherwise leaves the turn as it was.
+  claim if place_of(old self, guest) is some(:seated(id, seat))
+      and player_at(old @matches, id, seat)?.is_done == false {
+    succeeds
+      and if others_let_it_end(old self, id, seat) {
+        not @matches.has(id)
+      } else {
+        not has_moved_on(id, old self, self) and player_at(@matches, id, seat)?.is_done == true
+      }
+  }
+
+  claim if fails { identical(self, old self) }
+  claim before Game.play(_, _, move) { move is :pass }
+  claim makes_nobody_done(old self, self, but: guest)
+  claim keeps_turns(old self, self, cost_of_done(guest, old self))
+  claim keeps_seats(old self, self, claimant: none, leaver: none)
+    and keeps_deadlines(old self, self)
+
   (id, seat) = @seat_of(guest)
+  if @matches.at(id).players[seat].is_done { fail Refusal.already_done }
   edit player = @matches.at_to_edit(id).players[seat]
-  if player.is_done { fail Refusal.already_done }
   player.is_done = true
   @tell_players(edit tx, id, "{player.name} is done.")
   if @matches.at(id).is_everyone_done() { @play_out(edit tx, id) }
 }
 
 fn Match.is_everyone_done(self) -> Bool {
-  every seat in 0..@players.size { not @wants_to_play_on(seat) }
+  claim result == every seat in 0..@game.player_count { lets_it_end(self, seat) }
+
+  every seat in 0..@game.player_count { not @wants_to_play_on(seat) }
 }
 
 // A dropped player counts while they're waited for, or the others could take their turns away.
 fn Match.wants_to_play_on(self, seat: Seat) -> Bool {
+  claim if seat < @game.player_count { result == not lets_it_end(self, seat) }
+
+  spec last_turn = (play_rounds - 1) * @game.player_count + seat
+  prove if seat < @game.player_count { last_turn % @game.player_count == seat }
   not @players[seat].is_done and match @players[seat].presence {
     :here(_) => true
     :dropped => @game.has_turn_left(seat)
@@ -24,7 +48,14 @@ fn Match.wants_to_play_on(self, seat: Seat) -> Bool {
 }
 
 fn Park.play_out(edit self, edit tx: Tx, id: MatchId) {
+  claim plays_on(id, old self, self) and not @matches.has(id)
+
   @tell_players(edit tx, id, "Everyone is done.")
-  while @matches.at(id).game.mover() is some(mover) { @pass_for(edit tx, id, mover) }
+  while @matches.at(id).game.mover() is some(mover) {
+    invariant plays_on(id, old self, self)
+
+    @pass_for(edit tx, id, mover)
+  }
+
   @proceed(edit tx, id)
 }

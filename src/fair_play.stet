@@ -34,6 +34,25 @@ spec fn is_owed(current: Match, turns_done: Int) -> Bool {
     and player.presence is not :gone
 }
 
+spec fn is_owed_a_turn(current: Match, seat: Int) -> Bool {
+  any turn: Size {
+    turn >= current.game.turns_done
+      and turn % current.game.player_count == seat
+      and is_owed(current, turn)
+  }
+}
+
+// Whether a player is done, or else is away and has no turn to lose.
+spec fn lets_it_end(current: Match, seat: Int) -> Bool {
+  player = current.players.get(seat) else return true
+  player.is_done or (player.presence is not :here(_) and not is_owed_a_turn(current, seat))
+}
+
+spec fn others_let_it_end(park: Park, id: MatchId, seat: Seat) -> Bool {
+  park.matches.get(id) is some(current)
+    and every other in 0..current.game.player_count { other == seat or lets_it_end(current, other) }
+}
+
 // The turns that a change may use up or give away.
 type Forfeit = no_turn | this_turn(MatchId, Seat) | own_turns(MatchId, Seat) | all_turns(MatchId)
 
@@ -68,8 +87,14 @@ spec fn cost_of_moving(guest: GuestId, park: Park) -> Forfeit {
   if place_of(park, guest) is some(:seated(id, seat)) { :this_turn(id, seat) } else { :no_turn }
 }
 
-// A drop costs nothing, and a quit only the guest's own turns. The exception is a match's last
-// connection, when a hundred other matches have none.
+// Being done costs nobody a turn, until the others are done too.
+spec fn cost_of_done(guest: GuestId, park: Park) -> Forfeit {
+  some(:seated(id, seat)) = place_of(park, guest) else return :no_turn
+  if others_let_it_end(park, id, seat) { :all_turns(id) } else { :no_turn }
+}
+
+// A drop costs nothing, and a quit only the guest's own turns. The exceptions are a match's last
+// connection, when a hundred other matches have none, and the last player who wanted to play on.
 spec fn cost_of_leaving(guest: GuestId, exit: Exit, park: Park) -> Forfeit {
   some(:seated(id, seat)) = place_of(park, guest) else return :no_turn
   is_last = every other: Size {
@@ -77,13 +102,20 @@ spec fn cost_of_leaving(guest: GuestId, exit: Exit, park: Park) -> Forfeit {
   }
 
   if is_last and park.deserted.size() >= 100 { return :all_turns(id) }
+  current = park.matches.get(id) else return :no_turn
+  is_waited_for =
+    exit is :drop and is_owed_a_turn(current, seat) and current.players.get(seat)?.is_done == false
+  if others_let_it_end(park, id, seat) and not is_waited_for { return :all_turns(id) }
   if exit is :quit { :own_turns(id, seat) } else { :no_turn }
 }
 
-// Running out of time costs the mover that turn, and their later ones only if they're away.
+// Running out of time costs the mover that turn, and their later ones only if they're away. It
+// only costs the others theirs if nobody is left who wants to play on.
 spec fn cost_of_lateness(id: MatchId, park: Park) -> Forfeit {
   seat = park.matches.get(id)?.game.mover() else return :no_turn
   is_here = player_at(park.matches, id, seat)?.presence is some(:here(_))
+  wants_more = is_here and player_at(park.matches, id, seat)?.is_done == false
+  if others_let_it_end(park, id, seat) and not wants_more { return :all_turns(id) }
   if is_here { :this_turn(id, seat) } else { :own_turns(id, seat) }
 }
 
@@ -99,6 +131,18 @@ spec fn keeps_seats(was: Park, now: Park, claimant: (GuestId, Ticket)?, leaver: 
           or (claimant is some((guest, ticket))
             and ticket == earlier.ticket
             and later.guest() == guest)
+      }
+    }
+  }
+}
+
+// Whether each player who's done was so already, or else is this guest.
+spec fn makes_nobody_done(was: Park, now: Park, but: GuestId?) -> Bool {
+  every id: MatchId {
+    every seat: Seat {
+      if player_at(now.matches, id, seat) is some(later) and later.is_done {
+        player_at(was.matches, id, seat) is some(earlier)
+          and (earlier.is_done or (but is some(guest) and earlier.guest() == guest))
       }
     }
   }

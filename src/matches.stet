@@ -53,7 +53,7 @@ fn Match.outlook(self, seat: Seat) -> Text {
 
 // Seats everyone on the bench, in the order that they joined.
 fn Park.start_match(edit self, edit tx: Tx) {
-  claim keeps_matches(old self, self)
+  claim keeps_matches(old self, self) and makes_nobody_done(old self, self, but: none)
 
   player_count = PlayerCount.of(@bench.size) else fail Refusal.too_few
   var rng = random.new(Random.bytes(8).load_le64(0))
@@ -68,9 +68,11 @@ fn Park.start_match(edit self, edit tx: Tx) {
   })
 
   @matches.put(id, Match { game, players, deadline: Clock.monotonic() + @turn_time })
+  prove every seat: Seat { player_at(@matches, id, seat)?.is_done != true }
   for seat in 0..player_count { @show_to_seat(edit tx, id, seat) }
   @tell_players(edit tx, id, "The match begins: {@matches.at(id).names().join(", ")}.")
   @tell_players(edit tx, id, narration.round_heading(1))
+  prove makes_nobody_done(old self, self, but: none)
   @proceed(edit tx, id)
 }
 
@@ -80,6 +82,8 @@ fn Park.show_to_seat(edit self, edit tx: Tx, id: MatchId, seat: Seat) {
   claim before Park.tell(_, _, guest, _) {
     player_at(old @matches, id, seat) is some(player) and player.guest() == guest
   }
+
+  claim identical(@matches, old @matches)
 
   player = copy @matches.at(id).players[seat]
   guest = player.guest() else panic("a new player is here")
@@ -105,6 +109,14 @@ fn Park.make_move(edit self, edit tx: Tx, guest: GuestId, move: Move) {
     any foul: Foul { advice == foul.advice }
   }
 
+  // A reading, a probe or a slip means that the player is no longer done.
+  claim if place_of(old self, guest) is some(:seated(id, seat))
+      and player_at(old @matches, id, seat) is some(earlier)
+      and player_at(@matches, id, seat) is some(later) {
+    later.is_done == (earlier.is_done and (move is :pass or not has_moved_on(id, old self, self)))
+  }
+
+  claim makes_nobody_done(old self, self, but: none)
   claim keeps_turns(old self, self, cost_of_moving(guest, old self))
   claim keeps_seats(old self, self, claimant: none, leaver: none)
     and keeps_deadlines(old self, self)
@@ -160,6 +172,15 @@ fn Park.show_outlook(edit self, edit tx: Tx, guest: GuestId) {
 
 fn Park.vacate(edit self, edit tx: Tx, guest: GuestId, exit: Exit) {
   claim keeps_turns(old self, self, cost_of_leaving(guest, exit, old self))
+
+  // The match ends if the last player who wanted to play on quits.
+  claim if exit is :quit
+      and place_of(old self, guest) is some(:seated(id, seat))
+      and others_let_it_end(old self, id, seat) {
+    not @matches.has(id)
+  }
+
+  claim makes_nobody_done(old self, self, but: none)
   claim keeps_seats(old self, self, claimant: none, leaver: guest)
     and keeps_deadlines(old self, self)
 
@@ -198,6 +219,7 @@ fn Park.desert(edit self, id: MatchId) {
 fn Park.rejoin(edit self, edit tx: Tx, guest: GuestId, ticket: Ticket) {
   claim keeps_turns(old self, self, :no_turn) and keeps_deadlines(old self, self)
   claim keeps_seats(old self, self, claimant: (guest, ticket), leaver: none)
+  claim makes_nobody_done(old self, self, but: none)
 
   // A result is only shown for a ticket of that match, and to the guest who typed it.
   claim before Park.show_result(_, _, listener, id) {
@@ -228,6 +250,9 @@ fn Park.proceed(edit self, edit tx: Tx, id: MatchId) {
   claim if (old @matches).get(id) is some(was) and not is_owed(was, was.game.turns_done) {
     has_moved_on(id, old self, self)
   }
+
+  // Dusk runs on to the end.
+  claim if (old @matches).get(id) is some(was) and was.game.mover() is none { not @matches.has(id) }
 
   while not @matches.at(id).game.is_over() {
     invariant plays_on(id, old self, self) and keeps_turns(old self, self, :no_turn)
@@ -278,6 +303,7 @@ pub fn Park.call_time(edit self, edit tx: Tx, id: MatchId) {
   }
 
   claim before Game.play(_, _, move) { move is :pass }
+  claim makes_nobody_done(old self, self, but: none)
 
   // The player may have moved since the clocks were checked, and even ended the match.
   late = @matches.get(id) else return

@@ -136,6 +136,7 @@ pub fn Park.arrive(edit self, edit tx: Tx) -> GuestId {
 
 pub fn Park.depart(edit self, edit tx: Tx, guest: GuestId) {
   claim keeps_turns(old self, self, cost_of_leaving(guest, :drop, old self))
+  claim makes_nobody_done(old self, self, but: none)
   claim before Game.play(_, _, move) { move is :pass }
 
   // A guest who quit or was displaced is already back at the gate, so any other has dropped.
@@ -153,11 +154,13 @@ fn Park.leave(edit self, edit tx: Tx, guest: GuestId, exit: Exit) {
 
 // Carries out a line that a guest typed, or tells them why not.
 pub fn Park.hear(edit self, edit tx: Tx, guest: GuestId, line: [u8]) {
-  // Only a move or a quit costs anyone a turn.
+  // Only a move, a quit or the last `done` costs anyone a turn.
   claim if command.parse(line) returns :move(_) {
     keeps_turns(old self, self, cost_of_moving(guest, old self))
   } else if command.parse(line) returns :quit {
     keeps_turns(old self, self, cost_of_leaving(guest, :quit, old self))
+  } else if command.parse(line) returns :done {
+    keeps_turns(old self, self, cost_of_done(guest, old self))
   } else {
     keeps_turns(old self, self, :no_turn)
   }
@@ -177,6 +180,13 @@ pub fn Park.hear(edit self, edit tx: Tx, guest: GuestId, line: [u8]) {
     keeps_seats(old self, self, claimant: none, leaver: guest)
   } else {
     keeps_seats(old self, self, claimant: none, leaver: none)
+  }
+
+  // A player only comes to be done by typing that themselves.
+  claim if command.parse(line) returns :done {
+    makes_nobody_done(old self, self, but: guest)
+  } else {
+    makes_nobody_done(old self, self, but: none)
   }
 
   // A guest whose connection is ending can't take a seat, or change anything else.
@@ -210,7 +220,7 @@ fn Park.obey(edit self, edit tx: Tx, guest: GuestId, request: Command) {
 }
 
 fn Park.join(edit self, edit tx: Tx, guest: GuestId, name: Name) {
-  claim keeps_matches(old self, self)
+  claim keeps_matches(old self, self) and makes_nobody_done(old self, self, but: none)
 
   if @has_joined(guest) { fail Refusal.already_joined }
   if @bench.any(waiter => waiter.name == name) { fail Refusal.name_taken }
