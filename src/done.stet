@@ -14,7 +14,10 @@ fn Park.mark_done(edit self, edit tx: Tx, guest: GuestId) {
   }
 
   claim if fails { identical(self, old self) }
-  claim before Game.play(_, _, move) { move is :pass }
+
+  // It costs no coins.
+  claim if place_of(old self, guest) is some(:seated(id, _)) { only_passes(id, old self, self) }
+
   claim makes_nobody_done(old self, self, but: guest)
   claim keeps_turns(old self, self, cost_of_done(guest, old self))
   claim keeps_seats(old self, self, claimant: none, leaver: none)
@@ -49,10 +52,11 @@ fn Match.wants_to_play_on(self, seat: Seat) -> Bool {
 
 fn Park.play_out(edit self, edit tx: Tx, id: MatchId) {
   claim plays_on(id, old self, self) and not @matches.has(id)
+  claim only_passes(id, old self, self)
 
   @tell_players(edit tx, id, "Everyone is done.")
   while @matches.at(id).game.mover() is some(mover) {
-    invariant plays_on(id, old self, self)
+    invariant plays_on(id, old self, self) and only_passes(id, old self, self)
 
     @pass_for(edit tx, id, mover)
   }

@@ -180,6 +180,13 @@ spec fn plays_on(id: MatchId, was: Park, now: Park) -> Bool {
     }
 }
 
+// Whether nothing has been bought in a match, be it still in progress or among the results.
+spec fn only_passes(id: MatchId, was: Park, now: Park) -> Bool {
+  earlier = was.matches.get(id) else return true
+  later = (now.matches.get(id) else now.finished.get(id)) else return true
+  only_passed(earlier.game, later.game)
+}
+
 // Whether the matches that were in progress are untouched.
 spec fn keeps_matches(was: Park, now: Park) -> Bool {
   every id: MatchId {

@@ -1,5 +1,5 @@
 // The rules of one match. It knows seats, but not names, connections or the clock.
-part forecast, probes, secrecy
+part forecast, passing, probes, secrecy
 
 import ./basin {
   Basin, Chamber, Geyser, Level, Pipe, Plumbing, Rate, are_distinct, are_neighbors, has_pipe,
@@ -386,6 +386,7 @@ pub fn Game.linger(edit self) -> List<Event> {
   // Dusk adds no slip, reading or probe.
   claim is_news(result, old self, self, bought: [])
   claim @book.slips.size == (old self).book.slips.size
+  claim only_passed(old self, self)
 
   @advance()
 }

@@ -251,11 +251,14 @@ fn Park.proceed(edit self, edit tx: Tx, id: MatchId) {
     has_moved_on(id, old self, self)
   }
 
+  claim only_passes(id, old self, self)
+
   // Dusk runs on to the end.
   claim if (old @matches).get(id) is some(was) and was.game.mover() is none { not @matches.has(id) }
 
   while not @matches.at(id).game.is_over() {
     invariant plays_on(id, old self, self) and keeps_turns(old self, self, :no_turn)
+    invariant only_passes(id, old self, self)
 
     match @matches.at(id).game.mover() {
       none => @report_turn(edit tx, id, @matches.at_to_edit(id).game.linger())
@@ -318,7 +321,8 @@ pub fn Park.call_time(edit self, edit tx: Tx, id: MatchId) {
 }
 
 fn Park.pass_for(edit self, edit tx: Tx, id: MatchId, mover: Seat) {
-  claim plays_on(id, old self, self)
+  claim plays_on(id, old self, self) and only_passes(id, old self, self)
+  claim every guest: GuestId { place_of(self, guest) == place_of(old self, guest) }
   claim @matches.get(id) is some(now)
     and (old @matches).get(id) is some(was)
     and now.game.turns_done == was.game.turns_done + 1

@@ -9,7 +9,7 @@ import ./board { Board }
 import ./calendar { PlayerCount, Seat, max_players, min_players, play_rounds }
 import ./command { Command, Name }
 import ./diagram
-import ./game { Event, Foul, Game, Move, is_allowed, look_alike }
+import ./game { Event, Foul, Game, Move, is_allowed, look_alike, only_passed }
 import ./geology
 import ./help
 import ./narration
