@@ -29,7 +29,7 @@ A slip pays if its geyser erupts in its round: 45 coins if you claimed it one ro
     Dragon     .  .  .  .  .  .  3  .  .  .  .  .  .  .  .  .  .  .  .  .
     Pays                     45 50 54 57 59 60 61 62 63 64 65 66 67 68 69
 
-`notes` repeats your readings and your probes' reports in the order that they arose, `outlook` does the sums on them, `help` gives the rules, and `quit` leaves.
+`notes` repeats your readings and your probes' reports in the order that they arose, `outlook` does the sums on them, `done` offers to skip to the result, `help` gives the rules, and `quit` leaves.
 
 ## Probes and the outlook
 You have three probes for a match, each for a different geyser. Others may probe the same one, and are only told that you lowered a probe. It stays until the match ends, and reports to you the first time that it feels each neighbor blow:
@@ -53,10 +53,17 @@ An outlook uses nothing hidden, so it can be wrong:
 
 A probed geyser's levels are always the real ones, though its due rounds can still be wrong.
 
+## When you're done
+`done` offers to pass all your remaining turns. It's free, at any time in a match, and all the players are told. It isn't a move, so while others want to play on, your turns come as usual. Taking a reading, lowering a probe or claiming a slip takes the offer back, and nothing else does.
+
+As soon as everyone who's connected is done, the match plays out to its end, with no more prompts. The eruptions, payouts and standings are the same as if you'd all passed each turn by hand.
+
+A player who has dropped, isn't done and has a turn left still gets their wait. Turns go on as usual until that runs out, and then the match plays out if the rest are still done.
+
 ## If your connection drops
 `rejoin TICKET` gets your seat back, with the ticket that you were given as the match began.
 
-A drop earns one wait. If it's your turn, the clock runs on to the same deadline, and otherwise your next turn gets the usual clock. Rejoin in time, and you play that turn with the time that's left. If the time runs out, you pass, and your later turns pass at once until you rejoin. A new drop then earns a new wait. `quit` earns none, but your ticket still works.
+A drop earns one wait. If it's your turn, the clock runs on to the same deadline, and otherwise your next turn gets the usual clock. Rejoin in time, and you play that turn with the time that's left. If the time runs out, you pass, and your later turns pass at once until you rejoin. A new drop then earns a new wait. `quit` earns none, but your ticket still works. If you're done, the match may play out while you're away.
 
 That holds even if everyone drops together, with one limit. A match that loses its last connection, while 100 others already wait with nobody connected, plays out to its end at once.
 

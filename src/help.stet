@@ -42,6 +42,11 @@ pub const text: Text = """
   misses any other pipe, doesn't wait for a gauge that you haven't read, and takes
   it that the cavern and the geysers that you haven't read will never blow.
 
+  Typing done is free, and your turns still come while others want to play on. A
+  reading, a probe or a slip takes it back. Once everyone who's connected is done,
+  the remaining turns pass at once, though a dropped player who isn't done still
+  gets their wait if they have a turn left.
+
   If your connection drops, the match waits once: for the rest of your turn, or
   else for the whole of your next. Rejoin by then and you lose nothing. After
   that, or if you quit, your turns pass at once until you rejoin. A ticket shows

@@ -200,6 +200,7 @@ test "anyone can ask for help, but only a player has a board, notes and an outlo
     expect rules.contains("You start with 100 coins") and rules.contains("the match waits once")
     expect rules.contains("earlier bets pay more: 45\n") and rules.contains("50, 54, 57 and 59")
     expect rules.contains("A probe stays") and rules.contains("It can be wrong")
+    expect rules.contains("offer to pass all your remaining") and rules.contains("takes it back")
     expect rules.contains("result until 100 more matches have ended")
     expect say("ann", each("board", "notes", "outlook")) == "Sorry. You aren't in a match.\n"
   })
