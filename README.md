@@ -105,14 +105,20 @@ These hold whatever moves are made and whatever is typed.
 **Seats and the clock**
 - A connection speaks only as itself, and a seat has one connection at most. Once a match has begun, a command only gives a seat to someone who typed its ticket. Nothing that's typed on a connection has any effect once the server has decided to close it.
 - A command can only bet or measure as it was read, for the seat of whoever typed it. That a line is read as it was meant is only tested.
-- A player who's connected, or has dropped and is still waited for, only loses a turn by moving, quitting or running out of time. The one exception is a match that loses its last connection while 100 others have none. That such a match does play out, and that a player who has quit isn't waited for, are only tested. So is that nobody can get another player disconnected, as by flooding them with notices.
-- Running out of time costs a connected player just that turn. One who has dropped is then no longer waited for.
+- A player who's connected, or has dropped and is still waited for, only loses a turn by moving, quitting or running out of time, or by being done when nobody wants to play on. The one exception is a match that loses its last connection while 100 others have none. That such a match does play out, and that a player who has quit isn't waited for, are only tested. So is that nobody can get another player disconnected, as by flooding them with notices.
+- Running out of time costs a connected player just that turn, unless everyone is done. One who has dropped is then no longer waited for.
 - Once a line has been read as a move, it ends the turn exactly if the rules allow it. That other valid commands are carried out is only tested.
-- A deadline stays as it is until its turn ends, however often anyone drops and rejoins. When time is called, the match moves on exactly if the deadline has come, and nobody but the mover loses a turn that they were owed. That a deadline is one turn's time away, and that time is called then, are only tested.
+- A deadline stays as it is until its turn ends, however often anyone drops and rejoins. When time is called, the match moves on exactly if the deadline has come, and nobody but the mover loses a turn that they were owed, unless nobody is left who wants to play on. That a deadline is one turn's time away, and that time is called then, are only tested.
+
+**Being done**
+- A player only comes to be done by typing `done` themselves, so nobody is as a match begins. An accepted reading, probe or slip takes the offer back, and a pass or a refused move doesn't. That it outlasts a drop, a rejoin or running out of time is only tested.
+- `done` ends the match exactly if every other player is done, or is away and owed no turn. Otherwise the game and its deadline stay as they were. The match also ends if the last who wasn't done quits. That it ends when their wait runs out, or they drop with no turn left, is only tested.
+- Typing `done` and playing out buy no reading, probe or slip, and keep the plumbing. Any two ways of ending a match like that, such as passing by hand, give the same eruptions, settled slips and coins. What the players are told as it plays out is only tested.
 
 ## What's only tested
 - Whole matches, and the mover's outlook in each turn, against plain models.
-- Whose turn it is and how long they have, against a plain schedule, as players drop, quit and rejoin.
+- Whose turn it is and how long they have, against a plain schedule, as players drop, quit, rejoin and say that they're done.
+- All that each player is sent as a match plays out, against the same match passed by hand.
 - That random plumbing is connected and lively, that measuring beats guessing, and that probes and an outlook beat watching the board.
 - Reading commands, the wording, the drawing of the board, and the standings.
 - The closing diagram. A test reads it as a player would, runs that plumbing, and expects each eruption, level, tide mark and report that the player heard.
