@@ -17,6 +17,7 @@ fn Park.mark_done(edit self, edit tx: Tx, guest: GuestId) {
 
   // It costs no coins.
   claim if place_of(old self, guest) is some(:seated(id, _)) { only_passes(id, old self, self) }
+  claim before Game.play(_, _, move) { move is :pass }
 
   claim makes_nobody_done(old self, self, but: guest)
   claim keeps_turns(old self, self, cost_of_done(guest, old self))
@@ -53,6 +54,7 @@ fn Match.wants_to_play_on(self, seat: Seat) -> Bool {
 fn Park.play_out(edit self, edit tx: Tx, id: MatchId) {
   claim plays_on(id, old self, self) and not @matches.has(id)
   claim only_passes(id, old self, self)
+  claim before Game.play(_, _, move) { move is :pass }
 
   @tell_players(edit tx, id, "Everyone is done.")
   while @matches.at(id).game.mover() is some(mover) {

@@ -180,6 +180,7 @@ fn Park.vacate(edit self, edit tx: Tx, guest: GuestId, exit: Exit) {
     not @matches.has(id)
   }
 
+  claim before Game.play(_, _, move) { move is :pass }
   claim makes_nobody_done(old self, self, but: none)
   claim keeps_seats(old self, self, claimant: none, leaver: guest)
     and keeps_deadlines(old self, self)
@@ -252,6 +253,7 @@ fn Park.proceed(edit self, edit tx: Tx, id: MatchId) {
   }
 
   claim only_passes(id, old self, self)
+  claim before Game.play(_, _, move) { move is :pass }
 
   // Dusk runs on to the end.
   claim if (old @matches).get(id) is some(was) and was.game.mover() is none { not @matches.has(id) }
