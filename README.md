@@ -70,7 +70,7 @@ That holds even if everyone drops together, with one limit. A match that loses i
 Once your match is over, `rejoin TICKET` shows its closing board, standings and diagram. That works for the last 100 matches to end.
 
 ## What's proved
-These hold whatever moves are made and whatever is typed.
+These hold whatever moves are made and whatever is typed, with one gap that they share. That a line is read as it was meant, and that the server then runs that command, is only tested. So a rule on what a move, `done` or `quit` brings about is proved from the point where it's run.
 
 **Geysers**
 - A match's rules never change the plumbing, and the chambers depend only on it and the number of turns played.
@@ -82,11 +82,11 @@ These hold whatever moves are made and whatever is typed.
 - A slip is won exactly if its geyser erupts in its round, and is otherwise lost when that round ends. Once settled, it stays so.
 - A won slip pays the prize that's given above, and an open or lost one pays nothing. For the same round, an earlier bet has a larger prize.
 - A move is accepted exactly if it's that seat's turn, they can pay, any slip is free and for a later round, and any probe is one of their three and their first at that geyser. A refused move changes nothing. Nobody goes into debt, or pays for another's move. A probe's readings and reports cost nothing more. The prices, the starting coins, the totals that players are shown and which reason a refusal gives are only tested.
-- A turn's events are its move, and then just the eruptions, settlements and reports that it added to the record, in that order. Dusk adds no slip, reading or probe. That every event then reaches every player who should hear it is only tested.
+- A turn's events are its move, and then just its eruptions, settled slips and probe reports, in that order. Rounds 17 to 20 add no slip, reading or probe. That every event then reaches every player who should hear it is only tested.
 
 **Readings**
 - A reading has its true turn, level and rate. A water reading has a tide mark exactly if a neighbor has blown, and it gives the real pipe to the last that did. Which it names in a tie is only tested.
-- A forecast names the round and turn in which the level would reach its target. The level does rise that way until the geyser erupts or its water is drained, and the geyser never erupts sooner. The rest of the reading's sentence is only tested.
+- A reading names the round and turn in which the chamber would be full or boiling. The level does rise that way until the geyser erupts or its water is drained, and the geyser never erupts sooner. The rest of the reading's sentence is only tested.
 
 **Probes and the outlook**
 - A probe's two readings are true in the same way, and every report gives a real pipe and its full drain.
@@ -95,24 +95,25 @@ These hold whatever moves are made and whatever is typed.
 - Showing an outlook changes no match, clock or seat, and tells nobody but the player who asked.
 
 **Secrets**
-- Take two matches that agree on all that's public, but differ in their levels, rates, pipes and what was measured or probed. They refuse a move alike, unless it's for a probe that the mover already has in just one of them. If the same chambers blow, a turn has the same events in both, apart from its readings and reports, and they still agree afterward.
-- With the same players and clock, they have the same board and prompts, whatever their tickets. A seat's notes come only from its own readings and reports, and its outlook only from those and what's public.
+- The levels, rates and pipes are secret, and so is what each player measured or probed. A refusal depends on none of that, except that it may remind you of your own probe. Apart from private readings and reports, a turn's events give away only which chambers blew.
+- The board and the prompts depend on no secret and no ticket. Your notes come only from your own readings and reports, and your outlook only from those and what's public.
 - A reading or a probe's report is only put into words in the account of a turn and in notes, and a player is only sent those of their own seat. The line that others are told is the same whatever was measured, or wherever a probe was lowered, and they're told nothing of a report.
-- A ticket is only spelled out to the player in its seat. A match gives out its plumbing only once it's over, and only in its closing lines.
+- A ticket is only spelled out to the player in its seat. That tickets differ is only tested. Each is 16 random bytes, but nothing checks that they're hard to guess.
+- A match gives out its plumbing only once it's over, and only in its closing lines.
 - A result that's shown for a ticket is that of the ticket's own match, and goes only to whoever typed it. That the last 100 are kept and shown, and who is sent the closing lines as a match ends, are only tested.
 - These proofs are about each kind of message. That no secret shows in any other line, or in which messages are sent and in what order, is only tested. Nothing checks how long a reply takes.
 
 **Seats and the clock**
 - A connection speaks only as itself, and a seat has one connection at most. Once a match has begun, a command only gives a seat to someone who typed its ticket. Nothing that's typed on a connection has any effect once the server has decided to close it.
-- A command can only bet or measure as it was read, for the seat of whoever typed it. That a line is read as it was meant is only tested.
-- A player who's connected, or has dropped and is still waited for, only loses a turn by moving, quitting or running out of time, or by being done when nobody wants to play on. The one exception is a match that loses its last connection while 100 others have none. That such a match does play out, and that a player who has quit isn't waited for, are only tested. So is that nobody can get another player disconnected, as by flooding them with notices.
-- Running out of time costs a connected player just that turn, unless everyone is done. One who has dropped is then no longer waited for.
-- Once a line has been read as a move, it ends the turn exactly if the rules allow it. That other valid commands are carried out is only tested.
-- A deadline stays as it is until its turn ends, however often anyone drops and rejoins. When time is called, the match moves on exactly if the deadline has come, and nobody but the mover loses a turn that they were owed, unless nobody is left who wants to play on. That a deadline is one turn's time away, and that time is called then, are only tested.
+- A command can only buy the reading, probe or slip that it asks for, and only for whoever typed it.
+- A player who's connected, or has dropped and is still waited for, only loses a turn by moving, quitting or running out of time, or by being done when nobody wants to play on. The one exception is a match that loses its last connection while 100 others have none. That such a match does play out is only tested. So is that nobody can get another player disconnected, as by flooding them with notices.
+- Running out of time costs a connected player just that turn, unless everyone is done. One who has dropped has then used up their wait. That their later turns pass at once, like those of a player who has quit, is only tested.
+- A move ends the turn exactly if the rules allow it.
+- A deadline stays as it is until its turn ends, however often anyone drops and rejoins. When the server checks the clock, the match moves on exactly if the deadline has come. That a deadline is one turn's time away, and that the server checks then, are only tested.
 
 **Being done**
-- A player only comes to be done by typing `done` themselves, so nobody is as a match begins. An accepted reading, probe or slip takes the offer back, and a pass or a refused move doesn't. That it outlasts a drop, a rejoin or running out of time is only tested.
-- `done` ends the match exactly if every other player is done, or is away and owed no turn. Otherwise the game and its deadline stay as they were. The match also ends if the last who wasn't done quits. That it ends when their wait runs out, or they drop with no turn left, is only tested.
+- A player only comes to be done by typing `done` themselves, so nobody is as a match begins. An accepted reading, probe or slip takes the offer back, and a pass or a refused move doesn't. That nothing else takes it back, such as a drop, a rejoin or running out of time, is only tested.
+- `done` ends the match exactly if nobody else wants to play on, and otherwise leaves the game and its deadline as they were. A player wants to if they aren't done, and are either connected, or still waited for with a turn left. The match also ends if the last who wasn't done quits. That it ends when their wait runs out, or they drop with no turn left, is only tested.
 - Typing `done` and playing out buy no reading, probe or slip, and keep the plumbing. Any two ways of ending a match like that, such as passing by hand, give the same eruptions, settled slips and coins. What the players are told as it plays out is only tested.
 
 ## What's only tested
