@@ -430,32 +430,50 @@ data Schedule {
   is_connected: List<Bool>,
   has_wait: List<Bool>,
   is_done: List<Bool>,
+  silent_turns: List<Int>,  // How many of their turns have begun and run out since they typed.
+  typists: List<Int> = [],  // Those who have typed in this turn.
   turn: Int = 0,
   seconds: Int = 3,
+  news: List<Text> = [],  // What everyone has yet to be told of a missing player.
 }
 
 fn Schedule.is_over(self) -> Bool { @turn >= 16 * @has_wait.size }
 
 fn Schedule.mover(self) -> Int { @turn % @has_wait.size }
 
+fn Schedule.is_present(self, seat: Int) -> Bool { @is_connected[seat] and @silent_turns[seat] < 2 }
+
+fn Schedule.hear_from(edit self, seat: Int) {
+  @silent_turns[seat] = 0
+  @has_wait[seat] = false
+  @typists.push(seat)
+}
+
 fn Schedule.end_turn(edit self) {
   @turn += 1
   @seconds = 3
-  while not (@is_over() or @is_connected[@mover()] or @has_wait[@mover()]) { @turn += 1 }
+  @typists.clear()
+  while not (@is_over() or @is_present(@mover()) or @has_wait[@mover()]) { @turn += 1 }
 }
 
 fn Schedule.tick(edit self) {
   @seconds -= 1
   if @seconds > 0 { return }
-  @has_wait[@mover()] = false
+  mover = @mover()
+  if @is_connected[mover] and not @typists.has(mover) {
+    @silent_turns[mover] += 1
+    if @silent_turns[mover] == 2 { @news.push("p{mover} is away.") }
+  }
+
+  @has_wait[mover] = false
   @end_turn()
 }
 
-// Everyone who's connected has to be done, and so has anyone with a turn that would be waited for.
+// Everyone who's present has to be done, and so has anyone with a turn that would be waited for.
 fn Schedule.skip_to_end_if_done(edit self) {
   players = @has_wait.size
   for seat in 0..players {
-    if @is_connected[seat] and not @is_done[seat] { return }
+    if @is_present(seat) and not @is_done[seat] { return }
   }
 
   for turn in @turn..16 * players {
@@ -465,10 +483,15 @@ fn Schedule.skip_to_end_if_done(edit self) {
   @turn = 16 * players
 }
 
+fn news_of_the_missing(told: Str) -> List<Text> {
+  told.lines().filter(line => line.ends_with(" is away.")).map(line => copy line)
+}
+
 test "turns follow a plain schedule, however players come and go" (
   seed: u64,
   players: PlayerCount,
   anyone_is_done: Bool,
+  anyone_is_quiet: Bool,
 ) {
   var rng = random.new(seed), tx = Tx.for_test()
   var park = park_with_match(edit tx, players, turn_time: 3s)
@@ -477,28 +500,33 @@ test "turns follow a plain schedule, however players come and go" (
     is_connected: List.filled(players, true),
     has_wait: List.filled(players, false),
     is_done: List.filled(players, false),
+    silent_turns: List.filled(players, 0),
   }
 
   tickets = clients.map(guest => ticket_of(park, guest))
   rejoin_chance = rng.float()
   first_done_turn = rng.below(16 * players)
+  is_quiet = List.filled_by(players, _ => anyone_is_quiet and rng.chance(0.5))
   while not model.is_over() {
     expect park.matches.at(0).game.turns_done == model.turn
     expect park.matches.at(0).deadline - Clock.monotonic() == 1s * model.seconds
 
     seat = if rng.chance(0.5) { model.mover() } else { rng.below(players) }
-    match rng.below(7) {
+    action = rng.below(8)
+    if action != 4 and is_quiet[seat] and rng.chance(0.9) { continue }
+    match action {
       0 if rng.chance(rejoin_chance) => {
         phone = park.arrive(edit tx)
         park.hear(edit tx, phone, "rejoin {tickets[seat]}")
         if model.is_connected[seat] { park.depart(edit tx, clients[seat]) }
         clients[seat] = phone
         model.is_connected[seat] = true
+        model.hear_from(seat)
       }
       1 if model.is_connected[seat] => {
         park.depart(edit tx, clients[seat])
+        model.has_wait[seat] = model.is_present(seat)
         model.is_connected[seat] = false
-        model.has_wait[seat] = true
       }
       2 if model.is_connected[seat] and rng.chance(0.3) => {
         quit(edit park, edit tx, clients[seat])
@@ -509,6 +537,7 @@ test "turns follow a plain schedule, however players come and go" (
       3 if model.is_connected[seat] => {
         is_reading = rng.chance(0.3)
         park.hear(edit tx, clients[seat], if is_reading { "water a" } else { "pass" })
+        model.hear_from(seat)
         if seat == model.mover() {
           if is_reading { model.is_done[seat] = false }
           model.end_turn()
@@ -521,10 +550,24 @@ test "turns follow a plain schedule, however players come and go" (
       }
       5 if anyone_is_done and model.turn >= first_done_turn and model.is_connected[seat] => {
         park.hear(edit tx, clients[seat], "done")
+        model.hear_from(seat)
         model.is_done[seat] = true
+      }
+      6 if model.is_connected[seat] => {
+        line = ["", " ", "outlook", "dance"][rng.below(4)]
+        park.hear(edit tx, clients[seat], line)
+        if not line.is_blank() { model.hear_from(seat) }
       }
       else => {}
     }
+
+    for listener, guest in clients {
+      if model.is_connected[listener] {
+        expect news_of_the_missing(park.take_outbox(guest).text) == model.news
+      }
+    }
+
+    model.news.clear()
 
     // Without `done`, this rule has to make no difference.
     if anyone_is_done { model.skip_to_end_if_done() }
