@@ -11,14 +11,15 @@
 5. An earlier bet on a slip pays more than a later one.
 6. My readings are true, and nobody else sees them.
 7. Nobody can move for me, spend coins that they don't have, or hold up the match.
-8. Unless I've quit, or I'm done and nobody wants to play on, or my match loses its last connection while 100 others wait with nobody connected, I never lose a turn before a turn's time has run out on me.
-9. Dropping and rejoining, however often, never makes a turn last longer than the turn time.
+8. Unless I've quit or am away, or I'm done and nobody wants to play on, or my match loses its last connection while 100 others wait with nobody connected, I never lose a turn before a turn's time has run out on me.
+9. Coming back, by typing or rejoining and however often, never makes a turn last longer than the turn time.
 10. A ticket shows only its own match's plumbing, and only once that match is over.
 11. Nothing that another player is sent shows where my probes are or what they found.
 12. My outlook depends only on my own notes and on what everyone has seen, and asking for it changes nothing.
 13. Every probe report is true, and for a geyser that I've probed, the outlook's water and heat are the real ones.
 14. A match that ends because everyone is done has the same eruptions, payouts and standings as if we'd passed each remaining turn by hand.
 15. Typing `done` costs no coins, and never restarts the clock.
+16. I'm never made away unless two of my turns in a row have run out while I typed nothing.
 
 ## Other rules
 - One player moves in each turn, and may pass. The others learn only that a reading was taken, or a probe lowered.
@@ -27,7 +28,7 @@
 - In a turn, every chamber fills and heats first, then those that are ready blow, and then their neighbors are drained. So two that are ready together both blow.
 - A reading shows the level before that turn's advance.
 - A tide mark names the last of the geyser's neighbors to blow, and gives their pipe's full drain, even if there was less water to lose. Of two that blew in the same turn, it names the one that's lower on the board.
-- A probe works from its own turn's advance to the end of the match, at dusk too, and while its owner is away. Its report gives the pipe's full drain, even if there was less to lose, both blew together, or its owner knew it already.
+- A probe works from its own turn's advance to the end of the match, at dusk too, and while its owner is away or disconnected. Its report gives the pipe's full drain, even if there was less to lose, both blew together, or its owner knew it already.
 - Reports follow a turn's eruptions and settlements, in board order by probed geyser and then by neighbor.
 - A probe is refused first for being out of turn, then for a geyser that the player has already probed, then for being their fourth, and last for too few coins.
 - An outlook's levels are those before the current turn's advance. Each starts from the latest reading of that geyser and gauge. A known pipe drains both ways, and counts even for a drain that came before the player learned of it.
@@ -38,10 +39,12 @@
 - A seated player has dropped if their connection ends for any reason but `quit` or being displaced by their ticket, even if the server ended it. The others are told that it dropped, and not that they left.
 - Each drop earns one wait: the rest of the player's turn, or else the whole of their next. If that runs out, or they quit, their turns pass at once until they rejoin. Their slips are still settled.
 - A match waits in the same way with nobody connected, so long as somebody wants to play on. But if it loses its last connection, by a drop or a `quit`, while 100 others wait like that, it plays out to its end at once.
+- A line counts as typing once all of it has arrived, so one that's over 256 bytes doesn't. The `start` or `join` that begins a match comes before its first turn.
+- An away player's connection still counts as one of their match's. If they type `quit`, they come back and then leave.
 - A player stays done until they take a reading, lower a probe or claim a slip, even if they drop or quit.
-- A match plays out as soon as nobody wants to play on. A player wants to if they aren't done, and are either connected, or have dropped and are still waited for with a turn left. So a drop after a player's last turn can end it too.
-- If a match plays out because a dropped player's wait ran out, `Everyone is done.` follows their pass and all that came of it.
+- A match plays out as soon as nobody wants to play on. A player wants to if they aren't done, and are either connected and not away, or have dropped and are still waited for with a turn left. So a drop after a player's last turn can end it too.
+- If a match plays out because a dropped player's wait ran out, or a player became away, `Everyone is done.` follows their pass and all that came of it.
 - A ticket gets its seat back until its match ends, even after `quit`. It displaces any connection that's in the seat, and doesn't restart the clock.
 - A ticket of one of the last 100 matches to end, however they ended, shows the closing lines that its players were or would have been sent. That takes no seat, tells nobody else, and can be repeated. Someone on the bench or in a match is refused.
-- A guest is told of others who join, leave, drop or come back at most 30 times in any minute, and further such notices are dropped. Moves, eruptions, prompts and the news that a player is done are never dropped.
+- A guest is told of others who join, leave, drop or come back at most 30 times in any minute, and further such notices are dropped. Moves, eruptions, prompts and the news that a player is done or away are never dropped.
 - A line over 256 bytes ends the connection. So do 64 KB of unread messages, and ten silent minutes before a first `join` or in the middle of a line.

@@ -56,14 +56,19 @@ A probed geyser's levels are always the real ones, though its due rounds can sti
 ## When you're done
 `done` offers to pass all your remaining turns. It's free, at any time in a match, and all the players are told. It isn't a move, so while others want to play on, your turns come as usual. Taking a reading, lowering a probe or claiming a slip takes the offer back, and nothing else does.
 
-As soon as everyone who's connected is done, the match plays out to its end, with no more prompts. The eruptions, payouts and standings are the same as if you'd all passed each turn by hand.
+As soon as everyone who's connected is done or away, the match plays out to its end, with no more prompts. The eruptions, payouts and standings are the same as if you'd all passed each turn by hand.
 
 A player who has dropped, isn't done and has a turn left still gets their wait. Turns go on as usual until that runs out, and then the match plays out if the rest are still done.
+
+## If you stop typing
+You're away once two of your turns in a row run out, if you've typed nothing since the first of them began. All the players are told. You stay connected and hear the rest of the match, but your turns pass at once, and if nobody else wants to play on, the match plays out.
+
+Type any command to come back. Any line that isn't blank counts as typing, even one that's refused, and so does rejoining. None of this changes whether you're done.
 
 ## If your connection drops
 `rejoin TICKET` gets your seat back, with the ticket that you were given as the match began.
 
-A drop earns one wait. If it's your turn, the clock runs on to the same deadline, and otherwise your next turn gets the usual clock. Rejoin in time, and you play that turn with the time that's left. If the time runs out, you pass, and your later turns pass at once until you rejoin. A new drop then earns a new wait. `quit` earns none, but your ticket still works. If you're done, the match may play out while you're away.
+A drop earns one wait. If it's your turn, the clock runs on to the same deadline, and otherwise your next turn gets the usual clock. Rejoin in time, and you play that turn with the time that's left. If the time runs out, you pass, and your later turns pass at once until you rejoin. A new drop then earns a new wait. `quit` earns none, and nor does a drop while you're away, but your ticket still works. If you're done, the match may play out before you're back.
 
 That holds even if everyone drops together, with one limit. A match that loses its last connection, while 100 others already wait with nobody connected, plays out to its end at once.
 

@@ -1,5 +1,4 @@
 import ./helpers { ann, bob, cat }
-import ./park { Trio }
 
 const usual_prompt = "Your turn (60s): water, temp or probe GEYSER, bet GEYSER ROUND, or pass."
 
@@ -91,6 +90,19 @@ test "an away player who drops earns no wait, and can still rejoin" {
   for guest in [ann, bob] { trio.say(guest, "pass") }
   trio.wait(59s)
   expect trio.heard(phone).last() == usual_prompt
+}
+
+test "a ticket displaces an away player's connection, and counts as typing" {
+  var trio = with_cat_away()
+  phone = trio.rejoin(cat)
+  expect trio.heard(cat) == ["Your seat was taken back from another connection. Goodbye."]
+  trio.drop(cat)
+  expect trio.heard(ann) == ["cat is back."]
+
+  for guest in [ann, bob] { trio.say(guest, "pass") }
+  expect trio.heard(phone).last() == usual_prompt
+  trio.wait(60s)
+  expect trio.heard(phone)[..2] == ["cat ran out of time.", "cat passes."]
 }
 
 test "the line that brings a player back is answered as usual" {

@@ -47,7 +47,7 @@ fn Match.wants_to_play_on(self, seat: Seat) -> Bool {
   not @players[seat].is_done and match @players[seat].presence {
     :here(_) => true
     :dropped => @game.has_turn_left(seat)
-    :gone => false
+    :away(_) | :gone => false
   }
 }
 

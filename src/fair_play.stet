@@ -8,8 +8,7 @@ spec fn player_at(matches: Table<MatchId, Match>, id: MatchId, seat: Int) -> Pla
 spec fn place_of(park: Park, guest: GuestId) -> Place? { park.guests.get(guest)?.place }
 
 spec fn is_deserted(matches: Table<MatchId, Match>, id: MatchId) -> Bool {
-  matches.get(id) is some(current)
-    and every player in current.players { player.presence is not :here(_) }
+  matches.get(id) is some(current) and every player in current.players { player.guest() is none }
 }
 
 // Whether the matches, the tickets and everyone's place are as they were.
@@ -31,7 +30,7 @@ spec fn is_seat_of(guest: GuestId, game: Game, seat: Seat, park: Park) -> Bool {
 spec fn is_owed(current: Match, turns_done: Int) -> Bool {
   turns_done < play_rounds * current.game.player_count
     and current.players.get(turns_done % current.game.player_count) is some(player)
-    and player.presence is not :gone
+    and player.presence is :here(_) | :dropped
 }
 
 spec fn is_owed_a_turn(current: Match, seat: Int) -> Bool {
@@ -42,7 +41,7 @@ spec fn is_owed_a_turn(current: Match, seat: Int) -> Bool {
   }
 }
 
-// Whether a player is done, or else is away and has no turn to lose.
+// Whether a player is done, or else isn't here and has no turn to lose.
 spec fn lets_it_end(current: Match, seat: Int) -> Bool {
   player = current.players.get(seat) else return true
   player.is_done or (player.presence is not :here(_) and not is_owed_a_turn(current, seat))
@@ -98,7 +97,7 @@ spec fn cost_of_done(guest: GuestId, park: Park) -> Forfeit {
 spec fn cost_of_leaving(guest: GuestId, exit: Exit, park: Park) -> Forfeit {
   some(:seated(id, seat)) = place_of(park, guest) else return :no_turn
   is_last = every other: Size {
-    other == seat or player_at(park.matches, id, other)?.presence is not some(:here(_))
+    other == seat or player_at(park.matches, id, other)?.presence is not some(:here(_) | :away(_))
   }
 
   if is_last and park.deserted.size() >= 100 { return :all_turns(id) }

@@ -43,9 +43,13 @@ pub const text: Text = """
   it that the cavern and the geysers that you haven't read will never blow.
 
   Typing done is free, and your turns still come while others want to play on. A
-  reading, a probe or a slip takes it back. Once everyone who's connected is done,
-  the remaining turns pass at once, though a dropped player who isn't done still
-  gets their wait if they have a turn left.
+  reading, a probe or a slip takes it back. Once everyone who's connected is done
+  or away, the remaining turns pass at once, though a dropped player who isn't
+  done still gets their wait if they have a turn left.
+
+  If two of your turns in a row run out, and you've typed nothing since the first
+  began, you're away. You still hear the match, but your turns pass at once, and
+  it may play out without you. Type any command to come back.
 
   If your connection drops, the match waits once: for the rest of your turn, or
   else for the whole of your next. Rejoin by then and you lose nothing. After

@@ -201,6 +201,7 @@ test "anyone can ask for help, but only a player has a board, notes and an outlo
     expect rules.contains("earlier bets pay more: 45\n") and rules.contains("50, 54, 57 and 59")
     expect rules.contains("A probe stays") and rules.contains("It can be wrong")
     expect rules.contains("offer to pass all your remaining") and rules.contains("takes it back")
+    expect rules.contains("you're away") and rules.contains("Type any command to come back")
     expect rules.contains("result until 100 more matches have ended")
     expect say("ann", each("board", "notes", "outlook")) == "Sorry. You aren't in a match.\n"
   })
@@ -503,6 +504,44 @@ test "a bet that races the last done is either made or refused, and the match ag
     for reply in replies {
       expect reply.contains("Everyone is done.") == was_late
       expect reply.contains("ann claims Anvil in round 5") == not was_late
+    }
+  })
+}
+
+test "a stale connection from the bench only gets two turns' time" with scenarios {
+  with_server(() => {
+    _ = join("cy")
+    wait(1h)
+    _ = start_match(["ann", "bob"])
+    for round in 1..=16 {
+      if round <= 2 { wait(60s) }
+      for player in ["ann", "bob"] { expect not say(player, "pass").contains("Sorry.") }
+    }
+
+    told = receive("cy")
+    expect told.count("Your turn") == 2 and told.count("cy is away.\n") == 1
+    audit.expect_honest_match(told, 3)
+  })
+}
+
+test "an away player who races the last done either plays on or finds the match over"
+    with scenarios {
+  with_server(() => {
+    _ = start_match(trio)
+    for _ in 0..2 {
+      for player in ["ann", "bob"] { _ = say(player, "pass") }
+      wait(60s)
+    }
+
+    _ = say("ann", "done")
+    replies = simulate(only: [], () => {
+      tasks.map(["cy", "bob"], player => say(player, if player == "cy" { "notes" } else { "done" }))
+    })
+
+    was_late = replies[0].ends_with("Sorry. You aren't in a match.\n")
+    for reply in replies {
+      expect reply.contains("Everyone is done.") == was_late
+      expect reply.contains("cy is back.") == not was_late
     }
   })
 }

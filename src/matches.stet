@@ -7,20 +7,28 @@ pub type MatchId = Int
 
 type Presence =
   | here(GuestId)
-  | dropped  // Their connection was lost, and their turn still gets its clock.
-  | gone     // They quit, or are no longer waited for, so their turns pass at once.
+  | away(GuestId)  // They still hear the match, but their turns pass at once until they type.
+  | dropped        // Their connection was lost, and their turn still gets its clock.
+  | gone           // They quit, or are no longer waited for, so their turns pass at once.
 
-// A player who's away still has their slips settled, and the secret `ticket` gets them back in.
+// A missing player still has their slips settled, and the secret `ticket` gets them back in.
 data Player {
   name: Name,
   ticket: Ticket,
   presence: Presence,
   is_done: Bool = false,  // They've offered to pass all their remaining turns.
+  last_typed: Size = 0,   // The turn in which they last typed or rejoined, or 0 if there's none.
 }
 
 fn Player.guest(self) -> GuestId? {
-  if @presence is :here(guest) { guest } else { none }
+  match @presence {
+    :here(guest) | :away(guest) => guest
+    :dropped | :gone => none
+  }
 }
+
+// Whether their turn gets its clock.
+fn Player.is_waited_for(self) -> Bool { @presence is :here(_) | :dropped }
 
 pub type Match { game: Game, players: List<Player>, deadline: MonotonicTime }
 
@@ -188,19 +196,19 @@ fn Park.vacate(edit self, edit tx: Tx, guest: GuestId, exit: Exit) {
   :seated(id, seat) =
     replace(edit @guests.at_to_edit(guest).place, :gate) else panic("the guest is seated")
   edit player = @matches.at_to_edit(id).players[seat]
-  (presence, notice): (Presence, Text) = match exit {
-    :quit => (:gone, "{player.name} has left.")
-    :drop => (:dropped, "{player.name}'s connection dropped.")
+  player.presence = if exit is :drop and player.presence is :here(_) { :dropped } else { :gone }
+  notice = match exit {
+    :quit => "{player.name} has left."
+    :drop => "{player.name}'s connection dropped."
   }
 
-  player.presence = presence
   if @matches.at(id).guests().is_empty() { @desert(id) }
   @announce_to_players(edit tx, id, guest, notice)
   if @matches.at(id).is_everyone_done() { return @play_out(edit tx, id) }
 
   // A mover who's still waited for keeps the deadline that they had.
   mover = @matches.at(id).game.mover() else panic("a match only waits for a mover")
-  if @matches.at(id).players[mover].presence is :gone { @proceed(edit tx, id) }
+  if not @matches.at(id).players[mover].is_waited_for() { @proceed(edit tx, id) }
 }
 
 // A match that has lost its last connection waits if there's room, and otherwise waits for nobody.
@@ -231,21 +239,22 @@ fn Park.rejoin(edit self, edit tx: Tx, guest: GuestId, ticket: Ticket) {
   (id, seat) = copy (@tickets.get(ticket) else fail Refusal.bad_ticket)
   if @finished.has(id) { return @show_result(edit tx, guest, id) }
 
-  if replace(edit @matches.at_to_edit(id).players[seat].presence, :here(guest))
-      is :here(displaced) {
+  if @matches.at(id).players[seat].guest() is some(displaced) {
     @guests.at_to_edit(displaced).place = :gate
     @dismiss(edit tx, displaced, "Your seat was taken back from another connection. Goodbye.")
   }
 
+  @matches.at_to_edit(id).players[seat].presence = :here(guest)
   @guests.at_to_edit(guest).place = :seated(id, seat)
   @deserted.remove(id)
+  @note_typing(edit tx, guest)
   @announce_to_players(edit tx, id, guest, "{@matches.at(id).players[seat].name} is back.")
   mover = @matches.at(id).game.mover() else panic("a match only waits for a mover")
   if mover != seat { @show_board(edit tx, guest) }
   @tell(edit tx, guest, @matches.at(id).prompt(mover, seat, Clock.monotonic()))
 }
 
-// Plays on through dusk and the turns of those who are gone, until somebody has to move.
+// Plays on through dusk and the turns of those who are away or gone, until somebody has to move.
 fn Park.proceed(edit self, edit tx: Tx, id: MatchId) {
   claim plays_on(id, old self, self) and keeps_turns(old self, self, :no_turn)
   claim if (old @matches).get(id) is some(was) and not is_owed(was, was.game.turns_done) {
@@ -264,7 +273,8 @@ fn Park.proceed(edit self, edit tx: Tx, id: MatchId) {
 
     match @matches.at(id).game.mover() {
       none => @report_turn(edit tx, id, @matches.at_to_edit(id).game.linger())
-      some(seat) if @matches.at(id).players[seat].presence is :gone => @pass_for(edit tx, id, seat)
+      some(seat) if not @matches.at(id).players[seat].is_waited_for() =>
+        @pass_for(edit tx, id, seat)
       some(seat) => {
         @restart_clock(id)
         return @prompt(edit tx, id, seat)
@@ -302,7 +312,7 @@ pub fn Park.call_time(edit self, edit tx: Tx, id: MatchId) {
   claim has_moved_on(id, old self, self) or keeps_turns(old self, self, :no_turn)
   claim keeps_turns(old self, self, cost_of_lateness(id, old self))
 
-  // A mover who has run out of time isn't waited for again while they're away.
+  // A mover who has run out of time isn't waited for again until they rejoin.
   claim if has_moved_on(id, old self, self) and (old @matches).get(id)?.game.mover() is some(seat) {
     player_at(@matches, id, seat)?.presence is not some(:dropped)
   }
@@ -316,8 +326,12 @@ pub fn Park.call_time(edit self, edit tx: Tx, id: MatchId) {
 
   mover = late.game.mover() else panic("a match only waits for a mover")
   @tell_players(edit tx, id, "{late.players[mover].name} ran out of time.")
-  edit presence = @matches.at_to_edit(id).players[mover].presence
-  if presence is :dropped { presence = :gone }
+  match @matches.at(id).players[mover].presence {
+    :here(guest) if @matches.at(id).has_gone_quiet(mover) => @mark_away(edit tx, id, mover, guest)
+    :dropped => @matches.at_to_edit(id).players[mover].presence = :gone
+    else => {}
+  }
+
   @pass_for(edit tx, id, mover)
   if @matches.at(id).is_everyone_done() { @play_out(edit tx, id) } else { @proceed(edit tx, id) }
 }

@@ -1,5 +1,5 @@
 // The state that all connections share: who is here, and what each has yet to be told.
-part discretion, done, fair_play, matches, results
+part away, discretion, done, fair_play, matches, results
 
 import random
 import rate_limit { Window, WindowLimit }
@@ -196,6 +196,7 @@ pub fn Park.hear(edit self, edit tx: Tx, guest: GuestId, line: [u8]) {
 
   // A line may already have been on its way when the guest was told goodbye.
   if @guests.at(guest).outbox.is_last or line.trim().is_empty() { return }
+  @note_typing(edit tx, guest)
   request = command.parse(line) catch mistake { return @refuse(edit tx, guest, mistake.advice()) }
   @obey(edit tx, guest, request) catch refusal { @refuse(edit tx, guest, refusal.advice) }
 }

@@ -620,7 +620,7 @@ fn replace_dismissed(edit park: Park, edit tx: Tx, edit clients: List<GuestId>) 
 }
 
 // Each guest is where their place says, and each match waits on the clock for someone who isn't
-// gone.
+// away or gone.
 fn expect_order(park: Park) {
   expect park.bench.size < 8
   expect park.clocks.keys().map(id => park.matches.at(id).deadline).is_sorted()
@@ -630,7 +630,8 @@ fn expect_order(park: Park) {
     current = park.matches.at(id)
     expect park.clocks.has(id)
     expect 0s < current.deadline - Clock.monotonic() <= park.turn_time
-    expect current.game.mover() is some(mover) and current.players[mover].presence is not :gone
+    expect current.game.mover() is some(mover)
+      and current.players[mover].presence is not (:away(_) | :gone)
     expect not current.is_everyone_done()
     for seat, player in current.players {
       seats += 1

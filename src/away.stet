@@ -1,0 +1,32 @@
+// Notices a connected player who has stopped typing, so that the others needn't wait for them.
+part of park
+
+// Whether a mover who has run out of time typed nothing since their previous turn began. If they're
+// here, that turn ran out too, since they can't have moved or rejoined.
+fn Match.has_gone_quiet(self, mover: Seat) -> Bool {
+  @players[mover].last_typed < @game.turn() - @game.player_count
+}
+
+fn Park.mark_away(edit self, edit tx: Tx, id: MatchId, seat: Seat, guest: GuestId) {
+  edit player = @matches.at_to_edit(id).players[seat]
+  player.presence = :away(guest)
+  @tell_players(edit tx, id, "{player.name} is away.")
+  @tell(edit tx, guest, "Type any command to come back.")
+}
+
+// Any line shows that a player is there, even one that's then refused.
+fn Park.note_typing(edit self, edit tx: Tx, guest: GuestId) {
+  :seated(id, seat) = @guests.at(guest).place else return
+
+  // An edit copies the match, so only a player's first line in each turn makes one.
+  turn = @matches.at(id).game.turn()
+  if @matches.at(id).players[seat].last_typed != turn {
+    @matches.at_to_edit(id).players[seat].last_typed = turn
+  }
+
+  if @matches.at(id).players[seat].presence is :away(_) {
+    edit player = @matches.at_to_edit(id).players[seat]
+    player.presence = :here(guest)
+    @announce_to_players(edit tx, id, guest, "{player.name} is back.")
+  }
+}
