@@ -189,6 +189,50 @@ test "the match plays out when a dropped player's wait runs out" {
   expect is_played_out(told)
 }
 
+// Ann drops with 0.1 s left of her first turn, which runs out at its usual deadline.
+fn after_late_drop() -> Trio {
+  var trio = Trio.new()
+  trio.wait(59.9s)
+  trio.drop(ann)
+  trio.wait(100ms)
+  for guest in [bob, cat] {
+    expect trio.heard(guest)[..3]
+      == ["ann's connection dropped.", "ann ran out of time.", "ann passes."]
+  }
+
+  trio
+}
+
+test "a player who drops late in their turn can come back for their next" {
+  var trio = after_late_drop()
+  for guest in [bob, cat] { trio.say(guest, "done") }
+  phone = trio.rejoin(ann)
+  expect trio.heard(phone)[1] == "ann is back."
+
+  for guest in [bob, cat] { trio.say(guest, "pass") }
+  expect trio.ask(phone, "bet a 3")[0] == "ann claims Anvil in round 3, to win 45."
+}
+
+test "a player who drops late in their turn gets the whole of their next, and no more" {
+  var trio = after_late_drop()
+  are_done = each(false, true)
+  if are_done {
+    for guest in [bob, cat] { trio.say(guest, "done") }
+  }
+
+  for guest in [bob, cat] { trio.say(guest, "pass") }
+  trio.wait(59.9s)
+  expect trio.heard(bob).last() == "Waiting for ann."
+  trio.wait(100ms)
+  told = trio.heard(bob)
+  expect told[..2] == ["ann ran out of time.", "ann passes."] and is_played_out(told) == are_done
+  if are_done { return }
+
+  trio.say(bob, "pass")
+  third_round = trio.ask(cat, "pass")
+  expect third_round.has("ann passes.") and third_round.last() == "Waiting for bob."
+}
+
 test "a dropped player who's done isn't waited for" {
   var trio = Trio.new()
   trio.say(ann, "done")
