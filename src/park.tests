@@ -430,8 +430,9 @@ data Schedule {
   is_connected: List<Bool>,
   has_wait: List<Bool>,
   is_done: List<Bool>,
-  silent_turns: List<Int>,  // How many of their turns have begun and run out since they typed.
-  typists: List<Int> = [],  // Those who have typed in this turn.
+  silent_turns: List<Int>,   // How many of their turns have begun and run out since they typed.
+  typists: List<Int> = [],   // Those who have typed in this turn.
+  droppers: List<Int> = [],  // Those who have dropped in this turn.
   turn: Int = 0,
   seconds: Int = 3,
   news: List<Text> = [],  // What everyone has yet to be told of a missing player.
@@ -453,6 +454,7 @@ fn Schedule.end_turn(edit self) {
   @turn += 1
   @seconds = 3
   @typists.clear()
+  @droppers.clear()
   while not (@is_over() or @is_present(@mover()) or @has_wait[@mover()]) { @turn += 1 }
 }
 
@@ -465,7 +467,7 @@ fn Schedule.tick(edit self) {
     if @silent_turns[mover] == 2 { @news.push("p{mover} is away.") }
   }
 
-  @has_wait[mover] = false
+  if not @droppers.has(mover) { @has_wait[mover] = false }
   @end_turn()
 }
 
@@ -526,6 +528,7 @@ test "turns follow a plain schedule, however players come and go" (
       1 if model.is_connected[seat] => {
         park.depart(edit tx, clients[seat])
         model.has_wait[seat] = model.is_present(seat)
+        model.droppers.push(seat)
         model.is_connected[seat] = false
       }
       2 if model.is_connected[seat] and rng.chance(0.3) => {
@@ -574,6 +577,33 @@ test "turns follow a plain schedule, however players come and go" (
   }
 
   expect try_ticket(edit park, edit tx, tickets[0]).starts_with("That match is over.")
+}
+
+test "whenever a player drops, the others can't hurry them out of their next turn" (
+  seed: u64,
+  players: PlayerCount,
+  is_mover: Bool,
+) {
+  var rng = random.new(seed), tx = Tx.for_test()
+  var park = park_with_match(edit tx, players, turn_time: 1s)
+  drop_turn = rng.below(15 * players)
+  for turn in 0..drop_turn { park.hear(edit tx, turn % players, "pass") }
+  _ = tasks.sleep(100ms * rng.below(10))
+
+  next_turn = drop_turn + if is_mover { players } else { rng.between(1, players - 1) }
+  park.depart(edit tx, next_turn % players)
+  var time_given = 0s
+  while park.matches.has(0) {
+    _ = tasks.sleep(100ms)
+    if park.matches.at(0).game.turns_done == next_turn { time_given += 100ms }
+    while park.check_clocks() is :late(id) { park.call_time(edit tx, id) }
+    for guest in park.guests.keys() {
+      line = if rng.chance(0.02) { "quit" } else { ["pass", "done", ""][rng.below(3)] }
+      park.hear(edit tx, guest, line)
+    }
+  }
+
+  expect time_given == 1s
 }
 
 // Guest 0 types nothing for a minute, while two others repeat a short routine a thousand times.
