@@ -20,6 +20,7 @@
 14. A match that ends because everyone is done has the same eruptions, payouts and standings as if we'd passed each remaining turn by hand.
 15. Typing `done` costs no coins, and never restarts the clock.
 16. I'm never made away unless two of my turns in a row have run out while I typed nothing.
+17. Unless I'm done or away, or the limit of 100 waiting matches applies, a drop never costs me my next turn before its whole clock has run.
 
 ## Other rules
 - One player moves in each turn, and may pass. The others learn only that a reading was taken, or a probe lowered.
@@ -37,7 +38,7 @@
 - Seats go in the order of joining. A name only has to differ from the others on the bench.
 - A refused command costs no coins and no turn, but the clock keeps running.
 - A seated player has dropped if their connection ends for any reason but `quit` or being displaced by their ticket, even if the server ended it. The others are told that it dropped, and not that they left.
-- Each drop earns one wait: the rest of the player's turn, or else the whole of their next. If that runs out, or they quit, their turns pass at once until they rejoin. Their slips are still settled.
+- Each drop earns one wait: the rest of any turn that the player is in, and the whole of their next. If that runs out, or they quit, their turns pass at once until they rejoin. Their slips are still settled.
 - A match waits in the same way with nobody connected, so long as somebody wants to play on. But if it loses its last connection, by a drop or a `quit`, while 100 others wait like that, it plays out to its end at once.
 - A line counts as typing once all of it has arrived, so one that's over 256 bytes doesn't. The `start` or `join` that begins a match comes before its first turn.
 - An away player's connection still counts as one of their match's. If they type `quit`, they come back and then leave.

@@ -68,7 +68,7 @@ Type any command to come back. Any line that isn't blank counts as typing, even 
 ## If your connection drops
 `rejoin TICKET` gets your seat back, with the ticket that you were given as the match began.
 
-A drop earns one wait. If it's your turn, the clock runs on to the same deadline, and otherwise your next turn gets the usual clock. Rejoin in time, and you play that turn with the time that's left. If the time runs out, you pass, and your later turns pass at once until you rejoin. A new drop then earns a new wait. `quit` earns none, and nor does a drop while you're away, but your ticket still works. If you're done, the match may play out before you're back.
+A drop earns one wait. If it's your turn, the clock runs on to the same deadline. Either way, your next turn gets its whole clock, if you have one. Rejoin during one of those turns, and you play it with the time that's left. If its time runs out, you pass. Once the wait is over, your turns pass at once until you rejoin. A new drop then earns a new wait. `quit` earns none, and nor does a drop while you're away, but your ticket still works. If you're done, the match may play out before you're back.
 
 That holds even if everyone drops together, with one limit. A match that loses its last connection, while 100 others already wait with nobody connected, plays out to its end at once.
 

@@ -46,7 +46,7 @@ fn Match.wants_to_play_on(self, seat: Seat) -> Bool {
   prove if seat < @game.player_count { last_turn % @game.player_count == seat }
   not @players[seat].is_done and match @players[seat].presence {
     :here(_) => true
-    :dropped => @game.has_turn_left(seat)
+    :dropped(_) => @game.has_turn_left(seat)
     :away(_) | :gone => false
   }
 }

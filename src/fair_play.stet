@@ -30,7 +30,7 @@ spec fn is_seat_of(guest: GuestId, game: Game, seat: Seat, park: Park) -> Bool {
 spec fn is_owed(current: Match, turns_done: Int) -> Bool {
   turns_done < play_rounds * current.game.player_count
     and current.players.get(turns_done % current.game.player_count) is some(player)
-    and player.presence is :here(_) | :dropped
+    and player.presence is :here(_) | :dropped(_)
 }
 
 spec fn is_owed_a_turn(current: Match, seat: Int) -> Bool {

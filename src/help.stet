@@ -51,8 +51,8 @@ pub const text: Text = """
   began, you're away. You still hear the match, but your turns pass at once, and
   it may play out without you. Type any command to come back.
 
-  If your connection drops, the match waits once: for the rest of your turn, or
-  else for the whole of your next. Rejoin by then and you lose nothing. After
-  that, or if you quit, your turns pass at once until you rejoin. A ticket shows
-  its match's result until {max_results} more matches have ended.
+  If your connection drops, the match waits once: for the rest of any turn that
+  you're in, and for the whole of your next. Rejoin by then and you lose nothing.
+  After that, or if you quit, your turns pass at once until you rejoin. A ticket
+  shows its match's result until {max_results} more matches have ended.
   """

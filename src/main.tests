@@ -202,6 +202,7 @@ test "anyone can ask for help, but only a player has a board, notes and an outlo
     expect rules.contains("A probe stays") and rules.contains("It can be wrong")
     expect rules.contains("offer to pass all your remaining") and rules.contains("takes it back")
     expect rules.contains("you're away") and rules.contains("Type any command to come back")
+    expect rules.contains("and for the whole of your next")
     expect rules.contains("result until 100 more matches have ended")
     expect say("ann", each("board", "notes", "outlook")) == "Sorry. You aren't in a match.\n"
   })
@@ -459,7 +460,7 @@ test "a match that nobody comes back to ends after a wait for each" with scenari
   with_two_second_turns(() => {
     ticket = way_back(start_match(trio)[1])
     for player in trio { close(player) }
-    wait(6s)
+    wait(8s)  // Ann drops in her own turn, so she gets her next as well.
     result = say("bob", ticket)
     expect result.contains("That match is over.\n") and result.count(" 100 coins\n") == 3
   })

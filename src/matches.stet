@@ -8,8 +8,9 @@ pub type MatchId = Int
 type Presence =
   | here(GuestId)
   | away(GuestId)  // They still hear the match, but their turns pass at once until they type.
-  | dropped        // Their connection was lost, and their turn still gets its clock.
-  | gone           // They quit, or are no longer waited for, so their turns pass at once.
+  // Their connection was lost in this turn, and their next still gets its clock.
+  | dropped(calendar.Turn)
+  | gone  // They quit, or are no longer waited for, so their turns pass at once.
 
 // A missing player still has their slips settled, and the secret `ticket` gets them back in.
 data Player {
@@ -23,12 +24,12 @@ data Player {
 fn Player.guest(self) -> GuestId? {
   match @presence {
     :here(guest) | :away(guest) => guest
-    :dropped | :gone => none
+    :dropped(_) | :gone => none
   }
 }
 
 // Whether their turn gets its clock.
-fn Player.is_waited_for(self) -> Bool { @presence is :here(_) | :dropped }
+fn Player.is_waited_for(self) -> Bool { @presence is :here(_) | :dropped(_) }
 
 pub type Match { game: Game, players: List<Player>, deadline: MonotonicTime }
 
@@ -195,8 +196,10 @@ fn Park.vacate(edit self, edit tx: Tx, guest: GuestId, exit: Exit) {
 
   :seated(id, seat) =
     replace(edit @guests.at_to_edit(guest).place, :gate) else panic("the guest is seated")
+  turn = @matches.at(id).game.turn()
   edit player = @matches.at_to_edit(id).players[seat]
-  player.presence = if exit is :drop and player.presence is :here(_) { :dropped } else { :gone }
+  earns_wait = exit is :drop and player.presence is :here(_)
+  player.presence = if earns_wait { :dropped(turn) } else { :gone }
   notice = match exit {
     :quit => "{player.name} has left."
     :drop => "{player.name}'s connection dropped."
@@ -312,9 +315,12 @@ pub fn Park.call_time(edit self, edit tx: Tx, id: MatchId) {
   claim has_moved_on(id, old self, self) or keeps_turns(old self, self, :no_turn)
   claim keeps_turns(old self, self, cost_of_lateness(id, old self))
 
-  // A mover who has run out of time isn't waited for again until they rejoin.
-  claim if has_moved_on(id, old self, self) and (old @matches).get(id)?.game.mover() is some(seat) {
-    player_at(@matches, id, seat)?.presence is not some(:dropped)
+  // A dropped mover who runs out of time is only still waited for if they dropped in this turn.
+  claim if has_moved_on(id, old self, self)
+      and (old @matches).get(id) is some(was)
+      and was.game.mover() is some(seat)
+      and player_at(@matches, id, seat)?.presence is some(:dropped(turn)) {
+    turn > was.game.turns_done
   }
 
   claim before Game.play(_, _, move) { move is :pass }
@@ -328,7 +334,9 @@ pub fn Park.call_time(edit self, edit tx: Tx, id: MatchId) {
   @tell_players(edit tx, id, "{late.players[mover].name} ran out of time.")
   match @matches.at(id).players[mover].presence {
     :here(guest) if @matches.at(id).has_gone_quiet(mover) => @mark_away(edit tx, id, mover, guest)
-    :dropped => @matches.at_to_edit(id).players[mover].presence = :gone
+    :dropped(turn) if turn < @matches.at(id).game.turn() => {
+      @matches.at_to_edit(id).players[mover].presence = :gone
+    }
     else => {}
   }
 

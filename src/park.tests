@@ -302,7 +302,7 @@ test "a match makes room for another to wait when it ends, or somebody comes bac
   if each(true, false) {
     _ = try_ticket(edit park, edit tx, tickets[50])
   } else {
-    for _ in 0..3 {
+    for _ in 0..4 {
       _ = tasks.sleep(60s)
       park.call_time(edit tx, 50)
     }
