@@ -213,6 +213,28 @@ test "a player who drops late in their turn can come back for their next" {
   expect trio.ask(phone, "bet a 3")[0] == "ann claims Anvil in round 3, to win 45."
 }
 
+test "the players are told who the match is waiting for, once the rest are done" {
+  var trio = after_late_drop()
+  trio.say(bob, "done")
+  for guest in [bob, cat] { expect trio.heard(guest) == ["bob is done."] }
+  trio.say(cat, "done")
+  for guest in [bob, cat] {
+    expect trio.heard(guest) == ["cat is done.", "The match is waiting for ann to rejoin."]
+  }
+
+  expect trio.ask(cat, "done") == already_done
+}
+
+test "each player who's waited for is named, in seat order" {
+  var trio = Trio.new()
+  for guest in [cat, ann] { trio.drop(guest) }
+  expect trio.ask(bob, "done") == [
+    "bob is done.",
+    "The match is waiting for ann to rejoin.",
+    "The match is waiting for cat to rejoin.",
+  ]
+}
+
 test "a player who drops late in their turn gets the whole of their next, and no more" {
   var trio = after_late_drop()
   are_done = each(false, true)
@@ -237,8 +259,9 @@ test "a dropped player who's done isn't waited for" {
   var trio = Trio.new()
   trio.say(ann, "done")
   trio.drop(ann)
-  trio.say(bob, "done")
-  expect is_played_out(trio.ask(cat, "done"))
+  expect trio.ask(bob, "done") == ["bob is done."]
+  told = trio.ask(cat, "done")
+  expect told[..2] == ["cat is done.", "Everyone is done."] and is_played_out(told)
 }
 
 test "in the last round, a dropped player only counts until they've had their turn" {
