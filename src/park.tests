@@ -471,22 +471,30 @@ fn Schedule.tick(edit self) {
   @end_turn()
 }
 
-// Everyone who's present has to be done, and so has anyone with a turn that would be waited for.
-fn Schedule.skip_to_end_if_done(edit self) {
+// Those who aren't done, and are present or have a turn that would be waited for.
+fn Schedule.holdouts(self) -> List<Int> {
   players = @has_wait.size
-  for seat in 0..players {
-    if @is_present(seat) and not @is_done[seat] { return }
-  }
+  List.filled_by(players, seat => seat).filter(seat => {
+    has_turn = any turn in @turn..16 * players { turn % players == seat }
+    not @is_done[seat] and (@is_present(seat) or (@has_wait[seat] and has_turn))
+  })
+}
 
-  for turn in @turn..16 * players {
-    if @has_wait[turn % players] and not @is_done[turn % players] { return }
-  }
+fn Schedule.say_done(edit self, seat: Int) {
+  if replace(edit @is_done[seat], true) { return }
+  holdouts = @holdouts()
+  if holdouts.any(holdout => @is_connected[holdout]) { return }
+  @news += holdouts.map(holdout => "The match is waiting for p{holdout} to rejoin.")
+}
 
-  @turn = 16 * players
+fn Schedule.skip_to_end_if_done(edit self) {
+  if @holdouts().is_empty() { @turn = 16 * @has_wait.size }
 }
 
 fn news_of_the_missing(told: Str) -> List<Text> {
-  told.lines().filter(line => line.ends_with(" is away.")).map(line => copy line)
+  told.lines()
+    .filter(line => line.ends_with(" is away.") or line.ends_with(" to rejoin."))
+    .map(line => copy line)
 }
 
 test "turns follow a plain schedule, however players come and go" (
@@ -554,7 +562,7 @@ test "turns follow a plain schedule, however players come and go" (
       5 if anyone_is_done and model.turn >= first_done_turn and model.is_connected[seat] => {
         park.hear(edit tx, clients[seat], "done")
         model.hear_from(seat)
-        model.is_done[seat] = true
+        model.say_done(seat)
       }
       6 if model.is_connected[seat] => {
         line = ["", " ", "outlook", "dance"][rng.below(4)]
