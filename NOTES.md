@@ -1,7 +1,7 @@
 # Notes
 
 ## Open questions
-- Should `done` end a match over the head of a player whose connection has just dropped? The ticket for `done` only counts those who are connected, but that would take turns from a player whom rule 8 protects. So for now, a dropped player who isn't done and has a turn left still gets their one wait.
+- Should `The match is waiting for cat to rejoin.` also follow a drop, a `quit` or someone becoming away? Each can leave only dropped players wanting to play on. The ticket only asks for it after an accepted `done`, so for now nothing else brings it.
 
 ## Rules that must always hold
 1. The plumbing is fixed before the first turn, and nothing that we bet or measure changes what the geysers do.
@@ -47,5 +47,5 @@
 - If a match plays out because a dropped player's wait ran out, or a player became away, `Everyone is done.` follows their pass and all that came of it.
 - A ticket gets its seat back until its match ends, even after `quit`. It displaces any connection that's in the seat, and doesn't restart the clock.
 - A ticket of one of the last 100 matches to end, however they ended, shows the closing lines that its players were or would have been sent. That takes no seat, tells nobody else, and can be repeated. Someone on the bench or in a match is refused.
-- A guest is told of others who join, leave, drop or come back at most 30 times in any minute, and further such notices are dropped. Moves, eruptions, prompts and the news that a player is done or away are never dropped.
+- A guest is told of others who join, leave, drop or come back at most 30 times in any minute, and further such notices are dropped. Moves, eruptions, prompts and the news that a player is done, away or waited for are never dropped.
 - A line over 256 bytes ends the connection. So do 64 KB of unread messages, and ten silent minutes before a first `join` or in the middle of a line.

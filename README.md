@@ -58,7 +58,7 @@ A probed geyser's levels are always the real ones, though its due rounds can sti
 
 As soon as everyone who's connected is done or away, the match plays out to its end, with no more prompts. The eruptions, payouts and standings are the same as if you'd all passed each turn by hand.
 
-A player who has dropped, isn't done and has a turn left still gets their wait. Turns go on as usual until that runs out, and then the match plays out if the rest are still done.
+A player who has dropped, isn't done and has a turn left still gets their wait. Turns go on as usual until that runs out, and then the match plays out if the rest are still done. If a `done` leaves only such players wanting to play on, you're all told who the match is waiting for.
 
 ## If you stop typing
 You're away once two of your turns in a row run out, if you've typed nothing since the first of them began. All the players are told. You stay connected and hear the rest of the match, but your turns pass at once, and if nobody else wants to play on, the match plays out.

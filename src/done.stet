@@ -29,7 +29,27 @@ fn Park.mark_done(edit self, edit tx: Tx, guest: GuestId) {
   edit player = @matches.at_to_edit(id).players[seat]
   player.is_done = true
   @tell_players(edit tx, id, "{player.name} is done.")
-  if @matches.at(id).is_everyone_done() { @play_out(edit tx, id) }
+  if @matches.at(id).is_everyone_done() {
+    @play_out(edit tx, id)
+  } else {
+    @explain_wait(edit tx, id)
+  }
+}
+
+// Names those who want to play on, if they've all dropped.
+fn Park.explain_wait(edit self, edit tx: Tx, id: MatchId) {
+  claim only_tells(old self, self)
+
+  var names = List<Name>()
+  for seat, player in @matches.at(id).players {
+    if not @matches.at(id).wants_to_play_on(seat) { continue }
+    if player.presence is :here(_) { return }
+    names.push(player.name)
+  }
+
+  for name in names {
+    @tell_players(edit tx, id, "The match is waiting for {name} to rejoin.")
+  }
 }
 
 fn Match.is_everyone_done(self) -> Bool {
