@@ -156,6 +156,13 @@ test "drops count toward those thirty" {
   expect park.take_outbox(0).text == "p1's connection dropped.\np1 is back.\n".repeat(15)
 }
 
+test "a player who keeps rejoining doesn't hide another's leaving" {
+  var trio = Trio.new()
+  for _ in 0..35 { _ = trio.rejoin(2) }
+  trio.say(1, "quit")
+  expect trio.heard(0) == List.filled<Text>(10, "cat is back.") + ["bob has left."]
+}
+
 test "a guest who quits the bench isn't seated while their connection closes" {
   var tx = Tx.for_test(), park = Park { turn_time: 60s }
   for _ in 0..4 {
