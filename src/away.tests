@@ -122,3 +122,16 @@ test "a player who goes away and comes back is still done" {
   for _ in 0..2 { _ = let_cat_run_out(edit trio) }
   expect trio.ask(cat, "done") == ["cat is back.", "Sorry. You're already done."]
 }
+
+test "typing to come back counts toward the limit on notices, but going away is always told" {
+  var trio = Trio.new(turn_time: 1s), phone = cat
+  for _ in 0..10 { phone = trio.rejoin(cat) }
+  for _ in 0..2 {
+    for guest in [ann, bob] { trio.say(guest, "pass") }
+    trio.wait(1s)
+  }
+
+  expect trio.heard(ann).has("cat is away.")
+  expect trio.ask(phone, "notes") == ["cat is back.", "You have no readings."]
+  expect trio.heard(ann) == []
+}

@@ -19,8 +19,8 @@ fn park_with_match(edit tx: Tx, players: PlayerCount = 3, turn_time: TurnTime = 
 // A match on the plumbing of `lively_game`. Ann, Bob and Cat are guests 0, 1 and 2.
 pub type Trio { park: Park, tx: Tx }
 
-pub fn Trio.new() -> Trio {
-  var tx = Tx.for_test(), park = Park { turn_time: 60s }
+pub fn Trio.new(turn_time: TurnTime = 60s) -> Trio {
+  var tx = Tx.for_test(), park = Park { turn_time }
   for name in ["ann", "bob", "cat"] { park.hear(edit tx, park.arrive(edit tx), "join {name}") }
   park.hear(edit tx, 0, "start")
   park.matches.at_to_edit(0).game = lively_game()
@@ -161,6 +161,86 @@ test "a player who keeps rejoining doesn't hide another's leaving" {
   for _ in 0..35 { _ = trio.rejoin(2) }
   trio.say(1, "quit")
   expect trio.heard(0) == List.filled<Text>(10, "cat is back.") + ["bob has left."]
+}
+
+data Notice { listener: Int, subject: Int, second: Int }
+
+test "a player hears of each other's comings and goings, unless they've had ten in a minute" (
+  seed: u64,
+  players: PlayerCount,
+) {
+  var rng = random.new(seed), tx = Tx.for_test()
+  var park = park_with_match(edit tx, players, turn_time: 24h)
+  var clients = List.filled_by<GuestId?>(players, seat => seat)
+  tickets = List.filled_by(players, guest => ticket_of(park, guest))
+  for guest in 0..players { _ = park.take_outbox(guest) }
+
+  var second = 0, told = List<Notice>()
+  for _ in 0..300 {
+    if rng.chance(0.05) {
+      _ = tasks.sleep(7s)
+      second += 7
+      told.retain(notice => second - notice.second < 60)
+    }
+
+    // The mover never quits, so the match stays in its first turn.
+    subject = rng.below(players)
+    var news = "p{subject} is back."
+    match copy clients[subject] {
+      some(guest) if subject != 0 and rng.chance(0.2) => {
+        quit(edit park, edit tx, guest)
+        clients[subject] = none
+        news = "p{subject} has left."
+      }
+      some(guest) if rng.chance(0.3) => {
+        park.depart(edit tx, guest)
+        clients[subject] = none
+        news = "p{subject}'s connection dropped."
+      }
+      else => {
+        phone = park.arrive(edit tx)
+        park.hear(edit tx, phone, "rejoin {tickets[subject]}")
+        clients[subject] = phone
+      }
+    }
+
+    for listener, client in clients {
+      guest = client else continue
+      count = told.count(notice => notice.listener == listener and notice.subject == subject)
+      is_due = listener == subject or count < 10
+      expect park.take_outbox(guest).text.count(news) == Int(is_due)
+      if is_due { told.push(Notice { listener, subject, second }) }
+    }
+  }
+}
+
+// Twenty strangers join and leave. Returns how many lines Ann is sent.
+fn crowd_bench(edit trio: Trio) -> Int {
+  _ = trio.heard(0)
+  for _ in 0..20 {
+    stranger = trio.park.arrive(edit trio.tx)
+    for line in ["join zoe", "quit"] { trio.say(stranger, line) }
+  }
+
+  trio.heard(0).size
+}
+
+test "the bench allows thirty notices in a minute, and each match has its own count" {
+  var trio = Trio.new()
+  for _ in 0..40 { _ = trio.rejoin(2) }
+  for guest in [0, 1, trio.rejoin(2)] { trio.say(guest, "done") }
+  trio.say(0, "join ann")
+  expect crowd_bench(edit trio) == 30
+  if each(false, true) {
+    trio.wait(61s)
+    expect crowd_bench(edit trio) == 30
+  }
+
+  rival = add_match(edit trio.park, edit trio.tx)[1]  // This one has Cat's old seat.
+  ticket = ticket_of(trio.park, rival)
+  _ = trio.heard(0)
+  for _ in 0..20 { _ = try_ticket(edit trio.park, edit trio.tx, ticket) }
+  expect trio.heard(0) == List.filled(10, "p{rival} is back.")
 }
 
 test "a guest who quits the bench isn't seated while their connection closes" {
