@@ -47,5 +47,5 @@
 - If a match plays out because a dropped player's wait ran out, or a player became away, `Everyone is done.` follows their pass and all that came of it.
 - A ticket gets its seat back until its match ends, even after `quit`. It displaces any connection that's in the seat, and doesn't restart the clock.
 - A ticket of one of the last 100 matches to end, however they ended, shows the closing lines that its players were or would have been sent. That takes no seat, tells nobody else, and can be repeated. Someone on the bench or in a match is refused.
-- A guest is told of others who join, leave, drop or come back at most 30 times in any minute, and further such notices are dropped. Moves, eruptions, prompts and the news that a player is done, away or waited for are never dropped.
+- On the bench, a guest is told of others who join or leave at most 30 times in any minute. In a match, a player is told of each other player's leaving, dropping and coming back, by typing too, at most 10 times in all in any minute. Each match has its own count, of just the notices that a seat was sent, and rejoining doesn't clear it. Further such notices are dropped, but a player always hears that they're back themselves. Moves, eruptions, prompts and the news that a player is done, away or waited for are never dropped.
 - A line over 256 bytes ends the connection. So do 64 KB of unread messages, and ten silent minutes before a first `join` or in the middle of a line.

@@ -27,6 +27,6 @@ fn Park.note_typing(edit self, edit tx: Tx, guest: GuestId) {
   if @matches.at(id).players[seat].presence is :away(_) {
     edit player = @matches.at_to_edit(id).players[seat]
     player.presence = :here(guest)
-    @announce_to_players(edit tx, id, guest, "{player.name} is back.")
+    @announce_to_players(edit tx, id, seat, "{player.name} is back.")
   }
 }

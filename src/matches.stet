@@ -31,7 +31,13 @@ fn Player.guest(self) -> GuestId? {
 // Whether their turn gets its clock.
 fn Player.is_waited_for(self) -> Bool { @presence is :here(_) | :dropped(_) }
 
-pub type Match { game: Game, players: List<Player>, deadline: MonotonicTime }
+pub type Match {
+  game: Game,
+  players: List<Player>,
+  deadline: MonotonicTime,
+  // When the first seat of each pair was last told of the second's comings and goings.
+  notices: Map<(Seat, Seat), Window> = Map(),
+}
 
 fn Match.names(self) -> List<Name> { @players.map(player => player.name) }
 
@@ -206,7 +212,7 @@ fn Park.vacate(edit self, edit tx: Tx, guest: GuestId, exit: Exit) {
   }
 
   if @matches.at(id).guests().is_empty() { @desert(id) }
-  @announce_to_players(edit tx, id, guest, notice)
+  @announce_to_players(edit tx, id, seat, notice)
   if @matches.at(id).is_everyone_done() { return @play_out(edit tx, id) }
 
   // A mover who's still waited for keeps the deadline that they had.
@@ -251,7 +257,7 @@ fn Park.rejoin(edit self, edit tx: Tx, guest: GuestId, ticket: Ticket) {
   @guests.at_to_edit(guest).place = :seated(id, seat)
   @deserted.remove(id)
   @note_typing(edit tx, guest)
-  @announce_to_players(edit tx, id, guest, "{@matches.at(id).players[seat].name} is back.")
+  @announce_to_players(edit tx, id, seat, "{@matches.at(id).players[seat].name} is back.")
   mover = @matches.at(id).game.mover() else panic("a match only waits for a mover")
   if mover != seat { @show_board(edit tx, guest) }
   @tell(edit tx, guest, @matches.at(id).prompt(mover, seat, Clock.monotonic()))
@@ -404,8 +410,22 @@ fn Park.tell_players(edit self, edit tx: Tx, id: MatchId, message: Str) {
   for guest in @matches.at(id).guests() { @tell(edit tx, guest, message) }
 }
 
-fn Park.announce_to_players(edit self, edit tx: Tx, id: MatchId, subject: GuestId, notice: Str) {
-  claim only_tells(old self, self)
+// Says that a player has left, dropped or come back.
+fn Park.announce_to_players(edit self, edit tx: Tx, id: MatchId, subject: Seat, notice: Str) {
+  listeners = @matches.at_to_edit(id).count_notice(subject, Clock.monotonic())
+  for guest in listeners { @tell(edit tx, guest, notice) }
+}
 
-  @announce(edit tx, subject, @matches.at(id).guests(), notice)
+// Returns those who are to hear it.
+fn Match.count_notice(edit self, subject: Seat, now: MonotonicTime) -> List<GuestId> {
+  var listeners = List<GuestId>()
+  for seat, player in @players {
+    guest = player.guest() else continue
+    edit window = @notices.get_or_insert((seat, subject), Window.new())
+    if seat == subject or window.try_take(match_notice_limit, now) is :allowed {
+      listeners.push(guest)
+    }
+  }
+
+  listeners
 }

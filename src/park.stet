@@ -17,8 +17,12 @@ import ./outlook { Knowledge }
 import ./ticket { Ticket }
 
 const max_outbox_size = 64 << 10  // A client that falls further behind than this is disconnected.
-const notice_limit = WindowLimit { n: 30, per: 1m }
 const output_added = tasks.Notify.new()
+
+// A guest can come and go as often as they like, so the others only hear of it up to a limit, or a
+// flood of notices could bury a prompt and overflow an outbox.
+const bench_notice_limit = WindowLimit { n: 30, per: 1m }
+const match_notice_limit = WindowLimit { n: 10, per: 1m }  // This is for each other player.
 
 pub shared port Shared = SharedState<Park>
 
@@ -33,7 +37,7 @@ type Place = gate | bench | seated(MatchId, Seat)
 data Guest {
   place: Place = :gate,
   outbox: Outbox = Outbox {},
-  notices: Window = Window.new(),  // When they were last told of others' comings and goings.
+  notices: Window = Window.new(),  // When they were last told of comings and goings on the bench.
 }
 
 // How a guest comes to leave the bench or their seat.
@@ -239,21 +243,15 @@ fn Park.leave_bench(edit self, edit tx: Tx, guest: GuestId) {
 }
 
 fn Park.announce_to_bench(edit self, edit tx: Tx, subject: GuestId, news: Str) {
-  var message = "{news} On the bench: {@bench.map(waiter => waiter.name).join(", ")}."
-  if min_players <= @bench.size < max_players { message.add(" Type start when everyone is here.") }
-  @announce(edit tx, subject, @bench.map(waiter => waiter.guest), message)
-}
-
-// Says that a guest has come or gone. They can do that as often as they like, so the others only
-// hear up to a limit, or a flood of notices could bury a prompt and overflow an outbox.
-fn Park.announce(edit self, edit tx: Tx, subject: GuestId, listeners: [GuestId], notice: Str) {
   claim only_tells(old self, self)
 
+  var message = "{news} On the bench: {@bench.map(waiter => waiter.name).join(", ")}."
+  if min_players <= @bench.size < max_players { message.add(" Type start when everyone is here.") }
   now = Clock.monotonic()
-  for guest in listeners {
+  for guest in @bench.map(waiter => waiter.guest) {
     if guest == subject
-        or @guests.at_to_edit(guest).notices.try_take(notice_limit, now) is :allowed {
-      @tell(edit tx, guest, notice)
+        or @guests.at_to_edit(guest).notices.try_take(bench_notice_limit, now) is :allowed {
+      @tell(edit tx, guest, message)
     }
   }
 }

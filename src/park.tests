@@ -129,7 +129,7 @@ test "a stranger who keeps joining and leaving doesn't get a slow reader thrown 
   expect not park.take_outbox(ann).is_last
 }
 
-test "a guest hears thirty comings and goings in a minute, and more after that" {
+test "a player hears ten of another's comings and goings in a minute, and more after that" {
   var tx = Tx.for_test()
   var park = park_with_match(edit tx)
   ticket = copy park.matches.at(0).players[1].ticket.expose()
@@ -137,11 +137,11 @@ test "a guest hears thirty comings and goings in a minute, and more after that" 
     _ = tasks.sleep(61s)
     _ = park.take_outbox(0)
     for _ in 0..40 { park.hear(edit tx, park.arrive(edit tx), "rejoin {ticket}") }
-    expect park.take_outbox(0).text == "p1 is back.\n".repeat(30)
+    expect park.take_outbox(0).text == "p1 is back.\n".repeat(10)
   }
 }
 
-test "drops count toward those thirty" {
+test "drops count toward those ten" {
   var tx = Tx.for_test()
   var park = park_with_match(edit tx), rival = 1
   ticket = ticket_of(park, rival)
@@ -153,7 +153,7 @@ test "drops count toward those thirty" {
     park.hear(edit tx, rival, "rejoin {ticket}")
   }
 
-  expect park.take_outbox(0).text == "p1's connection dropped.\np1 is back.\n".repeat(15)
+  expect park.take_outbox(0).text == "p1's connection dropped.\np1 is back.\n".repeat(5)
 }
 
 test "a player who keeps rejoining doesn't hide another's leaving" {
@@ -230,7 +230,7 @@ test "the bench allows thirty notices in a minute, and each match has its own co
   for _ in 0..40 { _ = trio.rejoin(2) }
   for guest in [0, 1, trio.rejoin(2)] { trio.say(guest, "done") }
   trio.say(0, "join ann")
-  expect crowd_bench(edit trio) == 30
+  expect crowd_bench(edit trio) == 28  // In this minute, she has also heard Bob and Cat sit down.
   if each(false, true) {
     trio.wait(61s)
     expect crowd_bench(edit trio) == 30
