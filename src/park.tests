@@ -371,6 +371,10 @@ fn desert_matches(edit park: Park, edit tx: Tx, count: Size) -> List<Text> {
   tickets
 }
 
+pub fn Trio.desert_other_matches(edit self, count: Size) {
+  _ = desert_matches(edit @park, edit @tx, count)
+}
+
 fn is_back_in_round_one(told: Str) -> Bool { told.contains(" is back.\nRound     >1 ") }
 
 test "a hundred matches wait with nobody connected, and the next plays out at once" {
