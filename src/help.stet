@@ -2,7 +2,7 @@
 import ./book { prize, stake }
 import ./calendar { last_round, max_players, min_players, play_rounds }
 import ./game { max_probes, probe_price, reading_price, starting_coins }
-import ./park { max_results }
+import ./park { max_deserted, max_results }
 
 pub const text: Text = """
   Five geysers, Anvil, Bellows, Cauldron, Dragon and Ember, each have a chamber
@@ -52,7 +52,9 @@ pub const text: Text = """
   it may play out without you. Type any command to come back.
 
   If your connection drops, the match waits once: for the rest of any turn that
-  you're in, and for the whole of your next. Rejoin by then and you lose nothing.
-  After that, or if you quit, your turns pass at once until you rejoin. A ticket
-  shows its match's result until {max_results} more matches have ended.
+  you're in, and for the whole of your next. After that, or if you quit, your
+  turns pass at once until you rejoin. But if you're done, the match may play out
+  before you rejoin. There's no wait if you're away, or if your match loses its
+  last connection while {max_deserted} others wait with nobody connected. A ticket shows its
+  match's result until {max_results} more matches have ended.
   """

@@ -1,7 +1,7 @@
 // Runs the matches: it seats the bench, passes each move to the game, and tells the players.
 part of park
 
-const max_deserted = 100  // How many matches may wait with nobody connected.
+pub const max_deserted = 100  // How many matches may wait with nobody connected.
 
 pub type MatchId = Int
 
