@@ -8,7 +8,8 @@ spec fn player_at(matches: Table<MatchId, Match>, id: MatchId, seat: Int) -> Pla
 spec fn place_of(park: Park, guest: GuestId) -> Place? { park.guests.get(guest)?.place }
 
 spec fn is_deserted(matches: Table<MatchId, Match>, id: MatchId) -> Bool {
-  matches.get(id) is some(current) and every player in current.players { player.guest() is none }
+  matches.get(id) is some(current)
+    and every player in current.players { player.presence is :dropped(_) | :gone }
 }
 
 // Whether the matches, the tickets and everyone's place are as they were.
@@ -16,6 +17,43 @@ spec fn only_tells(was: Park, now: Park) -> Bool {
   identical(now.matches, was.matches)
     and identical(now.tickets, was.tickets)
     and every guest: GuestId { place_of(now, guest) == place_of(was, guest) }
+}
+
+spec fn keeps_places(was: Park, now: Park) -> Bool {
+  every guest: GuestId { place_of(now, guest) == place_of(was, guest) }
+}
+
+// Whether the same matches are in progress, each with its game, deadline and number of seats.
+spec fn keeps_games(was: Park, now: Park) -> Bool {
+  every id: MatchId {
+    if was.matches.get(id) is some(earlier) {
+      now.matches.get(id) is some(later)
+        and identical(later.game, earlier.game)
+        and later.deadline == earlier.deadline
+        and later.players.size == earlier.players.size
+    } else {
+      not now.matches.has(id)
+    }
+  }
+}
+
+// Whether each player is as they were, apart from any in this place.
+spec fn keeps_players(was: Park, now: Park, but: Place?) -> Bool {
+  every id: MatchId {
+    every seat: Int {
+      (but is some(:seated(at, own_seat)) and at == id and own_seat == seat)
+        or player_at(now.matches, id, seat) == player_at(was.matches, id, seat)
+    }
+  }
+}
+
+// Whether a seat's player is as they were, except that they're here and have typed in this turn.
+spec fn is_heard_from(guest: GuestId, id: MatchId, seat: Seat, was: Park, now: Park) -> Bool {
+  was.matches.get(id) is some(current)
+    and player_at(was.matches, id, seat) is some(earlier)
+    and player_at(now.matches, id, seat) is some(later)
+    and later == Player { ..earlier, presence: :here(guest), last_typed: later.last_typed }
+    and later.last_typed == current.game.turns_done + 1
 }
 
 // Whether a guest is in this seat of this game.
@@ -45,6 +83,11 @@ spec fn is_owed_a_turn(current: Match, seat: Int) -> Bool {
 spec fn lets_it_end(current: Match, seat: Int) -> Bool {
   player = current.players.get(seat) else return true
   player.is_done or (player.presence is not :here(_) and not is_owed_a_turn(current, seat))
+}
+
+spec fn all_let_it_end(park: Park, id: MatchId) -> Bool {
+  park.matches.get(id) is some(current)
+    and every seat in 0..current.game.player_count { lets_it_end(current, seat) }
 }
 
 spec fn others_let_it_end(park: Park, id: MatchId, seat: Seat) -> Bool {
@@ -108,14 +151,28 @@ spec fn cost_of_leaving(guest: GuestId, exit: Exit, park: Park) -> Forfeit {
   if exit is :quit { :own_turns(id, seat) } else { :no_turn }
 }
 
-// Running out of time costs the mover that turn, and their later ones only if they're away. It
-// only costs the others theirs if nobody is left who wants to play on.
+// Whether a mover is still owed their next turn if this one runs out. They are if they've dropped
+// in this turn, or are here and have typed since their previous one began.
+spec fn outlasts_turn(player: Player, game: Game) -> Bool {
+  match player.presence {
+    :here(_) => player.last_typed > game.turns_done - game.player_count
+    :dropped(turn) => turn > game.turns_done
+    :away(_) | :gone => false
+  }
+}
+
+// Running out of time costs the mover that turn, and their later ones only if they don't outlast
+// it. It only costs the others theirs if nobody is left who wants to play on.
 spec fn cost_of_lateness(id: MatchId, park: Park) -> Forfeit {
-  seat = park.matches.get(id)?.game.mover() else return :no_turn
-  is_here = player_at(park.matches, id, seat)?.presence is some(:here(_))
-  wants_more = is_here and player_at(park.matches, id, seat)?.is_done == false
+  game = park.matches.get(id)?.game else return :no_turn
+  seat = game.mover() else return :no_turn
+  player = player_at(park.matches, id, seat) else return :no_turn
+  has_next_turn = game.turns_done + game.player_count < play_rounds * game.player_count
+  wants_more = outlasts_turn(player, game)
+    and not player.is_done
+    and (player.presence is :here(_) or has_next_turn)
   if others_let_it_end(park, id, seat) and not wants_more { return :all_turns(id) }
-  if is_here { :this_turn(id, seat) } else { :own_turns(id, seat) }
+  if outlasts_turn(player, game) { :this_turn(id, seat) } else { :own_turns(id, seat) }
 }
 
 // Whether each seat has the guest that it had, unless the claimant has its ticket and now sits

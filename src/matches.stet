@@ -22,10 +22,7 @@ data Player {
 }
 
 fn Player.guest(self) -> GuestId? {
-  match @presence {
-    :here(guest) | :away(guest) => guest
-    :dropped(_) | :gone => none
-  }
+  if @presence is :here(guest) | :away(guest) { guest } else { none }
 }
 
 // Whether their turn gets its clock.
@@ -200,24 +197,42 @@ fn Park.vacate(edit self, edit tx: Tx, guest: GuestId, exit: Exit) {
   claim keeps_seats(old self, self, claimant: none, leaver: guest)
     and keeps_deadlines(old self, self)
 
-  :seated(id, seat) =
-    replace(edit @guests.at_to_edit(guest).place, :gate) else panic("the guest is seated")
-  turn = @matches.at(id).game.turn()
-  edit player = @matches.at_to_edit(id).players[seat]
-  earns_wait = exit is :drop and player.presence is :here(_)
-  player.presence = if earns_wait { :dropped(turn) } else { :gone }
+  :seated(id, seat) = @guests.at(guest).place else panic("the guest is seated")
+  @unseat(guest, id, seat, exit)
   notice = match exit {
-    :quit => "{player.name} has left."
-    :drop => "{player.name}'s connection dropped."
+    :quit => "{@matches.at(id).players[seat].name} has left."
+    :drop => "{@matches.at(id).players[seat].name}'s connection dropped."
   }
 
-  if @matches.at(id).guests().is_empty() { @desert(id) }
+  spec unseated = self
   @announce_to_players(edit tx, id, seat, notice)
+  prove keeps_games(old self, self)
+  prove makes_nobody_done(old self, self, but: none)
+  prove keeps_seats(old self, self, claimant: none, leaver: guest)
+  prove keeps_turns(old self, self, cost_of_leaving(guest, exit, old self))
+  prove all_let_it_end(self, id) == all_let_it_end(unseated, id)
   if @matches.at(id).is_everyone_done() { return @play_out(edit tx, id) }
 
   // A mover who's still waited for keeps the deadline that they had.
   mover = @matches.at(id).game.mover() else panic("a match only waits for a mover")
   if not @matches.at(id).players[mover].is_waited_for() { @proceed(edit tx, id) }
+}
+
+fn Park.unseat(edit self, guest: GuestId, id: MatchId, seat: Seat, exit: Exit) {
+  proved require place_of(self, guest) == :seated(id, seat)
+
+  claim keeps_games(old self, self) and makes_nobody_done(old self, self, but: none)
+  claim keeps_seats(old self, self, claimant: none, leaver: guest)
+  claim keeps_turns(old self, self, cost_of_leaving(guest, exit, old self))
+  claim if all_let_it_end(self, id) { cost_of_leaving(guest, exit, old self) == :all_turns(id) }
+  claim if exit is :quit and others_let_it_end(old self, id, seat) { all_let_it_end(self, id) }
+
+  @guests.at_to_edit(guest).place = :gate
+  turn = @matches.at(id).game.turn()
+  edit player = @matches.at_to_edit(id).players[seat]
+  earns_wait = exit is :drop and player.presence is :here(_)
+  player.presence = if earns_wait { :dropped(turn) } else { :gone }
+  if @matches.at(id).guests().is_empty() { @desert(id) }
 }
 
 // A match that has lost its last connection waits if there's room, and otherwise waits for nobody.
@@ -248,19 +263,35 @@ fn Park.rejoin(edit self, edit tx: Tx, guest: GuestId, ticket: Ticket) {
   (id, seat) = copy (@tickets.get(ticket) else fail Refusal.bad_ticket)
   if @finished.has(id) { return @show_result(edit tx, guest, id) }
 
+  @reseat(edit tx, guest, id, seat)
+  @announce_to_players(edit tx, id, seat, "{@matches.at(id).players[seat].name} is back.")
+  mover = @matches.at(id).game.mover() else panic("a match only waits for a mover")
+  if mover != seat { @show_board(edit tx, guest) }
+  @tell(edit tx, guest, @matches.at(id).prompt(mover, seat, Clock.monotonic()))
+}
+
+fn Park.reseat(edit self, edit tx: Tx, guest: GuestId, id: MatchId, seat: Seat) {
+  claim keeps_games(old self, self) and keeps_players(old self, self, but: :seated(id, seat))
+  claim is_heard_from(guest, id, seat, old self, self)
+
+  @deserted.remove(id)
   if @matches.at(id).players[seat].guest() is some(displaced) {
     @guests.at_to_edit(displaced).place = :gate
     @dismiss(edit tx, displaced, "Your seat was taken back from another connection. Goodbye.")
   }
 
-  @matches.at_to_edit(id).players[seat].presence = :here(guest)
+  turn = @matches.at(id).game.turn()
+  edit player = @matches.at_to_edit(id).players[seat]
+  player.presence = :here(guest)
+  player.last_typed = turn
   @guests.at_to_edit(guest).place = :seated(id, seat)
-  @deserted.remove(id)
-  @note_typing(edit tx, guest)
-  @announce_to_players(edit tx, id, seat, "{@matches.at(id).players[seat].name} is back.")
-  mover = @matches.at(id).game.mover() else panic("a match only waits for a mover")
-  if mover != seat { @show_board(edit tx, guest) }
-  @tell(edit tx, guest, @matches.at(id).prompt(mover, seat, Clock.monotonic()))
+  prove every other: MatchId {
+    other == id or identical(@matches.get(other), (old @matches).get(other))
+  }
+
+  prove every other: MatchId {
+    if @deserted.has(other) { other != id and is_deserted(old @matches, other) }
+  }
 }
 
 // Plays on through dusk and the turns of those who are away or gone, until somebody has to move.
@@ -337,6 +368,8 @@ pub fn Park.call_time(edit self, edit tx: Tx, id: MatchId) {
   if Clock.monotonic() < late.deadline { return }
 
   mover = late.game.mover() else panic("a match only waits for a mover")
+  spec next_turn = late.game.turns_done + late.game.player_count
+  prove next_turn % late.game.player_count == mover
   @tell_players(edit tx, id, "{late.players[mover].name} ran out of time.")
   match @matches.at(id).players[mover].presence {
     :here(guest) if @matches.at(id).has_gone_quiet(mover) => @mark_away(edit tx, id, mover, guest)
@@ -346,7 +379,13 @@ pub fn Park.call_time(edit self, edit tx: Tx, id: MatchId) {
     else => {}
   }
 
+  prove keeps_games(old self, self) and keeps_players(old self, self, but: :seated(id, mover))
   @pass_for(edit tx, id, mover)
+  prove keeps_turns(old self, self, cost_of_lateness(id, old self))
+  prove if all_let_it_end(self, id) { others_let_it_end(old self, id, mover) }
+  prove if @matches.get(id) is some(now) and is_owed(now, next_turn) { is_owed_a_turn(now, mover) }
+  prove if all_let_it_end(self, id) and @matches.get(id) is some(now) { lets_it_end(now, mover) }
+  prove if all_let_it_end(self, id) { cost_of_lateness(id, old self) == :all_turns(id) }
   if @matches.at(id).is_everyone_done() { @play_out(edit tx, id) } else { @proceed(edit tx, id) }
 }
 
@@ -412,12 +451,25 @@ fn Park.tell_players(edit self, edit tx: Tx, id: MatchId, message: Str) {
 
 // Says that a player has left, dropped or come back.
 fn Park.announce_to_players(edit self, edit tx: Tx, id: MatchId, subject: Seat, notice: Str) {
+  // Only this match's count of notices changes.
+  claim every other: MatchId {
+    other == id or identical(@matches.get(other), (old @matches).get(other))
+  }
+
+  claim (old @matches).get(id) is some(was)
+    and @matches.get(id) is some(now)
+    and identical(now, Match { ..was, notices: now.notices })
+  claim keeps_places(old self, self) and keeps_games(old self, self)
+  claim keeps_players(old self, self, but: none)
+
   listeners = @matches.at_to_edit(id).count_notice(subject, Clock.monotonic())
   for guest in listeners { @tell(edit tx, guest, notice) }
 }
 
 // Returns those who are to hear it.
 fn Match.count_notice(edit self, subject: Seat, now: MonotonicTime) -> List<GuestId> {
+  claim identical(self, Match { ..old self, notices: @notices })
+
   var listeners = List<GuestId>()
   for seat, player in @players {
     guest = player.guest() else continue

@@ -206,6 +206,26 @@ pub fn Park.hear(edit self, edit tx: Tx, guest: GuestId, line: [u8]) {
 }
 
 fn Park.obey(edit self, edit tx: Tx, guest: GuestId, request: Command) {
+  claim keeps_turns(old self, self, match request {
+    :move(_) => cost_of_moving(guest, old self)
+    :quit => cost_of_leaving(guest, :quit, old self)
+    :done => cost_of_done(guest, old self)
+    else => :no_turn
+  })
+
+  claim before Game.play(game, seat, move) {
+    move is :pass or (is_seat_of(guest, game, seat, old self) and request == :move(move))
+  }
+
+  claim match request {
+    :rejoin(ticket) => keeps_seats(old self, self, claimant: (guest, ticket), leaver: none)
+    :quit => keeps_seats(old self, self, claimant: none, leaver: guest)
+    else => keeps_seats(old self, self, claimant: none, leaver: none)
+  }
+
+  claim makes_nobody_done(old self, self, but: if request is :done { guest } else { none })
+  claim keeps_deadlines(old self, self)
+
   match request {
     :join(name) => @join(edit tx, guest, name)
     :rejoin(ticket) => @rejoin(edit tx, guest, ticket)
