@@ -30,6 +30,7 @@ fn Park.note_typing(edit self, edit tx: Tx, guest: GuestId) {
   }
 
   claim keeps_turns(old self, self, :no_turn) and makes_nobody_done(old self, self, but: none)
+  claim keeps_attendance(old self, self)
   claim keeps_seats(old self, self, claimant: none, leaver: none)
   claim cost_of_done(guest, self) == cost_of_done(guest, old self)
   claim cost_of_leaving(guest, :quit, self) == cost_of_leaving(guest, :quit, old self)

@@ -20,6 +20,7 @@ fn Park.mark_done(edit self, edit tx: Tx, guest: GuestId) {
   claim before Game.play(_, _, move) { move is :pass }
 
   claim makes_nobody_done(old self, self, but: guest)
+  claim keeps_attendance(old self, self)
   claim keeps_turns(old self, self, cost_of_done(guest, old self))
   claim keeps_seats(old self, self, claimant: none, leaver: none)
     and keeps_deadlines(old self, self)

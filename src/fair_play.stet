@@ -56,6 +56,13 @@ spec fn is_heard_from(guest: GuestId, id: MatchId, seat: Seat, was: Park, now: P
     and later.last_typed == current.game.turns_done + 1
 }
 
+// Whether a seat is empty, and only waited for if its player dropped and wasn't away.
+spec fn has_left(id: MatchId, seat: Seat, exit: Exit, was: Park, now: Park) -> Bool {
+  later = player_at(now.matches, id, seat) else return true
+  was_here = player_at(was.matches, id, seat)?.presence is some(:here(_))
+  later.presence is :gone or (later.presence is :dropped(_) and exit is :drop and was_here)
+}
+
 // Whether a guest is in this seat of this game.
 spec fn is_seat_of(guest: GuestId, game: Game, seat: Seat, park: Park) -> Bool {
   place_of(park, guest) is some(:seated(id, own_seat))
@@ -161,6 +168,11 @@ spec fn outlasts_turn(player: Player, game: Game) -> Bool {
   }
 }
 
+spec fn after_running_out(player: Player, game: Game) -> Player {
+  if outlasts_turn(player, game) { return player }
+  Player { ..player, presence: if player.guest() is some(guest) { :away(guest) } else { :gone } }
+}
+
 // Running out of time costs the mover that turn, and their later ones only if they don't outlast
 // it. It only costs the others theirs if nobody is left who wants to play on.
 spec fn cost_of_lateness(id: MatchId, park: Park) -> Forfeit {
@@ -202,6 +214,31 @@ spec fn makes_nobody_done(was: Park, now: Park, but: GuestId?) -> Bool {
       }
     }
   }
+}
+
+// Whether each player who's away was so already, and any new typing or drop is dated to this turn.
+spec fn keeps_attendance(was: Park, now: Park) -> Bool {
+  every id: MatchId {
+    every seat: Seat {
+      if player_at(now.matches, id, seat) is some(later) {
+        if was.matches.get(id) is some(current)
+            and player_at(was.matches, id, seat) is some(earlier) {
+          is_fair_record(earlier, later, current.game.turns_done + 1)
+        } else {
+          later.presence is :here(_)
+        }
+      }
+    }
+  }
+}
+
+spec fn is_fair_record(earlier: Player, later: Player, this_turn: Int) -> Bool {
+  (later.last_typed == earlier.last_typed or later.last_typed == this_turn)
+    and match later.presence {
+      :here(_) | :gone => true
+      :away(_) => earlier.presence is :away(_)
+      :dropped(turn) => turn == this_turn or later.presence == earlier.presence
+    }
 }
 
 // Whether a match has reached a later turn, or ended.

@@ -66,6 +66,7 @@ fn Match.outlook(self, seat: Seat) -> Text {
 // Seats everyone on the bench, in the order that they joined.
 fn Park.start_match(edit self, edit tx: Tx) {
   claim keeps_matches(old self, self) and makes_nobody_done(old self, self, but: none)
+  claim keeps_attendance(old self, self)
 
   player_count = PlayerCount.of(@bench.size) else fail Refusal.too_few
   var rng = random.new(Random.bytes(8).load_le64(0))
@@ -81,10 +82,15 @@ fn Park.start_match(edit self, edit tx: Tx) {
 
   @matches.put(id, Match { game, players, deadline: Clock.monotonic() + @turn_time })
   prove every seat: Seat { player_at(@matches, id, seat)?.is_done != true }
+  prove every seat: Seat {
+    if player_at(@matches, id, seat) is some(player) { player.presence is :here(_) }
+  }
+
   for seat in 0..player_count { @show_to_seat(edit tx, id, seat) }
   @tell_players(edit tx, id, "The match begins: {@matches.at(id).names().join(", ")}.")
   @tell_players(edit tx, id, narration.round_heading(1))
   prove makes_nobody_done(old self, self, but: none)
+  prove keeps_attendance(old self, self)
   @proceed(edit tx, id)
 }
 
@@ -129,6 +135,7 @@ fn Park.make_move(edit self, edit tx: Tx, guest: GuestId, move: Move) {
   }
 
   claim makes_nobody_done(old self, self, but: none)
+  claim keeps_attendance(old self, self)
   claim keeps_turns(old self, self, cost_of_moving(guest, old self))
   claim keeps_seats(old self, self, claimant: none, leaver: none)
     and keeps_deadlines(old self, self)
@@ -185,6 +192,11 @@ fn Park.show_outlook(edit self, edit tx: Tx, guest: GuestId) {
 fn Park.vacate(edit self, edit tx: Tx, guest: GuestId, exit: Exit) {
   claim keeps_turns(old self, self, cost_of_leaving(guest, exit, old self))
 
+  // A quit earns no wait, and nor does a drop by a player who's away.
+  claim if place_of(old self, guest) is some(:seated(id, seat)) {
+    has_left(id, seat, exit, old self, self)
+  }
+
   // The match ends if the last player who wanted to play on quits.
   claim if exit is :quit
       and place_of(old self, guest) is some(:seated(id, seat))
@@ -194,6 +206,7 @@ fn Park.vacate(edit self, edit tx: Tx, guest: GuestId, exit: Exit) {
 
   claim before Game.play(_, _, move) { move is :pass }
   claim makes_nobody_done(old self, self, but: none)
+  claim keeps_attendance(old self, self)
   claim keeps_seats(old self, self, claimant: none, leaver: guest)
     and keeps_deadlines(old self, self)
 
@@ -208,6 +221,7 @@ fn Park.vacate(edit self, edit tx: Tx, guest: GuestId, exit: Exit) {
   @announce_to_players(edit tx, id, seat, notice)
   prove keeps_games(old self, self)
   prove makes_nobody_done(old self, self, but: none)
+  prove keeps_attendance(old self, self)
   prove keeps_seats(old self, self, claimant: none, leaver: guest)
   prove keeps_turns(old self, self, cost_of_leaving(guest, exit, old self))
   prove all_let_it_end(self, id) == all_let_it_end(unseated, id)
@@ -222,8 +236,10 @@ fn Park.unseat(edit self, guest: GuestId, id: MatchId, seat: Seat, exit: Exit) {
   proved require place_of(self, guest) == :seated(id, seat)
 
   claim keeps_games(old self, self) and makes_nobody_done(old self, self, but: none)
+  claim keeps_attendance(old self, self)
   claim keeps_seats(old self, self, claimant: none, leaver: guest)
   claim keeps_turns(old self, self, cost_of_leaving(guest, exit, old self))
+  claim has_left(id, seat, exit, old self, self)
   claim if all_let_it_end(self, id) { cost_of_leaving(guest, exit, old self) == :all_turns(id) }
   claim if exit is :quit and others_let_it_end(old self, id, seat) { all_let_it_end(self, id) }
 
@@ -253,6 +269,12 @@ fn Park.rejoin(edit self, edit tx: Tx, guest: GuestId, ticket: Ticket) {
   claim keeps_turns(old self, self, :no_turn) and keeps_deadlines(old self, self)
   claim keeps_seats(old self, self, claimant: (guest, ticket), leaver: none)
   claim makes_nobody_done(old self, self, but: none)
+  claim keeps_attendance(old self, self)
+
+  // Rejoining counts as typing.
+  claim if succeeds and place_of(self, guest) is some(:seated(id, seat)) {
+    is_heard_from(guest, id, seat, old self, self)
+  }
 
   // A result is only shown for a ticket of that match, and to the guest who typed it.
   claim before Park.show_result(_, _, listener, id) {
@@ -352,12 +374,16 @@ pub fn Park.call_time(edit self, edit tx: Tx, id: MatchId) {
   claim has_moved_on(id, old self, self) or keeps_turns(old self, self, :no_turn)
   claim keeps_turns(old self, self, cost_of_lateness(id, old self))
 
-  // A dropped mover who runs out of time is only still waited for if they dropped in this turn.
-  claim if has_moved_on(id, old self, self)
-      and (old @matches).get(id) is some(was)
-      and was.game.mover() is some(seat)
-      and player_at(@matches, id, seat)?.presence is some(:dropped(turn)) {
-    turn > was.game.turns_done
+  // It changes no player but the mover, who may become away or use up their wait.
+  claim every at: MatchId {
+    every seat: Seat {
+      if (old @matches).get(at) is some(was)
+          and player_at(old @matches, at, seat) is some(earlier)
+          and player_at(@matches, at, seat) is some(later) {
+        is_late = at == id and was.game.mover() == seat and has_moved_on(id, old self, self)
+        later == if is_late { after_running_out(earlier, was.game) } else { earlier }
+      }
+    }
   }
 
   claim before Game.play(_, _, move) { move is :pass }

@@ -141,6 +141,7 @@ pub fn Park.arrive(edit self, edit tx: Tx) -> GuestId {
 pub fn Park.depart(edit self, edit tx: Tx, guest: GuestId) {
   claim keeps_turns(old self, self, cost_of_leaving(guest, :drop, old self))
   claim makes_nobody_done(old self, self, but: none)
+  claim keeps_attendance(old self, self)
   claim before Game.play(_, _, move) { move is :pass }
 
   // A guest who quit or was displaced is already back at the gate, so any other has dropped.
@@ -193,6 +194,16 @@ pub fn Park.hear(edit self, edit tx: Tx, guest: GuestId, line: [u8]) {
     makes_nobody_done(old self, self, but: none)
   }
 
+  // No line makes anyone away, and any that isn't blank shows that its player is there.
+  claim keeps_attendance(old self, self)
+  claim if (old @guests).get(guest)?.outbox.is_last == false
+      and not line.trim().is_empty()
+      and place_of(old self, guest) is some(:seated(id, seat))
+      and (old @matches).get(id) is some(was)
+      and player_at(@matches, id, seat) is some(player) {
+    player.last_typed == was.game.turns_done + 1 and player.presence is not :away(_)
+  }
+
   // A guest whose connection is ending can't take a seat, or change anything else.
   claim if (old @guests).get(guest) is some(was) and was.outbox.is_last {
     identical(self, old self)
@@ -224,6 +235,7 @@ fn Park.obey(edit self, edit tx: Tx, guest: GuestId, request: Command) {
   }
 
   claim makes_nobody_done(old self, self, but: if request is :done { guest } else { none })
+  claim keeps_attendance(old self, self)
   claim keeps_deadlines(old self, self)
 
   match request {
@@ -246,6 +258,7 @@ fn Park.obey(edit self, edit tx: Tx, guest: GuestId, request: Command) {
 
 fn Park.join(edit self, edit tx: Tx, guest: GuestId, name: Name) {
   claim keeps_matches(old self, self) and makes_nobody_done(old self, self, but: none)
+  claim keeps_attendance(old self, self)
 
   if @has_joined(guest) { fail Refusal.already_joined }
   if @bench.any(waiter => waiter.name == name) { fail Refusal.name_taken }
