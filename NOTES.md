@@ -11,7 +11,7 @@
 5. An earlier bet on a slip pays more than a later one.
 6. My readings are true, and nobody else sees them.
 7. Nobody can move for me, spend coins that they don't have, or hold up the match.
-8. Unless I've quit or am away, or I'm done and nobody wants to play on, or my match loses its last connection while 100 others wait with nobody connected, I never lose a turn before a turn's time has run out on me.
+8. Unless I've quit, or I'm done and nobody wants to play on, or my match loses its last connection while 100 others wait with nobody connected, I never lose a turn before a turn's time has run out on me.
 9. Coming back, by typing or rejoining and however often, never makes a turn last longer than the turn time.
 10. A ticket shows only its own match's plumbing, and only once that match is over.
 11. Nothing that another player is sent shows where my probes are or what they found.

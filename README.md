@@ -111,19 +111,22 @@ These hold whatever moves are made and whatever is typed, with one gap that they
 **Seats and the clock**
 - A connection speaks only as itself, and a seat has one connection at most. Once a match has begun, a command only gives a seat to someone who typed its ticket. Nothing that's typed on a connection has any effect once the server has decided to close it.
 - A command can only buy the reading, probe or slip that it asks for, and only for whoever typed it.
-- A player who's connected, or has dropped and is still waited for, only loses a turn by moving, quitting or running out of time, or by being done when nobody wants to play on. The one exception is a match that loses its last connection while 100 others have none. That such a match does play out is only tested. So is that nobody can get another player disconnected, as by flooding them with notices.
-- Running out of time costs a connected player just that turn, unless everyone is done. One who has dropped has then used up their wait. That their later turns pass at once, like those of a player who has quit, is only tested.
+- A player who's connected and not away, or has dropped and is still waited for, only loses a turn by moving, quitting or running out of time, or by being done when nobody wants to play on. The one exception is a match that loses its last connection while 100 others have none. That such a match does play out is only tested. So is that nobody can get another player disconnected, as by flooding them with notices.
+- A player only becomes away as their turn runs out, and then exactly if they're connected and have neither typed nor rejoined since their previous turn began. Any line that isn't blank brings them back, and so does rejoining. One who drops while they're away isn't waited for.
+- A dropped player's wait outlasts the turn in which they dropped, and is used up when a later turn of theirs runs out.
+- Running out of time costs a player just that turn, unless it makes them away, uses up their wait or leaves nobody who wants to play on. That turns then pass at once, like those of a player who has quit, is only tested.
 - A move ends the turn exactly if the rules allow it.
-- A deadline stays as it is until its turn ends, however often anyone drops and rejoins. When the server checks the clock, the match moves on exactly if the deadline has come. That a deadline is one turn's time away, and that the server checks then, are only tested.
+- A deadline stays as it is until its turn ends, however often anyone drops, rejoins or comes back by typing. When the server checks the clock, the match moves on exactly if the deadline has come. That a deadline is one turn's time away, and that the server checks then, are only tested.
 
 **Being done**
 - A player only comes to be done by typing `done` themselves, so nobody is as a match begins. An accepted reading, probe or slip takes the offer back, and a pass or a refused move doesn't. That nothing else takes it back, such as a drop, a rejoin or running out of time, is only tested.
-- `done` ends the match exactly if nobody else wants to play on, and otherwise leaves the game and its deadline as they were. A player wants to if they aren't done, and are either connected, or still waited for with a turn left. The match also ends if the last who wasn't done quits. That it ends when their wait runs out, or they drop with no turn left, is only tested.
+- `done` ends the match exactly if nobody else wants to play on, and otherwise leaves the game and its deadline as they were. A player wants to if they aren't done, and are either connected and not away, or still waited for with a turn left. The match also ends if the last who wasn't done quits. That it ends when their wait runs out, they become away, or they drop with no turn left, is only tested.
 - Typing `done` and playing out buy no reading, probe or slip, and keep the plumbing. Any two ways of ending a match like that, such as passing by hand, give the same eruptions, settled slips and coins. What the players are told as it plays out is only tested.
 
 ## What's only tested
 - Whole matches, and the mover's outlook in each turn, against plain models.
-- Whose turn it is and how long they have, against a plain schedule, as players drop, quit, rejoin and say that they're done.
+- Whose turn it is and how long they have, against a plain schedule, as players go quiet, drop, quit, rejoin and say that they're done. So is being told who's away, and who the match is waiting for.
+- The limits on notices of who comes and goes, and that `help` warns of the ways in which a drop can cost you the match.
 - All that each player is sent as a match plays out, against the same match passed by hand.
 - That random plumbing is connected and lively, that measuring beats guessing, and that probes and an outlook beat watching the board.
 - Reading commands, the wording, the drawing of the board, and the standings.
