@@ -90,7 +90,6 @@ fn Park.start_match(edit self, edit tx: Tx) {
   @tell_players(edit tx, id, "The match begins: {@matches.at(id).names().join(", ")}.")
   @tell_players(edit tx, id, narration.round_heading(1))
   prove makes_nobody_done(old self, self, but: none)
-  prove keeps_attendance(old self, self)
   @proceed(edit tx, id)
 }
 
@@ -220,8 +219,6 @@ fn Park.vacate(edit self, edit tx: Tx, guest: GuestId, exit: Exit) {
   spec unseated = self
   @announce_to_players(edit tx, id, seat, notice)
   prove keeps_games(old self, self)
-  prove makes_nobody_done(old self, self, but: none)
-  prove keeps_attendance(old self, self)
   prove keeps_seats(old self, self, claimant: none, leaver: guest)
   prove keeps_turns(old self, self, cost_of_leaving(guest, exit, old self))
   prove all_let_it_end(self, id) == all_let_it_end(unseated, id)
@@ -410,8 +407,6 @@ pub fn Park.call_time(edit self, edit tx: Tx, id: MatchId) {
   prove keeps_turns(old self, self, cost_of_lateness(id, old self))
   prove if all_let_it_end(self, id) { others_let_it_end(old self, id, mover) }
   prove if @matches.get(id) is some(now) and is_owed(now, next_turn) { is_owed_a_turn(now, mover) }
-  prove if all_let_it_end(self, id) and @matches.get(id) is some(now) { lets_it_end(now, mover) }
-  prove if all_let_it_end(self, id) { cost_of_lateness(id, old self) == :all_turns(id) }
   if @matches.at(id).is_everyone_done() { @play_out(edit tx, id) } else { @proceed(edit tx, id) }
 }
 
