@@ -125,7 +125,7 @@ These hold whatever moves are made and whatever is typed, with one gap that they
 
 ## What's only tested
 - Whole matches, and the mover's outlook in each turn, against plain models.
-- Whose turn it is and how long they have, against a plain schedule, as players go quiet, drop, quit, rejoin and say that they're done. So is being told who's away, and who the match is waiting for.
+- Whose turn it is and how long they have, against a plain schedule, as players go quiet, drop, quit, rejoin and say that they're done. The schedule also says when they're told who's away, and who the match is waiting for.
 - The limits on notices of who comes and goes, and that `help` warns of the ways in which a drop can cost you the match.
 - All that each player is sent as a match plays out, against the same match passed by hand.
 - That random plumbing is connected and lively, that measuring beats guessing, and that probes and an outlook beat watching the board.

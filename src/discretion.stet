@@ -1,7 +1,7 @@
 // Proves that boards, prompts, notes and outlooks give away no secret. Nothing calls this code.
 part of park
 
-// Whether two matches differ only in their tickets, their notes, who's done and what's underground.
+// Whether two matches look the same from outside, whatever their tickets, notes and plumbing.
 spec fn are_twins(one: Match, other: Match) -> Bool {
   look_alike(one.game, other.game)
     and one.deadline == other.deadline

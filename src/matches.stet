@@ -8,9 +8,8 @@ pub type MatchId = Int
 type Presence =
   | here(GuestId)
   | away(GuestId)  // They still hear the match, but their turns pass at once until they type.
-  // Their connection was lost in this turn, and their next still gets its clock.
-  | dropped(calendar.Turn)
-  | gone  // They quit, or are no longer waited for, so their turns pass at once.
+  | dropped(Turn)  // Their connection was lost in this turn, and their next still gets its clock.
+  | gone           // They quit, or are no longer waited for, so their turns pass at once.
 
 // A missing player still has their slips settled, and the secret `ticket` gets them back in.
 data Player {

@@ -6,7 +6,7 @@ import rate_limit { Window, WindowLimit }
 import shared_state { KeyQueue, SharedState, Table, Tx, Visitor }
 import tasks
 import ./board { Board }
-import ./calendar { PlayerCount, Seat, max_players, min_players, play_rounds }
+import ./calendar { PlayerCount, Seat, Turn, max_players, min_players, play_rounds }
 import ./command { Command, Name }
 import ./diagram
 import ./game { Event, Foul, Game, Move, is_allowed, look_alike, only_passed }
