@@ -1,7 +1,7 @@
 import ./book { Bet }
 
 const midway = Board {
-  names: ["ann", "bob", "cy"],
+  names: ["ann", "bob", "cat"],
   coins: [135, 89, 90],
   eruptions: [
     Eruption { chamber: :anvil, round: 2, turn: 5 },
@@ -25,7 +25,7 @@ expect midway.draw() == """
   Ember      .  .  2  ^  .  .  .  .  .  .  .  .  .  .  .  .  .  .  .  .
   Rumbles    .  .  ^  .  .  .  .  .  .  .  .  .  .  .  .  .  .  .  .  .
   Pays                     45 50 54 57 59 60 61 62 63 64 65 66 67 68 69
-  1 ann (135)  2 bob (89)  3 cy (90)
+  1 ann (135)  2 bob (89)  3 cat (90)
   """
 
 test "a finished match has no current round and no odds" {

@@ -1,10 +1,4 @@
-import random
-import ./geology
-
-fn plumbing_for(seed: Int, player_count: PlayerCount) -> Plumbing {
-  var rng = random.new(seed)
-  geology.make_plumbing(edit rng, player_count)
-}
+import ./geology { plumbing_for }
 
 test "the pipes can be read back from the picture" (seed: Int, player_count: PlayerCount) {
   plumbing = plumbing_for(seed, player_count)

@@ -1,4 +1,4 @@
-fn plumbing_for(seed: Int, player_count: PlayerCount) -> Plumbing {
+pub fn plumbing_for(seed: Int, player_count: PlayerCount) -> Plumbing {
   var rng = random.new(seed)
   make_plumbing(edit rng, player_count)
 }

@@ -80,7 +80,7 @@ test "a shutdown tells the players, and doesn't wait for them" with scenarios {
   })
 }
 
-const trio: List<Text> = ["ann", "bob", "cy"]
+const trio: List<Text> = ["ann", "bob", "cat"]
 
 // Starts a match, and returns what each player has been sent.
 fn start_match(players: [Text]) -> List<Text> {
@@ -109,11 +109,11 @@ test "players move in turn, and a reading is only shown to its owner" with scena
     _ = start_match(trio)
     expect say("bob", "pass") == "Sorry. It isn't your turn.\n"
     expect say("ann", "water dragon").starts_with("Reading in round 1: Dragon is ")
-    expect receive("cy") == "ann takes a private reading.\nWaiting for bob.\n"
+    expect receive("cat") == "ann takes a private reading.\nWaiting for bob.\n"
 
     expect say("bob", "bet a 3").contains("bob claims Anvil in round 3, to win 50.")
-    expect say("cy", "bet a 3").ends_with("Sorry. That slip already has an owner.\n")
-    expect say("cy", "pass").contains("--- Round 2 of 20 ---")
+    expect say("cat", "bet a 3").ends_with("Sorry. That slip already has an owner.\n")
+    expect say("cat", "pass").contains("--- Round 2 of 20 ---")
   })
 }
 
@@ -169,26 +169,26 @@ test "a match goes on without those who leave, and settles their slips" with sce
     _ = say("bob", "quit")
     _ = say("ann", "quit")
 
-    told = say("cy", "pass\n".repeat(16))
+    told = say("cat", "pass\n".repeat(16))
     expect told.count("bob passes.") == 16 and told.count("ann passes.") == 15
     expect told.count(" on Anvil in round 20") == 1
     expect told.contains(
       "  ann          {if told.contains("ann wins 73") { 163 } else { 90 }} coins"
     )
-    expect join("cy") == "cy sits down. On the bench: cy.\n"
+    expect join("cat") == "cat sits down. On the bench: cat.\n"
   })
 }
 
 test "the board is the same for everyone, and notes are each player's own" with scenarios {
   with_server(() => {
-    expect start_match(trio)[0].contains("1 ann (100)  2 bob (100)  3 cy (100)\nYour turn")
+    expect start_match(trio)[0].contains("1 ann (100)  2 bob (100)  3 cat (100)\nYour turn")
     reading = say("ann", "temp e").lines()[..2].join("\n")
     _ = say("bob", "bet d 2")
     _ = trio.map(player => receive(player))
 
     board = say("ann", "board")
     expect board.contains("\nDragon     .  2  .") and board.contains("1 ann (99)  2 bob (90)")
-    expect say("cy", "board") == board
+    expect say("cat", "board") == board
     expect say("ann", "notes") == "{reading}\n"
     expect say("bob", "notes") == "You have no readings.\n"
   })
@@ -257,10 +257,10 @@ test "a player who takes a minute passes, and mistakes don't buy more time" with
     _ = say("ann", "pass")
     wait(55s)
     _ = say("bob", "bet a 1")
-    expect receive("cy") == "ann passes.\nWaiting for bob.\n"
+    expect receive("cat") == "ann passes.\nWaiting for bob.\n"
 
     wait(5s)
-    expect receive("cy").starts_with("bob ran out of time.\nbob passes.\n")
+    expect receive("cat").starts_with("bob ran out of time.\nbob passes.\n")
     expect say("bob", "pass").ends_with("Sorry. It isn't your turn.\n")
   })
 }
@@ -274,7 +274,7 @@ test "each match has its own clock, and a silent one still ends" with scenarios 
     _ = say("ann", "pass")
     wait(45s)
     expect receive("fay").starts_with("dee ran out of time.")
-    expect not receive("cy").contains("out of time")
+    expect not receive("cat").contains("out of time")
 
     wait(48m)
     expect receive(each("ann", "dee")).contains("The real plumbing")
@@ -307,9 +307,9 @@ test "a ticket gets a player back to their seat and their notes" with scenarios 
     back = say("ann", tickets[0])
     expect back.contains("ann is back.\nRound") and back.ends_with("Waiting for bob.\n")
     expect say("ann", "notes").starts_with("Reading in round 1: Ember")
-    expect not receive("cy").contains(tickets[0])
+    expect not receive("cat").contains(tickets[0])
     _ = say("bob", "pass")
-    _ = say("cy", "pass")
+    _ = say("cat", "pass")
     expect say("ann", "bet a 5").contains("ann claims Anvil")
   })
 }
@@ -369,7 +369,7 @@ test "a ticket shows the result as often as it's asked, and takes no seat" with 
 
     result = say("phone", ticket)
     expect result.starts_with("That match is over.\n\nRound ")
-    expect result.contains("1 ann (100)  2 bob (100)  3 cy (100)\n\n--- Final standings ---\n")
+    expect result.contains("1 ann (100)  2 bob (100)  3 cat (100)\n\n--- Final standings ---\n")
     expect result.count(" 100 coins\n") == 3 and result.contains("--- The real plumbing ---")
     expect result.ends_with("\nType join NAME to play again, or quit.\n")
     expect say("phone", ticket) == result
@@ -398,23 +398,23 @@ test "each drop earns one wait" with scenarios {
   with_two_second_turns(() => {
     ticket = way_back(start_match(trio)[1])
     close("bob")
-    expect receive("cy") == "bob's connection dropped.\n"
+    expect receive("cat") == "bob's connection dropped.\n"
     expect say("ann", "pass").ends_with("Waiting for bob.\n")
-    expect receive("cy").ends_with("Waiting for bob.\n")
+    expect receive("cat").ends_with("Waiting for bob.\n")
     wait(1.5s)
-    expect receive("cy") == ""
+    expect receive("cat") == ""
     wait(200ms)
-    for player in ["ann", "cy"] {
+    for player in ["ann", "cat"] {
       expect receive(player).starts_with("bob ran out of time.\nbob passes.\n")
     }
 
-    _ = say("cy", "pass")
+    _ = say("cat", "pass")
     second_round = say("ann", "pass")
     expect second_round.contains("bob passes.") and not second_round.contains("Waiting for bob.")
 
-    expect say("bob", ticket).ends_with("Waiting for cy.\n")
+    expect say("bob", ticket).ends_with("Waiting for cat.\n")
     close("bob")
-    _ = say("cy", "pass")
+    _ = say("cat", "pass")
     expect say("ann", "pass").ends_with("Waiting for bob.\n")
     wait(1.6s)
     expect receive("ann") == ""
@@ -428,10 +428,10 @@ test "a player who quits isn't waited for, and can still come back" with scenari
     ticket = way_back(start_match(trio)[1])
     reply = write_bytes("bob", "quit\n", 1s)
     expect reply.bytes() == "Goodbye.\n" and reply.is_closed()
-    for player in ["ann", "cy"] { expect receive(player) == "bob has left.\n" }
+    for player in ["ann", "cat"] { expect receive(player) == "bob has left.\n" }
 
     told = say("ann", "pass")
-    expect told.contains("bob passes.\n") and told.ends_with("Waiting for cy.\n")
+    expect told.contains("bob passes.\n") and told.ends_with("Waiting for cat.\n")
     expect say("phone", ticket).contains("bob is back.")
   })
 }
@@ -449,10 +449,10 @@ test "a match waits when everyone drops at once" with scenarios {
     ticket = way_back(start_match(trio)[2])
     _ = simulate(only: [], () => tasks.map(trio, player => close(player)))
     wait(2.7s)
-    back = say("cy", ticket)
-    expect back.contains("cy is back.\nRound     >1 ") and back.ends_with("Waiting for bob.\n")
+    back = say("cat", ticket)
+    expect back.contains("cat is back.\nRound     >1 ") and back.ends_with("Waiting for bob.\n")
     wait(1s)
-    expect receive("cy").contains("Your turn (2s)")
+    expect receive("cat").contains("Your turn (2s)")
   })
 }
 
@@ -496,8 +496,8 @@ test "a bet that races the last done is either made or refused, and the match ag
     for player in ["ann", "bob"] { _ = say(player, "done") }
     replies = simulate(only: [], () => {
       tasks.map(
-        ["ann", "cy"],
-        player => say(player, if player == "cy" { "done" } else { "bet a 5" }),
+        ["ann", "cat"],
+        player => say(player, if player == "cat" { "done" } else { "bet a 5" }),
       )
     })
 
@@ -511,7 +511,7 @@ test "a bet that races the last done is either made or refused, and the match ag
 
 test "a stale connection from the bench only gets two turns' time" with scenarios {
   with_server(() => {
-    _ = join("cy")
+    _ = join("cat")
     wait(1h)
     _ = start_match(["ann", "bob"])
     for round in 1..=16 {
@@ -519,8 +519,8 @@ test "a stale connection from the bench only gets two turns' time" with scenario
       for player in ["ann", "bob"] { expect not say(player, "pass").contains("Sorry.") }
     }
 
-    told = receive("cy")
-    expect told.count("Your turn") == 2 and told.count("cy is away.\n") == 1
+    told = receive("cat")
+    expect told.count("Your turn") == 2 and told.count("cat is away.\n") == 1
     audit.expect_honest_match(told, 3)
   })
 }
@@ -536,13 +536,16 @@ test "an away player who races the last done either plays on or finds the match 
 
     _ = say("ann", "done")
     replies = simulate(only: [], () => {
-      tasks.map(["cy", "bob"], player => say(player, if player == "cy" { "notes" } else { "done" }))
+      tasks.map(
+        ["cat", "bob"],
+        player => say(player, if player == "cat" { "notes" } else { "done" }),
+      )
     })
 
     was_late = replies[0].ends_with("Sorry. You aren't in a match.\n")
     for reply in replies {
       expect reply.contains("Everyone is done.") == was_late
-      expect reply.contains("cy is back.") == not was_late
+      expect reply.contains("cat is back.") == not was_late
     }
   })
 }

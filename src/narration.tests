@@ -2,7 +2,7 @@ import ./basin { Geyser, Level, Levels, Plumbing, Rate, Spring }
 import ./game { Game, Gauge }
 import ./helpers { skip_turns }
 
-const names: List<Name> = ["ann", "bob", "cy"]
+const names: List<Name> = ["ann", "bob", "cat"]
 const water = Reading { owner: 0, turn: 4, geyser: :dragon, gauge: :water, level: 625, rate: 75 }
 const on_ember = Bet { owner: 1, geyser: :ember, round: 5, claimed_in: 2 }
 
@@ -73,9 +73,9 @@ test "bets, eruptions and settlements are told to everyone" {
 test "the richest wins, and a tie is shared" {
   expect standings(names, [1, 130, 90]).lines()[2..] == [
     "  bob          130 coins",
-    "  cy           90 coins",
+    "  cat          90 coins",
     "  ann          1 coin",
     "bob wins the match.",
   ]
-  expect standings(names, [90, 80, 90]).ends_with("\nann and cy share the match.")
+  expect standings(names, [90, 80, 90]).ends_with("\nann and cat share the match.")
 }
