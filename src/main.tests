@@ -52,6 +52,15 @@ test "an endless line ends the connection" with scenarios {
   })
 }
 
+test "a line may have 256 bytes, and no more" with scenarios {
+  with_server(() => {
+    _ = receive("ann")
+    expect say("ann", "x".repeat(256)) == "Sorry. That isn't a command. Type help for a list.\n"
+    reply = write_bytes("ann", "{"x".repeat(257)}\n", 1s)
+    expect reply.bytes() == "That line is too long. Goodbye.\n" and reply.is_closed()
+  })
+}
+
 test "of guests who ask for one name at once, one gets it" with scenarios {
   with_server(() => {
     replies = simulate(only: [], () => tasks.map_index(3, i => say("guest-{i}", "join ann")))
@@ -159,6 +168,24 @@ test "matches run side by side, and don't hear each other" with scenarios {
     _ = say("ann", "bet a 5")
     expect receive("eve") == ""
     expect say("dee", "bet a 5").starts_with("dee claims Anvil in round 5")
+  })
+}
+
+test "a name only has to differ from the others on the bench" with scenarios {
+  with_server(() => {
+    _ = start_match(trio)
+    for newcomer in ["first", "second"] { _ = receive(newcomer) }
+    expect say("first", "join ANN") == "ann sits down. On the bench: ann.\n"
+    for player in trio { expect receive(player) == "" }
+    expect say("second", "join ann") == "Sorry. Someone on the bench has that name.\n"
+  })
+}
+
+test "capitals, extra spaces, a leading zero and a carriage return don't spoil a bet"
+    with scenarios {
+  with_server(() => {
+    _ = start_match(trio)
+    expect say("ann", "BET  A  020\r").starts_with("ann claims Anvil in round 20, to win 73.\n")
   })
 }
 
@@ -311,6 +338,15 @@ test "a ticket gets a player back to their seat and their notes" with scenarios 
     _ = say("bob", "pass")
     _ = say("cat", "pass")
     expect say("ann", "bet a 5").contains("ann claims Anvil")
+  })
+}
+
+test "a ticket works in capitals" with scenarios {
+  with_server(() => {
+    ticket = way_back(start_match(trio)[1])
+    close("bob")
+    _ = receive("phone")
+    expect say("phone", ticket.upper_ascii()).starts_with("bob is back.\n")
   })
 }
 
@@ -478,6 +514,16 @@ test "done is typed by itself, and only in a match" with scenarios {
   })
 }
 
+test "a drop after the others are done brings no line about waiting" with scenarios {
+  with_server(() => {
+    _ = start_match(trio)
+    for player in ["ann", "bob"] { _ = say(player, "done") }
+    _ = receive("ann")
+    close("cat")
+    for player in ["ann", "bob"] { expect receive(player) == "cat's connection dropped.\n" }
+  })
+}
+
 test "when everyone is done at once, the match plays out once" with scenarios {
   with_server(() => {
     _ = start_match(trio)
@@ -547,5 +593,26 @@ test "an away player who races the last done either plays on or finds the match 
       expect reply.contains("Everyone is done.") == was_late
       expect reply.contains("cat is back.") == not was_late
     }
+  })
+}
+
+test "a silent match ends after six turn times, and nobody is away in the next" with scenarios {
+  with_server(() => {
+    _ = start_match(trio)
+    for turn in 1..=6 {
+      wait(60s)
+      for told in trio.map(player => receive(player)) {
+        expect told.count(" is away.\n") == Int(turn >= 4)
+        if turn >= 4 { expect told.contains("\n{trio[turn - 4]} is away.\n") }
+        expect told.contains("\nEveryone is done.\n") == (turn == 6)
+        expect told.contains(" coins\nann and bob and cat share the match.\n\n") == (turn == 6)
+      }
+    }
+
+    _ = start_match(trio)
+    wait(59s)
+    expect receive("ann") == ""
+    wait(1s)
+    expect receive("ann").starts_with("ann ran out of time.\nann passes.\n")
   })
 }
