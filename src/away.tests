@@ -3,7 +3,7 @@ import ./helpers { ann, bob, cat }
 const usual_prompt = "Your turn (60s): water, temp or probe GEYSER, bet GEYSER ROUND, or pass."
 
 // Ann and Bob pass at once, and Cat's turn runs its whole clock. Returns what Cat is told then.
-fn let_cat_run_out(edit trio: Trio, cat_types: Str = "") -> List<Text> {
+fn let_cat_run_out(edit trio: Driver, cat_types: Str = "") -> List<Text> {
   for guest in [ann, bob] { trio.say(guest, "pass") }
   expect trio.heard(cat).last() == usual_prompt
   trio.say(cat, cat_types)
@@ -16,15 +16,15 @@ fn let_cat_run_out(edit trio: Trio, cat_types: Str = "") -> List<Text> {
 }
 
 // It's Ann's turn in round 3, and nobody has anything left to read.
-fn with_cat_away() -> Trio {
-  var trio = Trio.new()
+fn with_cat_away() -> Driver {
+  var trio = Driver.trio()
   for _ in 0..2 { _ = let_cat_run_out(edit trio) }
   for guest in [ann, bob] { _ = trio.heard(guest) }
   trio
 }
 
 test "a match plays out once the only player who isn't done is away" {
-  var trio = Trio.new()
+  var trio = Driver.trio()
   for guest in [ann, bob] { trio.say(guest, "done") }
   for _ in 0..4 { trio.wait(60s) }
   expect not trio.heard(ann).any(line => line.ends_with(" is away."))
@@ -40,7 +40,7 @@ test "a match plays out once the only player who isn't done is away" {
 }
 
 test "a player is away once two turns run out, whatever blank lines they send" {
-  var trio = Trio.new()
+  var trio = Driver.trio()
   expect let_cat_run_out(edit trio, cat_types: "")[1] == "cat passes."
   told = let_cat_run_out(edit trio, cat_types: " \t\r")
   expect told[..4]
@@ -70,7 +70,7 @@ test "an away player's turns pass at once, until they type" {
 }
 
 test "a turn in which a player typed anything doesn't count toward being away" {
-  var trio = Trio.new()
+  var trio = Driver.trio()
   for line in ["", each("outlook", "dance", "bet a 1", "join zoe", "done"), ""] {
     expect let_cat_run_out(edit trio, cat_types: line)[1] == "cat passes."
   }
@@ -117,14 +117,14 @@ test "the line that brings a player back is answered as usual" {
 }
 
 test "a player who goes away and comes back is still done" {
-  var trio = Trio.new()
+  var trio = Driver.trio()
   trio.say(cat, "done")
   for _ in 0..2 { _ = let_cat_run_out(edit trio) }
   expect trio.ask(cat, "done") == ["cat is back.", "Sorry. You're already done."]
 }
 
 test "typing to come back counts toward the limit on notices, but going away is always told" {
-  var trio = Trio.new(turn_time: 1s), phone = cat
+  var trio = Driver.trio(turn_time: 1s), phone = cat
   for _ in 0..10 { phone = trio.rejoin(cat) }
   for _ in 0..2 {
     for guest in [ann, bob] { trio.say(guest, "pass") }

@@ -3,7 +3,7 @@ import ./helpers { ann, bob, cat }
 const already_done: List<Text> = ["Sorry. You're already done."]
 
 test "everyone hears that a player is done, and the turns go on as usual" {
-  var trio = Trio.new()
+  var trio = Driver.trio()
   trio.say(bob, "done")
   for guest in 0..3 { expect trio.heard(guest) == ["bob is done."] }
   expect trio.ask(bob, "done") == already_done
@@ -18,7 +18,7 @@ test "everyone hears that a player is done, and the turns go on as usual" {
 }
 
 test "the clock runs on to the same deadline, and running out of time leaves a player done" {
-  var trio = Trio.new()
+  var trio = Driver.trio()
   trio.wait(40s)
   for guest in [bob, ann] { trio.say(guest, "done") }
   trio.wait(19s)
@@ -30,7 +30,7 @@ test "the clock runs on to the same deadline, and running out of time leaves a p
 
 test "a reading, a probe or a slip takes the offer back, and nothing extra is said" {
   move = each("water a", "temp a", "probe a", "bet a 2")
-  var trio = Trio.new(), plain = Trio.new()
+  var trio = Driver.trio(), plain = Driver.trio()
   for guest in [ann, bob] { trio.say(guest, "done") }
   for guest in 0..3 { _ = trio.heard(guest) }
   trio.say(ann, move)
@@ -42,7 +42,7 @@ test "a reading, a probe or a slip takes the offer back, and nothing extra is sa
 }
 
 test "a pass, a refused move or a look at the match leaves a player done" {
-  var trio = Trio.new()
+  var trio = Driver.trio()
   guest = each(ann, bob)
   trio.say(guest, "done")
   trio.say(guest, each("pass", "bet a 1", "water cavern", "board", "notes", "outlook"))
@@ -50,7 +50,7 @@ test "a pass, a refused move or a look at the match leaves a player done" {
 }
 
 test "a player is still done when they rejoin" {
-  var trio = Trio.new()
+  var trio = Driver.trio()
   trio.say(bob, "done")
   match each("quit", "drop", "stay") {
     "quit" => trio.say(bob, "quit")
@@ -71,8 +71,8 @@ fn is_played_out(told: [Text]) -> Bool {
 }
 
 // Everyone makes a move in round 1, and is done on Ann's turn in round 2.
-fn done_in_round_two() -> Trio {
-  var trio = Trio.new()
+fn done_in_round_two() -> Driver {
+  var trio = Driver.trio()
   for guest, move in ["probe d", "bet a 2", "bet d 4"] { trio.say(guest, move) }
   for guest in [ann, bob] { trio.say(guest, "done") }
   _ = trio.heard(ann)
@@ -113,7 +113,7 @@ test "nobody is done when the same players start again" {
 }
 
 test "a player who changed their mind has to be done again" {
-  var trio = Trio.new()
+  var trio = Driver.trio()
   for line in ["done", "water a"] { trio.say(ann, line) }
   trio.say(bob, "done")
   expect trio.ask(cat, "done") == ["cat is done."]
@@ -124,14 +124,14 @@ test "a player who changed their mind has to be done again" {
 }
 
 test "a player who was refused and then passed doesn't have to be done again" {
-  var trio = Trio.new()
+  var trio = Driver.trio()
   for line in ["done", "bet a 1", "pass"] { trio.say(ann, line) }
   trio.say(bob, "done")
   expect is_played_out(trio.ask(cat, "done"))
 }
 
 test "the match plays out when the last who wasn't done quits, and their ticket shows the result" {
-  var trio = Trio.new()
+  var trio = Driver.trio()
   mover = each(ann, bob, cat)
   for guest in 0..mover { trio.say(guest, "pass") }
   for guest in [ann, bob] { trio.say(guest, "done") }
@@ -148,7 +148,7 @@ test "the match plays out when the last who wasn't done quits, and their ticket 
 }
 
 test "a player who has quit doesn't count, unless they've come back" {
-  var trio = Trio.new()
+  var trio = Driver.trio()
   trio.say(cat, "quit")
   trio.say(ann, "done")
   is_back = each(false, true)
@@ -157,8 +157,8 @@ test "a player who has quit doesn't count, unless they've come back" {
 }
 
 // Ann and Bob are done and have passed, and Cat dropped before or after they were done.
-fn waiting_for_cat() -> Trio {
-  var trio = Trio.new()
+fn waiting_for_cat() -> Driver {
+  var trio = Driver.trio()
   drops_first = each(true, false)
   if drops_first { trio.drop(cat) }
   for guest in [ann, bob] { trio.say(guest, "done") }
@@ -190,8 +190,8 @@ test "the match plays out when a dropped player's wait runs out" {
 }
 
 // Ann drops with 0.1 s left of her first turn, which runs out at its usual deadline.
-fn after_late_drop() -> Trio {
-  var trio = Trio.new()
+fn after_late_drop() -> Driver {
+  var trio = Driver.trio()
   trio.wait(59.9s)
   trio.drop(ann)
   trio.wait(100ms)
@@ -226,7 +226,7 @@ test "the players are told who the match is waiting for, once the rest are done"
 }
 
 test "each player who's waited for is named, in seat order" {
-  var trio = Trio.new()
+  var trio = Driver.trio()
   for guest in [cat, ann] { trio.drop(guest) }
   expect trio.ask(bob, "done") == [
     "bob is done.",
@@ -256,7 +256,7 @@ test "a player who drops late in their turn gets the whole of their next, and no
 }
 
 test "a dropped player who's done isn't waited for" {
-  var trio = Trio.new()
+  var trio = Driver.trio()
   trio.say(ann, "done")
   trio.drop(ann)
   expect trio.ask(bob, "done") == ["bob is done."]
@@ -265,7 +265,7 @@ test "a dropped player who's done isn't waited for" {
 }
 
 test "in the last round, a dropped player only counts until they've had their turn" {
-  var trio = Trio.new()
+  var trio = Driver.trio()
   trio.pass_until(16)
   has_moved = each(false, true)
   if has_moved { trio.say(ann, "pass") }

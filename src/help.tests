@@ -1,5 +1,5 @@
 import ./helpers { ann, bob, cat }
-import ./park { Trio }
+import ./park { Driver }
 
 // What help says of a drop, on one line.
 fn advice_on_drops() -> Text {
@@ -24,7 +24,7 @@ table warning(hazard: Hazard) -> Str? {
 }
 
 test "a dropped player who rejoins at once only finds the match over where help says so" {
-  var trio = Trio.new()
+  var trio = Driver.trio()
   hazard = each(Hazard.all)
   match hazard {
     :plain => {}
@@ -34,7 +34,7 @@ test "a dropped player who rejoins at once only finds the match over where help 
       for guest in [ann, bob] { trio.say(guest, "pass") }
       trio.wait(60s)
     }
-    :crowded => trio.desert_other_matches(100)
+    :crowded => _ = trio.desert_matches(100)
   }
 
   trio.drop(cat)

@@ -2,7 +2,7 @@ import random
 import ./basin { Basin }
 import ./game { Game, Move }
 import ./helpers { ann, bob, cat }
-import ./park { Trio, after_moves }
+import ./park { Driver, after_moves }
 
 // An outlook with these lines, in which every other geyser has no readings.
 fn only(lines: [Text]) -> List<Text> {

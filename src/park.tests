@@ -2,162 +2,214 @@ import clock { FakeRandom }
 import random { Rng }
 import ./audit
 import ./basin { Chamber, Geyser, Levels, Pipe, Plumbing, Spring, geysers }
-import ./helpers { lively_game }
+import ./helpers { ann, lively_game }
 
-// Seats some guests, numbered from 0, at match 0.
-fn park_with_match(edit tx: Tx, players: PlayerCount = 3, turn_time: TurnTime = 60s) -> Park {
-  var park = Park { turn_time }
-  for _ in 0..players {
-    guest = park.arrive(edit tx)
-    park.hear(edit tx, guest, "join p{guest}")
-  }
+// Drives a park without a network. Guests and matches are numbered from 0, so in the first match
+// each player begins as the guest with their seat's number. A method that names no match is about
+// that one.
+pub type Driver { park: Park, tx: Tx, tickets: Map<GuestId, Text> = Map() }
 
-  if players < max_players { park.hear(edit tx, 0, "start") }
-  park
+pub fn Driver.new(turn_time: TurnTime = 60s) -> Driver {
+  Driver { park: Park { turn_time }, tx: Tx.for_test() }
 }
 
-// A match on the plumbing of `lively_game`. Ann, Bob and Cat are guests 0, 1 and 2.
-pub type Trio { park: Park, tx: Tx }
-
-pub fn Trio.new(turn_time: TurnTime = 60s) -> Trio {
-  var tx = Tx.for_test(), park = Park { turn_time }
-  for name in ["ann", "bob", "cat"] { park.hear(edit tx, park.arrive(edit tx), "join {name}") }
-  park.hear(edit tx, 0, "start")
-  park.matches.at_to_edit(0).game = lively_game()
-  for guest in 0..3 { _ = park.take_outbox(guest) }
-  Trio { park, tx }
+pub fn Driver.with_match(players: PlayerCount, turn_time: TurnTime = 60s) -> Driver {
+  var driver = Driver.new(turn_time)
+  _ = driver.add_match(players)
+  driver
 }
 
-pub fn Trio.say(edit self, guest: GuestId, line: Str) { @park.hear(edit @tx, guest, line) }
-
-// The lines that a guest has been sent since they last looked.
-pub fn Trio.heard(edit self, guest: GuestId) -> List<Text> {
-  @park.take_outbox(guest).text.lines().map(line => copy line)
+// Ann, Bob and Cat begin a match on the plumbing of `lively_game`, with nothing left to read.
+pub fn Driver.trio(turn_time: TurnTime = 60s) -> Driver {
+  var trio = Driver.new(turn_time)
+  guests = ["ann", "bob", "cat"].map(name => trio.join(name))
+  trio.start(guests)
+  trio.set_game(lively_game())
+  for guest in guests { _ = trio.read(guest) }
+  trio
 }
 
-// The lines that a guest is sent as a result of this one.
-pub fn Trio.ask(edit self, guest: GuestId, line: Str) -> List<Text> {
-  _ = @heard(guest)
-  @say(guest, line)
-  @heard(guest)
-}
-
-// Everyone passes until a round begins, or the match ends.
-pub fn Trio.pass_until(edit self, round: Int) {
-  while @park.matches.has(0) and @park.matches.at(0).game.round() < round {
-    @say(@park.matches.at(0).game.mover() else panic("it isn't dusk"), "pass")
-  }
-}
-
-// Ann makes one of these moves in each round, from the first.
-pub fn after_moves(moves: [Text]) -> Trio {
-  var trio = Trio.new()
-  for done, move in moves {
-    trio.say(0, move)
-    trio.pass_until(done + 2)
+// In a trio, Ann makes one of these moves in each round, from the first.
+pub fn after_moves(moves: [Text]) -> Driver {
+  var trio = Driver.trio()
+  for at, move in moves {
+    trio.say(ann, move)
+    trio.pass_until(at + 2)
   }
 
   trio
 }
 
-pub fn Trio.wait(edit self, time: Duration) {
-  _ = tasks.sleep(time)
-  while @park.check_clocks() is :late(id) { @park.call_time(edit @tx, id) }
+// Starts a match on random plumbing, and returns its guests. Guest 7 would be named p7.
+pub fn Driver.add_match(edit self, players: PlayerCount = 3) -> List<GuestId> {
+  guests = List.filled_by(players, _ => @join("p{@park.next_guest}"))
+  @start(guests)
+  guests
 }
 
-pub fn Trio.drop(edit self, guest: GuestId) { @park.depart(edit @tx, guest) }
+// Starts matches whose players all drop, and returns a ticket for each.
+pub fn Driver.desert_matches(edit self, count: Size) -> List<Text> {
+  List.filled_by(count, _ => {
+    guests = @add_match()
+    for guest in guests { @drop(guest) }
+    @ticket_of(guests[0])
+  })
+}
 
-// Returns the new connection.
-pub fn Trio.rejoin(edit self, seat: Seat) -> GuestId {
-  guest = @park.arrive(edit @tx)
-  current = @park.matches.get(0) else @park.finished.at(0)
-  @say(guest, "rejoin {current.players[seat].ticket.expose()}")
+// Starts the match that these guests have joined, unless it began by itself.
+fn Driver.start(edit self, guests: [GuestId]) {
+  if guests.size < max_players { @say(guests[0], "start") }
+  for guest in guests {
+    (id, seat) = @park.seat_of(guest) catch _ { panic("the guest is seated") }
+    @tickets[guest] = @park.matches.at(id).players[seat].ticket.expose()
+  }
+}
+
+// The ticket that a guest was given as their match began.
+pub fn Driver.ticket_of(self, guest: GuestId) -> Text {
+  @tickets.get(guest) else panic("the guest has a ticket")
+}
+
+pub fn Driver.is_playing(self) -> Bool { @park.matches.has(0) }
+
+pub fn Driver.game(self) -> read Game { @park.matches.at(0).game }
+
+pub fn Driver.set_game(edit self, take game: Game) { @park.matches.at_to_edit(0).game = game }
+
+pub fn Driver.time_left(self) -> Duration { @park.matches.at(0).deadline - Clock.monotonic() }
+
+// There's none once the match is over.
+pub fn Driver.mover(self, id: MatchId = 0) -> Seat? { @park.matches.get(id)?.game.mover() }
+
+pub fn Driver.arrive(edit self) -> GuestId { @park.arrive(edit @tx) }
+
+pub fn Driver.say(edit self, guest: GuestId, line: Str) { @park.hear(edit @tx, guest, line) }
+
+pub fn Driver.drop(edit self, guest: GuestId) { @park.depart(edit @tx, guest) }
+
+// Types `quit`, and then hangs up.
+pub fn Driver.quit(edit self, guest: GuestId) {
+  @say(guest, "quit")
+  @drop(guest)
+}
+
+// Returns a new connection, which has joined the bench.
+pub fn Driver.join(edit self, name: Str) -> GuestId {
+  guest = @arrive()
+  @say(guest, "join {name}")
   guest
 }
 
-test "a move made just as time is called counts, and doesn't cost the next player their turn" {
-  var tx = Tx.for_test()
-  var park = park_with_match(edit tx)
-  _ = tasks.sleep(60s)
-  expect park.check_clocks() == :late(0)
+// Returns a new connection, which has typed this guest's ticket.
+pub fn Driver.rejoin(edit self, guest: GuestId) -> GuestId {
+  phone = @arrive()
+  @say(phone, "rejoin {@ticket_of(guest)}")
+  phone
+}
 
-  park.hear(edit tx, 0, "bet a 5")
-  park.call_time(edit tx, 0)
-  expect park.matches.at(0).game.mover() == 1
-  expect park.check_clocks() == :none_for(60s)
+// What a new connection is told when it tries a ticket.
+pub fn Driver.try_ticket(edit self, ticket: Str) -> Text {
+  guest = @arrive()
+  _ = @read(guest)
+  @say(guest, "rejoin {ticket}")
+  @read(guest)
+}
+
+// What a guest has been sent since they last looked.
+pub fn Driver.read(edit self, guest: GuestId) -> Text { @park.take_outbox(guest).text }
+
+// The same, as lines.
+pub fn Driver.heard(edit self, guest: GuestId) -> List<Text> {
+  @read(guest).lines().map(line => copy line)
+}
+
+// The lines that a guest is sent as a result of this one.
+pub fn Driver.ask(edit self, guest: GuestId, line: Str) -> List<Text> {
+  _ = @read(guest)
+  @say(guest, line)
+  @heard(guest)
+}
+
+// Everyone passes until a round begins, or the match ends.
+pub fn Driver.pass_until(edit self, round: Int) {
+  while @mover() is some(mover) and @game().round() < round { @say(mover, "pass") }
+}
+
+// Lets time go by, and then does the timekeeper's job.
+pub fn Driver.wait(edit self, time: Duration) {
+  _ = tasks.sleep(time)
+  while @park.check_clocks() is :late(id) { @call_time(id) }
+}
+
+pub fn Driver.call_time(edit self, id: MatchId) { @park.call_time(edit @tx, id) }
+
+test "a move made just as time is called counts, and doesn't cost the next player their turn" {
+  var driver = Driver.with_match(3)
+  _ = tasks.sleep(60s)
+  expect driver.park.check_clocks() == :late(0)
+
+  driver.say(0, "bet a 5")
+  driver.call_time(0)
+  expect driver.mover() == 1
+  expect driver.park.check_clocks() == :none_for(60s)
 }
 
 test "a guest who falls too far behind is let go" {
-  var tx = Tx.for_test()
-  var park = park_with_match(edit tx)
-  for _ in 0..100 { park.hear(edit tx, 1, "help") }
-  outbox = park.take_outbox(1)
+  var driver = Driver.with_match(3)
+  for _ in 0..100 { driver.say(1, "help") }
+  outbox = driver.park.take_outbox(1)
   expect outbox.is_last and outbox.text.ends_with("\nYou fell too far behind.\n")
   expect outbox.text.size < 65 << 10
 
-  park.depart(edit tx, 1)
-  expect park.take_outbox(0).text.ends_with("p1's connection dropped.\n")
+  driver.drop(1)
+  expect driver.read(0).ends_with("p1's connection dropped.\n")
 }
 
 test "a rival who keeps dropping and rejoining doesn't get a slow reader thrown out" {
-  var tx = Tx.for_test()
-  var park = park_with_match(edit tx)
-  ticket = copy park.matches.at(0).players[1].ticket.expose()
-  for _ in 0..3000 {
-    rival = park.arrive(edit tx)
-    park.hear(edit tx, rival, "rejoin {ticket}")
-    park.depart(edit tx, rival)
-  }
-
-  park.hear(edit tx, 0, "bet a 5")
-  outbox = park.take_outbox(0)
+  var driver = Driver.with_match(3)
+  for _ in 0..3000 { driver.drop(driver.rejoin(1)) }
+  driver.say(0, "bet a 5")
+  outbox = driver.park.take_outbox(0)
   expect not outbox.is_last
   expect outbox.text.contains("p0 claims Anvil in round 5")
 }
 
 test "a stranger who keeps joining and leaving doesn't get a slow reader thrown off the bench" {
-  var tx = Tx.for_test(), park = Park { turn_time: 60s }
-  ann = park.arrive(edit tx)
-  park.hear(edit tx, ann, "join ann")
+  var driver = Driver.new()
+  reader = driver.join("ann")
   for _ in 0..3000 {
-    stranger = park.arrive(edit tx)
-    park.hear(edit tx, stranger, "join zoe")
-    expect park.take_outbox(stranger).text.ends_with("zoe sits down. On the bench: ann, zoe.\n")
-    park.depart(edit tx, stranger)
+    stranger = driver.join("zoe")
+    expect driver.read(stranger).ends_with("zoe sits down. On the bench: ann, zoe.\n")
+    driver.drop(stranger)
   }
 
-  expect not park.take_outbox(ann).is_last
+  expect not driver.park.take_outbox(reader).is_last
 }
 
 test "a player hears ten of another's comings and goings in a minute, and more after that" {
-  var tx = Tx.for_test()
-  var park = park_with_match(edit tx)
-  ticket = copy park.matches.at(0).players[1].ticket.expose()
+  var driver = Driver.with_match(3)
   for _ in 0..2 {
     _ = tasks.sleep(61s)
-    _ = park.take_outbox(0)
-    for _ in 0..40 { park.hear(edit tx, park.arrive(edit tx), "rejoin {ticket}") }
-    expect park.take_outbox(0).text == "p1 is back.\n".repeat(10)
+    _ = driver.read(0)
+    for _ in 0..40 { _ = driver.rejoin(1) }
+    expect driver.read(0) == "p1 is back.\n".repeat(10)
   }
 }
 
 test "drops count toward those ten" {
-  var tx = Tx.for_test()
-  var park = park_with_match(edit tx), rival = 1
-  ticket = ticket_of(park, rival)
+  var driver = Driver.with_match(3), rival = 1
   _ = tasks.sleep(61s)
-  _ = park.take_outbox(0)
+  _ = driver.read(0)
   for _ in 0..40 {
-    park.depart(edit tx, rival)
-    rival = park.arrive(edit tx)
-    park.hear(edit tx, rival, "rejoin {ticket}")
+    driver.drop(rival)
+    rival = driver.rejoin(1)
   }
 
-  expect park.take_outbox(0).text == "p1's connection dropped.\np1 is back.\n".repeat(5)
+  expect driver.read(0) == "p1's connection dropped.\np1 is back.\n".repeat(5)
 }
 
 test "a player who keeps rejoining doesn't hide another's leaving" {
-  var trio = Trio.new()
+  var trio = Driver.trio()
   for _ in 0..35 { _ = trio.rejoin(2) }
   trio.say(1, "quit")
   expect trio.heard(0) == List.filled<Text>(10, "cat is back.") + ["bob has left."]
@@ -169,11 +221,10 @@ test "a player hears of each other's comings and goings, unless they've had ten 
   seed: u64,
   players: PlayerCount,
 ) {
-  var rng = random.new(seed), tx = Tx.for_test()
-  var park = park_with_match(edit tx, players, turn_time: 24h)
+  var rng = random.new(seed)
+  var driver = Driver.with_match(players, turn_time: 24h)
   var clients = List.filled_by<GuestId?>(players, seat => seat)
-  tickets = List.filled_by(players, guest => ticket_of(park, guest))
-  for guest in 0..players { _ = park.take_outbox(guest) }
+  for guest in 0..players { _ = driver.read(guest) }
 
   var second = 0, told = List<Notice>()
   for _ in 0..300 {
@@ -188,45 +239,37 @@ test "a player hears of each other's comings and goings, unless they've had ten 
     var news = "p{subject} is back."
     match copy clients[subject] {
       some(guest) if subject != 0 and rng.chance(0.2) => {
-        quit(edit park, edit tx, guest)
+        driver.quit(guest)
         clients[subject] = none
         news = "p{subject} has left."
       }
       some(guest) if rng.chance(0.3) => {
-        park.depart(edit tx, guest)
+        driver.drop(guest)
         clients[subject] = none
         news = "p{subject}'s connection dropped."
       }
-      else => {
-        phone = park.arrive(edit tx)
-        park.hear(edit tx, phone, "rejoin {tickets[subject]}")
-        clients[subject] = phone
-      }
+      else => clients[subject] = driver.rejoin(subject)
     }
 
     for listener, client in clients {
       guest = client else continue
       count = told.count(notice => notice.listener == listener and notice.subject == subject)
       is_due = listener == subject or count < 10
-      expect park.take_outbox(guest).text.count(news) == Int(is_due)
+      expect driver.read(guest).count(news) == Int(is_due)
       if is_due { told.push(Notice { listener, subject, second }) }
     }
   }
 }
 
 // Twenty strangers join and leave. Returns how many lines Ann is sent.
-fn crowd_bench(edit trio: Trio) -> Int {
+fn crowd_bench(edit trio: Driver) -> Int {
   _ = trio.heard(0)
-  for _ in 0..20 {
-    stranger = trio.park.arrive(edit trio.tx)
-    for line in ["join zoe", "quit"] { trio.say(stranger, line) }
-  }
-
+  for _ in 0..20 { trio.say(trio.join("zoe"), "quit") }
   trio.heard(0).size
 }
 
 test "the bench allows thirty notices in a minute, and each match has its own count" {
-  var trio = Trio.new()
+  var trio = Driver.trio()
   for _ in 0..40 { _ = trio.rejoin(2) }
   for guest in [0, 1, trio.rejoin(2)] { trio.say(guest, "done") }
   trio.say(0, "join ann")
@@ -236,73 +279,38 @@ test "the bench allows thirty notices in a minute, and each match has its own co
     expect crowd_bench(edit trio) == 30
   }
 
-  rival = add_match(edit trio.park, edit trio.tx)[1]  // This one has Cat's old seat.
-  ticket = ticket_of(trio.park, rival)
+  rival = trio.add_match()[1]  // This one has Cat's old seat.
   _ = trio.heard(0)
-  for _ in 0..20 { _ = try_ticket(edit trio.park, edit trio.tx, ticket) }
+  for _ in 0..20 { _ = trio.rejoin(rival) }
   expect trio.heard(0) == List.filled(10, "p{rival} is back.")
 }
 
 test "a guest who quits the bench isn't seated while their connection closes" {
-  var tx = Tx.for_test(), park = Park { turn_time: 60s }
-  for _ in 0..4 {
-    guest = park.arrive(edit tx)
-    park.hear(edit tx, guest, "join p{guest}")
-  }
-
-  park.hear(edit tx, 0, "quit")
-  park.hear(edit tx, 1, "start")
-  park.depart(edit tx, 0)
-  expect park.matches.at(0).names() == ["p1", "p2", "p3"]
+  var driver = Driver.new()
+  for guest in 0..4 { _ = driver.join("p{guest}") }
+  driver.say(0, "quit")
+  driver.say(1, "start")
+  driver.drop(0)
+  expect driver.park.matches.at(0).names() == ["p1", "p2", "p3"]
 }
 
 test "a connection that has lost its seat can't take it back as it's closed" {
-  var tx = Tx.for_test()
-  var park = park_with_match(edit tx)
-  ticket = copy park.matches.at(0).players[0].ticket.expose()
-  phone = park.arrive(edit tx)
-  park.hear(edit tx, phone, "rejoin {ticket}")
-  park.hear(edit tx, 0, "rejoin {ticket}")  // This line was already on its way.
-  expect park.take_outbox(0).is_last
-  park.depart(edit tx, 0)
+  var driver = Driver.with_match(3)
+  phone = driver.rejoin(0)
+  driver.say(0, "rejoin {driver.ticket_of(0)}")  // This line was already on its way.
+  expect driver.park.take_outbox(0).is_last
+  driver.drop(0)
 
-  expect not park.take_outbox(phone).is_last
-  expect park.matches.at(0).game.mover() == 0
+  expect not driver.park.take_outbox(phone).is_last
+  expect driver.mover() == 0
 }
 
 test "a match that everyone has quit leaves only its result behind" {
-  var tx = Tx.for_test()
-  var park = park_with_match(edit tx)
-  for guest in each([0, 1, 2], [2, 1, 0]) { quit(edit park, edit tx, guest) }
-  expect park.guests.is_empty() and park.matches.is_empty()
-  expect park.clocks.is_empty() and park.deserted.is_empty()
-  expect park.finished.keys() == [0] and park.tickets.size() == 3
-}
-
-// Starts another match of three, and returns their connections.
-fn add_match(edit park: Park, edit tx: Tx) -> List<GuestId> {
-  guests = List.filled_by(3, _ => park.arrive(edit tx))
-  for guest in guests { park.hear(edit tx, guest, "join p{guest}") }
-  park.hear(edit tx, guests[0], "start")
-  guests
-}
-
-fn ticket_of(park: Park, guest: GuestId) -> Text {
-  (id, seat) = park.seat_of(guest) catch _ { panic("the guest is seated") }
-  park.matches.at(id).players[seat].ticket.expose()
-}
-
-fn quit(edit park: Park, edit tx: Tx, guest: GuestId) {
-  park.hear(edit tx, guest, "quit")
-  park.depart(edit tx, guest)
-}
-
-// What a new connection is told when it tries a ticket.
-fn try_ticket(edit park: Park, edit tx: Tx, ticket: Str) -> Text {
-  guest = park.arrive(edit tx)
-  _ = park.take_outbox(guest)
-  park.hear(edit tx, guest, "rejoin {ticket}")
-  park.take_outbox(guest).text
+  var driver = Driver.with_match(3)
+  for guest in each([0, 1, 2], [2, 1, 0]) { driver.quit(guest) }
+  expect driver.park.guests.is_empty() and driver.park.matches.is_empty()
+  expect driver.park.clocks.is_empty() and driver.park.deserted.is_empty()
+  expect driver.park.finished.keys() == [0] and driver.park.tickets.size() == 3
 }
 
 // The end of a transcript, from the blank line before its last board.
@@ -313,109 +321,86 @@ fn closing_lines(told: Str) -> Text {
 }
 
 test "a ticket shows what its players were sent, until a hundred more matches have ended" {
-  var tx = Tx.for_test()
-  var park = park_with_match(edit tx)
-  ticket = ticket_of(park, 2)
-  slow_table = add_match(edit park, edit tx)  // It's the order of ending that counts.
-  quit(edit park, edit tx, 2)
-  park.hear(edit tx, 0, "bet a 5")
-  while park.matches.get(0)?.game.mover() is some(mover) { park.hear(edit tx, mover, "pass") }
-  result = "That match is over.\n{closing_lines(park.take_outbox(0).text)}"
-  expect try_ticket(edit park, edit tx, ticket) == result
+  var driver = Driver.with_match(3)
+  ticket = driver.ticket_of(2)
+  slow_table = driver.add_match()  // It's the order of ending that counts.
+  driver.quit(2)
+  driver.say(0, "bet a 5")
+  while driver.mover() is some(mover) { driver.say(mover, "pass") }
+  result = "That match is over.\n{closing_lines(driver.read(0))}"
+  expect driver.try_ticket(ticket) == result
 
   for _ in 0..99 {
-    for guest in add_match(edit park, edit tx) { quit(edit park, edit tx, guest) }
+    for guest in driver.add_match() { driver.quit(guest) }
   }
 
-  expect try_ticket(edit park, edit tx, ticket) == result
+  expect driver.try_ticket(ticket) == result
 
-  late_ticket = ticket_of(park, slow_table[0])
-  for guest in slow_table { quit(edit park, edit tx, guest) }
-  expect try_ticket(edit park, edit tx, ticket)
-    == "Sorry. That ticket isn't for any match in progress.\n"
-  expect park.finished.size() == 100 and park.tickets.size() == 300
+  late_ticket = driver.ticket_of(slow_table[0])
+  for guest in slow_table { driver.quit(guest) }
+  expect driver.try_ticket(ticket) == "Sorry. That ticket isn't for any match in progress.\n"
+  expect driver.park.finished.size() == 100 and driver.park.tickets.size() == 300
 
-  for guest in add_match(edit park, edit tx) { quit(edit park, edit tx, guest) }
-  expect try_ticket(edit park, edit tx, late_ticket).starts_with("That match is over.")
+  for guest in driver.add_match() { driver.quit(guest) }
+  expect driver.try_ticket(late_ticket).starts_with("That match is over.")
 }
 
 test "a ticket shows no match but its own, and tells nobody else" {
-  var tx = Tx.for_test(), park = Park { turn_time: 60s }
-  tables = List.filled_by(3, _ => add_match(edit park, edit tx))
-  tickets = tables.map(guests => ticket_of(park, guests[1]))
+  var driver = Driver.new()
+  tables = List.filled_by(3, _ => driver.add_match())
+  tickets = tables.map(guests => driver.ticket_of(guests[1]))
   for id in [2, 0] {
-    while park.matches.get(id)?.game.mover() is some(mover) {
-      park.hear(edit tx, tables[id][mover], "pass")
-    }
+    while driver.mover(id) is some(mover) { driver.say(tables[id][mover], "pass") }
   }
 
-  told = tables.map(guests => guests.map(guest => park.take_outbox(guest).text))
+  told = tables.map(guests => guests.map(guest => driver.read(guest)))
   for id in [0, 2] {
-    expect try_ticket(edit park, edit tx, tickets[id])
-      == "That match is over.\n{closing_lines(told[id][0])}"
+    expect driver.try_ticket(tickets[id]) == "That match is over.\n{closing_lines(told[id][0])}"
   }
 
-  expect not park.guests.any((guest, _) => park.has_output(guest))
-  expect try_ticket(edit park, edit tx, tickets[1]).ends_with("Waiting for p3.\n")
-}
-
-// Starts matches whose players all drop, and returns a ticket for each.
-fn desert_matches(edit park: Park, edit tx: Tx, count: Size) -> List<Text> {
-  var tickets = List<Text>()
-  for _ in 0..count {
-    guests = add_match(edit park, edit tx)
-    tickets.push(ticket_of(park, guests[0]))
-    for guest in guests { park.depart(edit tx, guest) }
-  }
-
-  tickets
-}
-
-pub fn Trio.desert_other_matches(edit self, count: Size) {
-  _ = desert_matches(edit @park, edit @tx, count)
+  expect not driver.park.guests.any((guest, _) => driver.park.has_output(guest))
+  expect driver.try_ticket(tickets[1]).ends_with("Waiting for p3.\n")
 }
 
 fn is_back_in_round_one(told: Str) -> Bool { told.contains(" is back.\nRound     >1 ") }
 
 test "a hundred matches wait with nobody connected, and the next plays out at once" {
-  var tx = Tx.for_test(), park = Park { turn_time: 60s }
-  tickets = desert_matches(edit park, edit tx, 101)
-  result = try_ticket(edit park, edit tx, tickets[100])
+  var driver = Driver.new()
+  tickets = driver.desert_matches(101)
+  result = driver.try_ticket(tickets[100])
   expect result.starts_with("That match is over.") and result.contains("The real plumbing")
-  for at in [0, 99] {
-    expect is_back_in_round_one(try_ticket(edit park, edit tx, tickets[at]))
-  }
+  for at in [0, 99] { expect is_back_in_round_one(driver.try_ticket(tickets[at])) }
 }
 
 test "a match makes room for another to wait when it ends, or somebody comes back" {
-  var tx = Tx.for_test(), park = Park { turn_time: 60s }
-  tickets = desert_matches(edit park, edit tx, 100)
+  var driver = Driver.new()
+  tickets = driver.desert_matches(100)
   if each(true, false) {
-    _ = try_ticket(edit park, edit tx, tickets[50])
+    _ = driver.try_ticket(tickets[50])
   } else {
     for _ in 0..4 {
       _ = tasks.sleep(60s)
-      park.call_time(edit tx, 50)
+      driver.call_time(50)
     }
   }
 
-  late = desert_matches(edit park, edit tx, 2)
-  expect try_ticket(edit park, edit tx, late[1]).starts_with("That match is over.")
-  expect is_back_in_round_one(try_ticket(edit park, edit tx, late[0]))
+  late = driver.desert_matches(2)
+  expect driver.try_ticket(late[1]).starts_with("That match is over.")
+  expect is_back_in_round_one(driver.try_ticket(late[0]))
 }
 
 test "only the loss of its last connection, by a drop or a quit, ends a match at the limit" {
-  var tx = Tx.for_test(), park = Park { turn_time: 60s }
+  var driver = Driver.new()
   others = each(99, 100)
-  _ = desert_matches(edit park, edit tx, others)
-  guests = add_match(edit park, edit tx)
-  ticket = ticket_of(park, guests[0])
-  for guest in guests[..2] { park.depart(edit tx, guest) }
-  expect park.matches.at(others).game.turns_done == 0
+  _ = driver.desert_matches(others)
+  guests = driver.add_match()
+  ticket = driver.ticket_of(guests[0])
+  for guest in guests[..2] { driver.drop(guest) }
+  expect driver.park.matches.at(others).game.turns_done == 0
 
-  if each(true, false) { park.hear(edit tx, guests[2], "quit") }
-  park.depart(edit tx, guests[2])
-  told = try_ticket(edit park, edit tx, ticket)
+  if each(true, false) { driver.say(guests[2], "quit") }
+  driver.drop(guests[2])
+  told = driver.try_ticket(ticket)
   expect if others == 99 { is_back_in_round_one(told) } else { told.contains("match is over.") }
 }
 
@@ -432,37 +417,35 @@ fn random_move(edit rng: Rng) -> Text {
 
 test "the closing diagram explains all that each player heard" (seed: u64, players: PlayerCount) {
   with Random = FakeRandom { seed } {
-    var rng = random.new(seed), tx = Tx.for_test()
-    var park = park_with_match(edit tx, players)
-    while park.matches.get(0)?.game.mover() is some(mover) {
-      park.hear(edit tx, mover, random_move(edit rng))
-      park.hear(edit tx, mover, "pass")  // In case that was refused.
+    var rng = random.new(seed)
+    var driver = Driver.with_match(players)
+    while driver.mover() is some(mover) {
+      driver.say(mover, random_move(edit rng))
+      driver.say(mover, "pass")  // In case that was refused.
     }
 
-    for guest in 0..players {
-      audit.expect_honest_match(park.take_outbox(guest).text, players)
-    }
+    for guest in 0..players { audit.expect_honest_match(driver.read(guest), players) }
   }
 }
 
 // What each player is sent after some random turns, as the rest are passed by hand or by `done`.
 fn ending(seed: u64, players: PlayerCount, by_hand: Bool) -> List<Text> {
   with Random = FakeRandom { seed } {
-    var rng = random.new(seed), tx = Tx.for_test()
-    var park = park_with_match(edit tx, players)
+    var rng = random.new(seed)
+    var driver = Driver.with_match(players)
     for turn in 0..rng.below(16 * players) {
-      park.hear(edit tx, turn % players, random_move(edit rng))
-      park.hear(edit tx, turn % players, "pass")  // In case that was refused.
+      driver.say(turn % players, random_move(edit rng))
+      driver.say(turn % players, "pass")  // In case that was refused.
     }
 
-    for guest in 0..players { _ = park.take_outbox(guest) }
+    for guest in 0..players { _ = driver.read(guest) }
     if by_hand {
-      while park.matches.get(0)?.game.mover() is some(mover) { park.hear(edit tx, mover, "pass") }
+      while driver.mover() is some(mover) { driver.say(mover, "pass") }
     } else {
-      for guest in 0..players { park.hear(edit tx, guest, "done") }
+      for guest in 0..players { driver.say(guest, "done") }
     }
 
-    List.filled_by(players, guest => park.take_outbox(guest).text)
+    List.filled_by(players, guest => driver.read(guest))
   }
 }
 
@@ -490,29 +473,28 @@ test "a match that plays out is told just as if it were passed by hand, but for 
 
 // Ten clients do whatever they like, and so does the clock. A panic anywhere fails the test.
 test "the park stays in order through a long, busy day" (seed: Int) {
-  var rng = random.new(seed), tx = Tx.for_test(), park = Park { turn_time: 60s }
-  var clients = List.filled_by(10, _ => park.arrive(edit tx))
+  var rng = random.new(seed), driver = Driver.new()
+  var clients = List.filled_by(10, _ => driver.arrive())
   for _ in 0..400 {
     at = rng.below(clients.size)
     lines: List<Text> = [
       "join p{rng.below(12)}",
-      "rejoin {rng.choice(park.tickets.keys())?.expose() else "none"}",
+      "rejoin {rng.choice(driver.park.tickets.keys())?.expose() else "none"}",
       "bet {Char(u8('a' + rng.below(5)))} {rng.below(22)}",
       "{["water", "probe"][rng.below(2)]} {Char(u8('a' + rng.below(5)))}",
       rng.choice<Text>(["start", "pass", "board", "notes", "outlook", "temp c", "quit"]) else "",
       "done",
     ]
 
-    park.hear(edit tx, clients[at], lines[rng.below(lines.size)])
+    driver.say(clients[at], lines[rng.below(lines.size)])
     if rng.chance(0.1) {
-      park.depart(edit tx, clients[at])
-      clients[at] = park.arrive(edit tx)
+      driver.drop(clients[at])
+      clients[at] = driver.arrive()
     }
 
-    _ = tasks.sleep(10s)
-    while park.check_clocks() is :late(id) { park.call_time(edit tx, id) }
-    replace_dismissed(edit park, edit tx, edit clients)
-    expect_order(park)
+    driver.wait(10s)
+    replace_dismissed(edit driver, edit clients)
+    expect_order(driver.park)
   }
 }
 
@@ -594,8 +576,8 @@ test "turns follow a plain schedule, however players come and go" (
   anyone_is_done: Bool,
   anyone_is_quiet: Bool,
 ) {
-  var rng = random.new(seed), tx = Tx.for_test()
-  var park = park_with_match(edit tx, players, turn_time: 3s)
+  var rng = random.new(seed)
+  var driver = Driver.with_match(players, turn_time: 3s)
   var clients = List.filled_by(players, seat => seat)
   var model = Schedule {
     is_connected: List.filled(players, true),
@@ -604,41 +586,39 @@ test "turns follow a plain schedule, however players come and go" (
     silent_turns: List.filled(players, 0),
   }
 
-  tickets = clients.map(guest => ticket_of(park, guest))
   rejoin_chance = rng.float()
   first_done_turn = rng.below(16 * players)
   is_quiet = List.filled_by(players, _ => anyone_is_quiet and rng.chance(0.5))
   while not model.is_over() {
-    expect park.matches.at(0).game.turns_done == model.turn
-    expect park.matches.at(0).deadline - Clock.monotonic() == 1s * model.seconds
+    expect driver.game().turns_done == model.turn
+    expect driver.time_left() == 1s * model.seconds
 
     seat = if rng.chance(0.5) { model.mover() } else { rng.below(players) }
     action = rng.below(8)
     if action != 4 and is_quiet[seat] and rng.chance(0.9) { continue }
     match action {
       0 if rng.chance(rejoin_chance) => {
-        phone = park.arrive(edit tx)
-        park.hear(edit tx, phone, "rejoin {tickets[seat]}")
-        if model.is_connected[seat] { park.depart(edit tx, clients[seat]) }
+        phone = driver.rejoin(seat)
+        if model.is_connected[seat] { driver.drop(clients[seat]) }
         clients[seat] = phone
         model.is_connected[seat] = true
         model.hear_from(seat)
       }
       1 if model.is_connected[seat] => {
-        park.depart(edit tx, clients[seat])
+        driver.drop(clients[seat])
         model.has_wait[seat] = model.is_present(seat)
         model.droppers.push(seat)
         model.is_connected[seat] = false
       }
       2 if model.is_connected[seat] and rng.chance(0.3) => {
-        quit(edit park, edit tx, clients[seat])
+        driver.quit(clients[seat])
         model.is_connected[seat] = false
         model.has_wait[seat] = false
         if seat == model.mover() { model.end_turn() }
       }
       3 if model.is_connected[seat] => {
         is_reading = rng.chance(0.3)
-        park.hear(edit tx, clients[seat], if is_reading { "water a" } else { "pass" })
+        driver.say(clients[seat], if is_reading { "water a" } else { "pass" })
         model.hear_from(seat)
         if seat == model.mover() {
           if is_reading { model.is_done[seat] = false }
@@ -646,18 +626,17 @@ test "turns follow a plain schedule, however players come and go" (
         }
       }
       4 => {
-        _ = tasks.sleep(1s)
-        while park.check_clocks() is :late(id) { park.call_time(edit tx, id) }
+        driver.wait(1s)
         model.tick()
       }
       5 if anyone_is_done and model.turn >= first_done_turn and model.is_connected[seat] => {
-        park.hear(edit tx, clients[seat], "done")
+        driver.say(clients[seat], "done")
         model.hear_from(seat)
         model.say_done(seat)
       }
       6 if model.is_connected[seat] => {
         line = ["", " ", "outlook", "dance"][rng.below(4)]
-        park.hear(edit tx, clients[seat], line)
+        driver.say(clients[seat], line)
         if not line.is_blank() { model.hear_from(seat) }
       }
       else => {}
@@ -665,7 +644,7 @@ test "turns follow a plain schedule, however players come and go" (
 
     for listener, guest in clients {
       if model.is_connected[listener] {
-        expect news_of_the_missing(park.take_outbox(guest).text) == model.news
+        expect news_of_the_missing(driver.read(guest)) == model.news
       }
     }
 
@@ -675,7 +654,7 @@ test "turns follow a plain schedule, however players come and go" (
     if anyone_is_done { model.skip_to_end_if_done() }
   }
 
-  expect try_ticket(edit park, edit tx, tickets[0]).starts_with("That match is over.")
+  expect driver.try_ticket(driver.ticket_of(0)).starts_with("That match is over.")
 }
 
 test "whenever a player drops, the others can't hurry them out of their next turn" (
@@ -683,22 +662,21 @@ test "whenever a player drops, the others can't hurry them out of their next tur
   players: PlayerCount,
   is_mover: Bool,
 ) {
-  var rng = random.new(seed), tx = Tx.for_test()
-  var park = park_with_match(edit tx, players, turn_time: 1s)
+  var rng = random.new(seed)
+  var driver = Driver.with_match(players, turn_time: 1s)
   drop_turn = rng.below(15 * players)
-  for turn in 0..drop_turn { park.hear(edit tx, turn % players, "pass") }
+  for turn in 0..drop_turn { driver.say(turn % players, "pass") }
   _ = tasks.sleep(100ms * rng.below(10))
 
   next_turn = drop_turn + if is_mover { players } else { rng.between(1, players - 1) }
-  park.depart(edit tx, next_turn % players)
+  driver.drop(next_turn % players)
   var time_given = 0s
-  while park.matches.has(0) {
-    _ = tasks.sleep(100ms)
-    if park.matches.at(0).game.turns_done == next_turn { time_given += 100ms }
-    while park.check_clocks() is :late(id) { park.call_time(edit tx, id) }
-    for guest in park.guests.keys() {
+  while driver.is_playing() {
+    if driver.game().turns_done == next_turn { time_given += 100ms }
+    driver.wait(100ms)
+    for guest in driver.park.guests.keys() {
       line = if rng.chance(0.02) { "quit" } else { ["pass", "done", ""][rng.below(3)] }
-      park.hear(edit tx, guest, line)
+      driver.say(guest, line)
     }
   }
 
@@ -707,17 +685,16 @@ test "whenever a player drops, the others can't hurry them out of their next tur
 
 // Guest 0 types nothing for a minute, while two others repeat a short routine a thousand times.
 test "whatever the others do, a guest is sent little in a minute" (seed: u64, is_seated: Bool) {
-  var rng = random.new(seed), tx = Tx.for_test()
-  var park = park_with_match(edit tx), others: List<GuestId> = [1, 2]
-  tickets = park.matches.at(0).players.map(player => copy player.ticket.expose())
-  listener = if is_seated { 0 } else { park.arrive(edit tx) }
-  if not is_seated { park.hear(edit tx, listener, "join ann") }
+  var rng = random.new(seed)
+  var driver = Driver.with_match(3), others: List<GuestId> = [1, 2]
+  listener = if is_seated { 0 } else { driver.arrive() }
+  if not is_seated { driver.say(listener, "join ann") }
 
   routine = List.filled_by(rng.between(2, 5), _ => {
     at = rng.below(others.size)
     lines: List<Text> = [
       "join zoe{at}",
-      "rejoin {tickets[1 + rng.below(2)]}",
+      "rejoin {driver.ticket_of(1 + rng.below(2))}",
       "quit",
       "done",
       random_move(edit rng),
@@ -729,22 +706,22 @@ test "whatever the others do, a guest is sent little in a minute" (seed: u64, is
 
   for _ in 0..1000 {
     for (at, line) in routine {
-      park.hear(edit tx, others[at], line)
-      replace_dismissed(edit park, edit tx, edit others)
+      driver.say(others[at], line)
+      replace_dismissed(edit driver, edit others)
     }
 
     _ = tasks.sleep(60ms)
   }
 
-  expect park.take_outbox(listener).text.size < 8 << 10
+  expect driver.read(listener).size < 8 << 10
 }
 
 // Empties each client's outbox, and reconnects those whose connections that ends.
-fn replace_dismissed(edit park: Park, edit tx: Tx, edit clients: List<GuestId>) {
+fn replace_dismissed(edit driver: Driver, edit clients: List<GuestId>) {
   for edit guest in clients {
-    if not park.take_outbox(guest).is_last { continue }
-    park.depart(edit tx, guest)
-    guest = park.arrive(edit tx)
+    if not driver.park.take_outbox(guest).is_last { continue }
+    driver.drop(guest)
+    guest = driver.arrive()
   }
 }
 
@@ -804,9 +781,9 @@ fn disguised_plumbing(edit public: Rng, edit secret: Rng) -> Plumbing {
   Plumbing { springs, start, pipes }
 }
 
-// Picks a geyser where a seat of match 0 has no probe.
-fn unprobed(edit rng: Rng, park: Park, seat: Seat) -> Geyser {
-  notes = park.matches.at(0).game.notes_of(seat)
+// Picks a geyser where a seat has no probe.
+fn unprobed(edit rng: Rng, game: Game, seat: Seat) -> Geyser {
+  notes = game.notes_of(seat)
   free = geysers.filter(geyser => {
     not notes.any(note => note is :probe(probe) and probe.geyser() == geyser)
   })
@@ -815,21 +792,19 @@ fn unprobed(edit rng: Rng, park: Park, seat: Seat) -> Geyser {
 }
 
 // All that was sent to the player in one seat, and to a bystander.
-data Report { heard: Text, overheard: Text }
+data Transcripts { heard: Text, overheard: Text }
 
 // Plays a match of random commands, drops and delays. `secret_seed` decides the tickets, the hidden
 // parts of the plumbing, and what the other seats measure and probe.
-fn spy_on_match(seed: u64, secret_seed: u64, players: PlayerCount) -> Report {
+fn spy_on_match(seed: u64, secret_seed: u64, players: PlayerCount) -> Transcripts {
   with Random = FakeRandom { seed: secret_seed } {
-    var public = random.new(seed), secret = random.new(secret_seed), tx = Tx.for_test()
-    var park = park_with_match(edit tx, players), clients = List.filled_by(players, seat => seat)
-    park.matches.at_to_edit(0).game =
-      Game.new(disguised_plumbing(edit public, edit secret), players)
-    tickets = park.matches.at(0).players.map(player => copy player.ticket.expose())
-    bystander = park.arrive(edit tx)
+    var public = random.new(seed), secret = random.new(secret_seed)
+    var driver = Driver.with_match(players), clients = List.filled_by(players, seat => seat)
+    driver.set_game(Game.new(disguised_plumbing(edit public, edit secret), players))
+    bystander = driver.arrive()
     spy = public.below(players)
     var heard = Text()
-    while park.matches.get(0)?.game.mover() is some(mover) {
+    while driver.mover() is some(mover) {
       seat = if public.chance(0.5) { mover } else { public.below(players) }
       measurement = if seat == spy {
         "{["water", "temp"][public.below(2)]} anvil"
@@ -837,12 +812,12 @@ fn spy_on_match(seed: u64, secret_seed: u64, players: PlayerCount) -> Report {
         "{["water", "temp"][secret.below(2)]} {Chamber.all[secret.below(5)].name}"
       }
 
-      probe = "probe {if seat == spy { "anvil" } else { unprobed(edit secret, park, seat).name }}"
+      probed: Geyser = if seat == spy { :anvil } else { unprobed(edit secret, driver.game(), seat) }
       bet = "bet {Chamber.all[public.below(5)].name} {public.between(1, 20)}"
       lines: List<Text> = [
         measurement,
         measurement,
-        probe,
+        "probe {probed.name}",
         bet,
         bet,
         "board",
@@ -853,25 +828,23 @@ fn spy_on_match(seed: u64, secret_seed: u64, players: PlayerCount) -> Report {
         "quit",
       ]
       line = lines[public.below(lines.size)]
-      park.hear(edit tx, clients[seat], line)
-      if line != "quit" { park.hear(edit tx, bystander, line) }
+      driver.say(clients[seat], line)
+      if line != "quit" { driver.say(bystander, line) }
 
       // A new connection follows a player who quit or dropped, or displaces one who didn't.
       if line == "quit" or public.chance(0.1) {
-        heard += park.take_outbox(clients[spy]).text
-        if line == "quit" or public.chance(0.5) { park.depart(edit tx, clients[seat]) }
-        clients[seat] = park.arrive(edit tx)
-        park.hear(edit tx, clients[seat], "rejoin {tickets[seat]}")
+        heard += driver.read(clients[spy])
+        if line == "quit" or public.chance(0.5) { driver.drop(clients[seat]) }
+        clients[seat] = driver.rejoin(seat)
       }
 
-      _ = tasks.sleep(10s)
-      while park.check_clocks() is :late(id) { park.call_time(edit tx, id) }
-      heard += park.take_outbox(clients[spy]).text
+      driver.wait(10s)
+      heard += driver.read(clients[spy])
     }
 
-    Report {
-      heard: heard.replace(tickets[spy], "TICKET"),
-      overheard: park.take_outbox(bystander).text,
+    Transcripts {
+      heard: heard.replace(driver.ticket_of(spy), "TICKET"),
+      overheard: driver.read(bystander),
     }
   }
 }

@@ -1,5 +1,5 @@
 import ./helpers { ann, bob, cat, quiet_game, skip_turns }
-import ./park { Trio, after_moves }
+import ./park { Driver, after_moves }
 
 const dragon_readings: List<Text> = [
   "Reading in round 1: Dragon is 30.0% full, and gains 18.0% a round.",
@@ -9,7 +9,7 @@ const dragon_readings: List<Text> = [
 ]
 
 test "a probe costs five coins, and gives its owner both readings" {
-  var trio = Trio.new()
+  var trio = Driver.trio()
   expect trio.ask(ann, "probe d") == dragon_readings + ["Waiting for bob."]
   expect trio.heard(cat) == ["ann lowers a probe.", "Waiting for bob."]
 
@@ -23,7 +23,7 @@ test "a probe costs five coins, and gives its owner both readings" {
 }
 
 test "each player has three probes, for different geysers" {
-  var trio = Trio.new()
+  var trio = Driver.trio()
   trio.say(ann, "probe d")
   expect trio.ask(ann, "probe d") == ["Sorry. It isn't your turn."]
   expect trio.ask(bob, "probe d")[0].starts_with("Reading in round 1: Dragon")
@@ -79,7 +79,7 @@ test "a probe reports each neighbor once, and only to its owner" {
 }
 
 test "reports follow eruptions and settlements, in board order" {
-  var trio = Trio.new()
+  var trio = Driver.trio()
   trio.say(ann, "probe e")
   trio.say(bob, "bet a 2")
   trio.pass_until(2)
@@ -98,7 +98,7 @@ test "reports follow eruptions and settlements, in board order" {
 }
 
 test "a probe works while its owner is away" {
-  var trio = Trio.new()
+  var trio = Driver.trio()
   trio.say(ann, "probe d")
   trio.say(ann, "quit")
   trio.pass_until(9)
