@@ -53,25 +53,6 @@ fn Park.explain_wait(edit self, edit tx: Tx, id: MatchId) {
   }
 }
 
-fn Match.is_everyone_done(self) -> Bool {
-  claim result == every seat in 0..@game.player_count { lets_it_end(self, seat) }
-
-  every seat in 0..@game.player_count { not @wants_to_play_on(seat) }
-}
-
-// A dropped player counts while they're waited for, or the others could take their turns away.
-fn Match.wants_to_play_on(self, seat: Seat) -> Bool {
-  claim if seat < @game.player_count { result == not lets_it_end(self, seat) }
-
-  spec last_turn = (play_rounds - 1) * @game.player_count + seat
-  prove if seat < @game.player_count { last_turn % @game.player_count == seat }
-  not @players[seat].is_done and match @players[seat].presence {
-    :here(_) => true
-    :dropped(_) => @game.has_turn_left(seat)
-    :away(_) | :gone => false
-  }
-}
-
 fn Park.play_out(edit self, edit tx: Tx, id: MatchId) {
   claim plays_on(id, old self, self) and not @matches.has(id)
   claim only_passes(id, old self, self)

@@ -1,15 +1,7 @@
 // Runs the matches: it seats the bench, passes each move to the game, and tells the players.
 part of park
 
-pub const max_deserted = 100  // How many matches may wait with nobody connected.
-
 pub type MatchId = Int
-
-type Presence =
-  | here(GuestId)
-  | away(GuestId)  // They still hear the match, but their turns pass at once until they type.
-  | dropped(Turn)  // Their connection was lost in this turn, and their next still gets its clock.
-  | gone           // They quit, or are no longer waited for, so their turns pass at once.
 
 // A missing player still has their slips settled, and the secret `ticket` gets them back in.
 data Player {
@@ -19,13 +11,6 @@ data Player {
   is_done: Bool = false,  // They've offered to pass all their remaining turns.
   last_typed: Size = 0,   // The turn in which they last typed or rejoined, or 0 if there's none.
 }
-
-fn Player.guest(self) -> GuestId? {
-  if @presence is :here(guest) | :away(guest) { guest } else { none }
-}
-
-// Whether their turn gets its clock.
-fn Player.is_waited_for(self) -> Bool { @presence is :here(_) | :dropped(_) }
 
 pub type Match {
   game: Game,
@@ -185,131 +170,6 @@ fn Park.show_outlook(edit self, edit tx: Tx, guest: GuestId) {
 
   (id, seat) = @seat_of(guest)
   @tell(edit tx, guest, @matches.at(id).outlook(seat))
-}
-
-fn Park.vacate(edit self, edit tx: Tx, guest: GuestId, exit: Exit) {
-  claim keeps_turns(old self, self, cost_of_leaving(guest, exit, old self))
-
-  // A quit earns no wait, and nor does a drop by a player who's away.
-  claim if place_of(old self, guest) is some(:seated(id, seat)) {
-    has_left(id, seat, exit, old self, self)
-  }
-
-  // The match ends if the last player who wanted to play on quits.
-  claim if exit is :quit
-      and place_of(old self, guest) is some(:seated(id, seat))
-      and others_let_it_end(old self, id, seat) {
-    not @matches.has(id)
-  }
-
-  claim before Game.play(_, _, move) { move is :pass }
-  claim makes_nobody_done(old self, self, but: none)
-  claim keeps_attendance(old self, self)
-  claim keeps_seats(old self, self, claimant: none, leaver: guest)
-    and keeps_deadlines(old self, self)
-
-  :seated(id, seat) = @guests.at(guest).place else panic("the guest is seated")
-  @unseat(guest, id, seat, exit)
-  notice = match exit {
-    :quit => "{@matches.at(id).players[seat].name} has left."
-    :drop => "{@matches.at(id).players[seat].name}'s connection dropped."
-  }
-
-  spec unseated = self
-  @announce_to_players(edit tx, id, seat, notice)
-  prove keeps_games(old self, self)
-  prove keeps_seats(old self, self, claimant: none, leaver: guest)
-  prove keeps_turns(old self, self, cost_of_leaving(guest, exit, old self))
-  prove all_let_it_end(self, id) == all_let_it_end(unseated, id)
-  if @matches.at(id).is_everyone_done() { return @play_out(edit tx, id) }
-
-  // A mover who's still waited for keeps the deadline that they had.
-  mover = @matches.at(id).game.mover() else panic("a match only waits for a mover")
-  if not @matches.at(id).players[mover].is_waited_for() { @proceed(edit tx, id) }
-}
-
-fn Park.unseat(edit self, guest: GuestId, id: MatchId, seat: Seat, exit: Exit) {
-  proved require place_of(self, guest) == :seated(id, seat)
-
-  claim keeps_games(old self, self) and makes_nobody_done(old self, self, but: none)
-  claim keeps_attendance(old self, self)
-  claim keeps_seats(old self, self, claimant: none, leaver: guest)
-  claim keeps_turns(old self, self, cost_of_leaving(guest, exit, old self))
-  claim has_left(id, seat, exit, old self, self)
-  claim if all_let_it_end(self, id) { cost_of_leaving(guest, exit, old self) == :all_turns(id) }
-  claim if exit is :quit and others_let_it_end(old self, id, seat) { all_let_it_end(self, id) }
-
-  @guests.at_to_edit(guest).place = :gate
-  turn = @matches.at(id).game.turn()
-  edit player = @matches.at_to_edit(id).players[seat]
-  earns_wait = exit is :drop and player.presence is :here(_)
-  player.presence = if earns_wait { :dropped(turn) } else { :gone }
-  if @matches.at(id).guests().is_empty() { @desert(id) }
-}
-
-// A match that has lost its last connection waits if there's room, and otherwise waits for nobody.
-fn Park.desert(edit self, id: MatchId) {
-  proved require is_deserted(@matches, id)
-
-  if @deserted.size() >= max_deserted {
-    edit players = @matches.at_to_edit(id).players
-    players = players.map(player => Player { ..player, presence: :gone })
-  }
-
-  @deserted.push_back(id)
-}
-
-// The server may not have noticed that the old connection is dead, so the ticket displaces it. The
-// clock isn't restarted, or a player could hold up the match by rejoining again and again.
-fn Park.rejoin(edit self, edit tx: Tx, guest: GuestId, ticket: Ticket) {
-  claim keeps_turns(old self, self, :no_turn) and keeps_deadlines(old self, self)
-  claim keeps_seats(old self, self, claimant: (guest, ticket), leaver: none)
-  claim makes_nobody_done(old self, self, but: none)
-  claim keeps_attendance(old self, self)
-
-  // Rejoining counts as typing.
-  claim if succeeds and place_of(self, guest) is some(:seated(id, seat)) {
-    is_heard_from(guest, id, seat, old self, self)
-  }
-
-  // A result is only shown for a ticket of that match, and to the guest who typed it.
-  claim before Park.show_result(_, _, listener, id) {
-    listener == guest and any seat: Seat { player_at(old @finished, id, seat)?.ticket == ticket }
-  }
-
-  if @has_joined(guest) { fail Refusal.already_joined }
-  (id, seat) = copy (@tickets.get(ticket) else fail Refusal.bad_ticket)
-  if @finished.has(id) { return @show_result(edit tx, guest, id) }
-
-  @reseat(edit tx, guest, id, seat)
-  @announce_to_players(edit tx, id, seat, "{@matches.at(id).players[seat].name} is back.")
-  mover = @matches.at(id).game.mover() else panic("a match only waits for a mover")
-  if mover != seat { @show_board(edit tx, guest) }
-  @tell(edit tx, guest, @matches.at(id).prompt(mover, seat, Clock.monotonic()))
-}
-
-fn Park.reseat(edit self, edit tx: Tx, guest: GuestId, id: MatchId, seat: Seat) {
-  claim keeps_games(old self, self) and keeps_players(old self, self, but: :seated(id, seat))
-  claim is_heard_from(guest, id, seat, old self, self)
-
-  @deserted.remove(id)
-  if @matches.at(id).players[seat].guest() is some(displaced) {
-    @guests.at_to_edit(displaced).place = :gate
-    @dismiss(edit tx, displaced, "Your seat was taken back from another connection. Goodbye.")
-  }
-
-  turn = @matches.at(id).game.turn()
-  edit player = @matches.at_to_edit(id).players[seat]
-  player.presence = :here(guest)
-  player.last_typed = turn
-  @guests.at_to_edit(guest).place = :seated(id, seat)
-  prove every other: MatchId {
-    other == id or identical(@matches.get(other), (old @matches).get(other))
-  }
-
-  prove every other: MatchId {
-    if @deserted.has(other) { other != id and is_deserted(old @matches, other) }
-  }
 }
 
 // Plays on through dusk and the turns of those who are away or gone, until somebody has to move.

@@ -1,5 +1,5 @@
 // The state that all connections share: who is here, and what each has yet to be told.
-part away, discretion, done, fair_play, matches, results
+part discretion, done, fair_play, matches, presence, results
 
 import random
 import rate_limit { Window, WindowLimit }
