@@ -1,4 +1,4 @@
-// Runs the matches: it seats the bench, passes each move to the game, and tells the players.
+// Runs the matches: it passes each move to the game, and tells the players.
 part of park
 
 pub type MatchId = Int
@@ -45,52 +45,6 @@ fn Match.outlook(self, seat: Seat) -> Text {
     .outlook()
     .map(prospect => narration.describe_prospect(prospect))
     .join("\n")
-}
-
-// Seats everyone on the bench, in the order that they joined.
-fn Park.start_match(edit self, edit tx: Tx) {
-  claim keeps_matches(old self, self) and makes_nobody_done(old self, self, but: none)
-  claim keeps_attendance(old self, self)
-
-  player_count = PlayerCount.of(@bench.size) else fail Refusal.too_few
-  var rng = random.new(Random.bytes(8).load_le64(0))
-  game = Game.new(geology.make_plumbing(edit rng, player_count), player_count)
-
-  id = @next_match
-  @next_match += 1
-  players = replace(edit @bench, []).map(waiter => Player {
-    name: waiter.name,
-    ticket: Ticket.random(),
-    presence: :here(waiter.guest),
-  })
-
-  @matches.put(id, Match { game, players, deadline: Clock.monotonic() + @turn_time })
-  prove every seat: Seat { player_at(@matches, id, seat)?.is_done != true }
-  prove every seat: Seat {
-    if player_at(@matches, id, seat) is some(player) { player.presence is :here(_) }
-  }
-
-  for seat in 0..player_count { @show_to_seat(edit tx, id, seat) }
-  @tell_players(edit tx, id, "The match begins: {@matches.at(id).names().join(", ")}.")
-  @tell_players(edit tx, id, narration.round_heading(1))
-  prove makes_nobody_done(old self, self, but: none)
-  @proceed(edit tx, id)
-}
-
-fn Park.show_to_seat(edit self, edit tx: Tx, id: MatchId, seat: Seat) {
-  // The only ticket that's spelled out is this seat's, and only its own guest is told.
-  claim before Ticket.expose(ticket) { player_at(old @matches, id, seat)?.ticket == ticket }
-  claim before Park.tell(_, _, guest, _) {
-    player_at(old @matches, id, seat) is some(player) and player.guest() == guest
-  }
-
-  claim identical(@matches, old @matches)
-
-  player = copy @matches.at(id).players[seat]
-  guest = player.guest() else panic("a new player is here")
-  @tickets.put(player.ticket, (id, seat))
-  @guests.at_to_edit(guest).place = :seated(id, seat)
-  @tell(edit tx, guest, "If your connection drops, come back with: rejoin {player.ticket.expose()}")
 }
 
 fn Park.seat_of(self, guest: GuestId) -> (MatchId, Seat) {
@@ -327,37 +281,4 @@ fn Park.tell_players(edit self, edit tx: Tx, id: MatchId, message: Str) {
   claim only_tells(old self, self)
 
   for guest in @matches.at(id).guests() { @tell(edit tx, guest, message) }
-}
-
-// Says that a player has left, dropped or come back.
-fn Park.announce_to_players(edit self, edit tx: Tx, id: MatchId, subject: Seat, notice: Str) {
-  // Only this match's count of notices changes.
-  claim every other: MatchId {
-    other == id or identical(@matches.get(other), (old @matches).get(other))
-  }
-
-  claim (old @matches).get(id) is some(was)
-    and @matches.get(id) is some(now)
-    and identical(now, Match { ..was, notices: now.notices })
-  claim keeps_places(old self, self) and keeps_games(old self, self)
-  claim keeps_players(old self, self, but: none)
-
-  listeners = @matches.at_to_edit(id).count_notice(subject, Clock.monotonic())
-  for guest in listeners { @tell(edit tx, guest, notice) }
-}
-
-// Returns those who are to hear it.
-fn Match.count_notice(edit self, subject: Seat, now: MonotonicTime) -> List<GuestId> {
-  claim identical(self, Match { ..old self, notices: @notices })
-
-  var listeners = List<GuestId>()
-  for seat, player in @players {
-    guest = player.guest() else continue
-    edit window = @notices.get_or_insert((seat, subject), Window.new())
-    if seat == subject or window.try_take(match_notice_limit, now) is :allowed {
-      listeners.push(guest)
-    }
-  }
-
-  listeners
 }

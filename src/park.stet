@@ -1,5 +1,5 @@
 // The state that all connections share: who is here, and what each has yet to be told.
-part discretion, done, fair_play, matches, presence, results
+part bench, discretion, done, fair_play, matches, notices, presence, results
 
 import random
 import rate_limit { Window, WindowLimit }
@@ -19,11 +19,6 @@ import ./ticket { Ticket }
 const max_outbox_size = 64 << 10  // A client that falls further behind than this is disconnected.
 const output_added = tasks.Notify.new()
 
-// A guest can come and go as often as they like, so the others only hear of it up to a limit, or a
-// flood of notices could bury a prompt and overflow an outbox.
-const bench_notice_limit = WindowLimit { n: 30, per: 1m }
-const match_notice_limit = WindowLimit { n: 10, per: 1m }  // This is for each other player.
-
 pub shared port Shared = SharedState<Park>
 
 // One for each connection, and never used again.
@@ -42,8 +37,6 @@ data Guest {
 
 // How a guest comes to leave the bench or their seat.
 type Exit = quit | drop
-
-data Waiter { guest: GuestId, name: Name }
 
 pub type TurnTime = Duration where it >= 1s
 
@@ -252,39 +245,6 @@ fn Park.obey(edit self, edit tx: Tx, guest: GuestId, request: Command) {
     :quit => {
       @dismiss(edit tx, guest, "Goodbye.")
       @leave(edit tx, guest, :quit)
-    }
-  }
-}
-
-fn Park.join(edit self, edit tx: Tx, guest: GuestId, name: Name) {
-  claim keeps_matches(old self, self) and makes_nobody_done(old self, self, but: none)
-  claim keeps_attendance(old self, self)
-
-  if @has_joined(guest) { fail Refusal.already_joined }
-  if @bench.any(waiter => waiter.name == name) { fail Refusal.name_taken }
-  @bench.push(Waiter { guest, name })
-  @guests.at_to_edit(guest).place = :bench
-  @announce_to_bench(edit tx, guest, "{name} sits down.")
-  if @bench.size == max_players { @start_match(edit tx) }
-}
-
-fn Park.leave_bench(edit self, edit tx: Tx, guest: GuestId) {
-  at = @bench.find_where(waiter => waiter.guest == guest) else panic("the guest is on the bench")
-  waiter = @bench.remove(at)
-  @guests.at_to_edit(guest).place = :gate
-  @announce_to_bench(edit tx, guest, "{waiter.name} leaves.")
-}
-
-fn Park.announce_to_bench(edit self, edit tx: Tx, subject: GuestId, news: Str) {
-  claim only_tells(old self, self)
-
-  var message = "{news} On the bench: {@bench.map(waiter => waiter.name).join(", ")}."
-  if min_players <= @bench.size < max_players { message.add(" Type start when everyone is here.") }
-  now = Clock.monotonic()
-  for guest in @bench.map(waiter => waiter.guest) {
-    if guest == subject
-        or @guests.at_to_edit(guest).notices.try_take(bench_notice_limit, now) is :allowed {
-      @tell(edit tx, guest, message)
     }
   }
 }
