@@ -52,18 +52,3 @@ fn Park.explain_wait(edit self, edit tx: Tx, id: MatchId) {
     @tell_players(edit tx, id, "The match is waiting for {name} to rejoin.")
   }
 }
-
-fn Park.play_out(edit self, edit tx: Tx, id: MatchId) {
-  claim plays_on(id, old self, self) and not @matches.has(id)
-  claim only_passes(id, old self, self)
-  claim before Game.play(_, _, move) { move is :pass }
-
-  @tell_players(edit tx, id, "Everyone is done.")
-  while @matches.at(id).game.mover() is some(mover) {
-    invariant plays_on(id, old self, self) and only_passes(id, old self, self)
-
-    @pass_for(edit tx, id, mover)
-  }
-
-  @proceed(edit tx, id)
-}
