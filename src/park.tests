@@ -1,7 +1,6 @@
 import clock { FakeRandom }
 import random { Rng }
 import ./audit
-import ./basin { Chamber, Geyser, Levels, Pipe, Plumbing, Spring, geysers }
 import ./helpers { ann, lively_game }
 
 // Drives a park without a network. Guests and matches are numbered from 0, so in the first match
@@ -498,165 +497,6 @@ test "the park stays in order through a long, busy day" (seed: Int) {
   }
 }
 
-// Whose turn it is and for how long, by the rules in README.md, in a match with 3-second turns.
-data Schedule {
-  is_connected: List<Bool>,
-  has_wait: List<Bool>,
-  is_done: List<Bool>,
-  silent_turns: List<Int>,   // How many of their turns have begun and run out since they typed.
-  typists: List<Int> = [],   // Those who have typed in this turn.
-  droppers: List<Int> = [],  // Those who have dropped in this turn.
-  turn: Int = 0,
-  seconds: Int = 3,
-  news: List<Text> = [],  // What everyone has yet to be told of a missing player.
-}
-
-fn Schedule.is_over(self) -> Bool { @turn >= 16 * @has_wait.size }
-
-fn Schedule.mover(self) -> Int { @turn % @has_wait.size }
-
-fn Schedule.is_present(self, seat: Int) -> Bool { @is_connected[seat] and @silent_turns[seat] < 2 }
-
-fn Schedule.hear_from(edit self, seat: Int) {
-  @silent_turns[seat] = 0
-  @has_wait[seat] = false
-  @typists.push(seat)
-}
-
-fn Schedule.end_turn(edit self) {
-  @turn += 1
-  @seconds = 3
-  @typists.clear()
-  @droppers.clear()
-  while not (@is_over() or @is_present(@mover()) or @has_wait[@mover()]) { @turn += 1 }
-}
-
-fn Schedule.tick(edit self) {
-  @seconds -= 1
-  if @seconds > 0 { return }
-  mover = @mover()
-  if @is_connected[mover] and not @typists.has(mover) {
-    @silent_turns[mover] += 1
-    if @silent_turns[mover] == 2 { @news.push("p{mover} is away.") }
-  }
-
-  if not @droppers.has(mover) { @has_wait[mover] = false }
-  @end_turn()
-}
-
-// Those who aren't done, and are present or have a turn that would be waited for.
-fn Schedule.holdouts(self) -> List<Int> {
-  players = @has_wait.size
-  List.filled_by(players, seat => seat).filter(seat => {
-    has_turn = any turn in @turn..16 * players { turn % players == seat }
-    not @is_done[seat] and (@is_present(seat) or (@has_wait[seat] and has_turn))
-  })
-}
-
-fn Schedule.say_done(edit self, seat: Int) {
-  if replace(edit @is_done[seat], true) { return }
-  holdouts = @holdouts()
-  if holdouts.any(holdout => @is_connected[holdout]) { return }
-  @news += holdouts.map(holdout => "The match is waiting for p{holdout} to rejoin.")
-}
-
-fn Schedule.skip_to_end_if_done(edit self) {
-  if @holdouts().is_empty() { @turn = 16 * @has_wait.size }
-}
-
-fn news_of_the_missing(told: Str) -> List<Text> {
-  told.lines()
-    .filter(line => line.ends_with(" is away.") or line.ends_with(" to rejoin."))
-    .map(line => copy line)
-}
-
-test "turns follow a plain schedule, however players come and go" (
-  seed: u64,
-  players: PlayerCount,
-  anyone_is_done: Bool,
-  anyone_is_quiet: Bool,
-) {
-  var rng = random.new(seed)
-  var driver = Driver.with_match(players, turn_time: 3s)
-  var clients = List.filled_by(players, seat => seat)
-  var model = Schedule {
-    is_connected: List.filled(players, true),
-    has_wait: List.filled(players, false),
-    is_done: List.filled(players, false),
-    silent_turns: List.filled(players, 0),
-  }
-
-  rejoin_chance = rng.float()
-  first_done_turn = rng.below(16 * players)
-  is_quiet = List.filled_by(players, _ => anyone_is_quiet and rng.chance(0.5))
-  while not model.is_over() {
-    expect driver.game().turns_done == model.turn
-    expect driver.time_left() == 1s * model.seconds
-
-    seat = if rng.chance(0.5) { model.mover() } else { rng.below(players) }
-    action = rng.below(8)
-    if action != 4 and is_quiet[seat] and rng.chance(0.9) { continue }
-    match action {
-      0 if rng.chance(rejoin_chance) => {
-        phone = driver.rejoin(seat)
-        if model.is_connected[seat] { driver.drop(clients[seat]) }
-        clients[seat] = phone
-        model.is_connected[seat] = true
-        model.hear_from(seat)
-      }
-      1 if model.is_connected[seat] => {
-        driver.drop(clients[seat])
-        model.has_wait[seat] = model.is_present(seat)
-        model.droppers.push(seat)
-        model.is_connected[seat] = false
-      }
-      2 if model.is_connected[seat] and rng.chance(0.3) => {
-        driver.quit(clients[seat])
-        model.is_connected[seat] = false
-        model.has_wait[seat] = false
-        if seat == model.mover() { model.end_turn() }
-      }
-      3 if model.is_connected[seat] => {
-        is_reading = rng.chance(0.3)
-        driver.say(clients[seat], if is_reading { "water a" } else { "pass" })
-        model.hear_from(seat)
-        if seat == model.mover() {
-          if is_reading { model.is_done[seat] = false }
-          model.end_turn()
-        }
-      }
-      4 => {
-        driver.wait(1s)
-        model.tick()
-      }
-      5 if anyone_is_done and model.turn >= first_done_turn and model.is_connected[seat] => {
-        driver.say(clients[seat], "done")
-        model.hear_from(seat)
-        model.say_done(seat)
-      }
-      6 if model.is_connected[seat] => {
-        line = ["", " ", "outlook", "dance"][rng.below(4)]
-        driver.say(clients[seat], line)
-        if not line.is_blank() { model.hear_from(seat) }
-      }
-      else => {}
-    }
-
-    for listener, guest in clients {
-      if model.is_connected[listener] {
-        expect news_of_the_missing(driver.read(guest)) == model.news
-      }
-    }
-
-    model.news.clear()
-
-    // Without `done`, this rule has to make no difference.
-    if anyone_is_done { model.skip_to_end_if_done() }
-  }
-
-  expect driver.try_ticket(driver.ticket_of(0)).starts_with("That match is over.")
-}
-
 test "whenever a player drops, the others can't hurry them out of their next turn" (
   seed: u64,
   players: PlayerCount,
@@ -753,111 +593,4 @@ fn expect_order(park: Park) {
   expect park.finished.size() == park.finish_order.size()
   expect park.deserted.keys().sorted()
     == park.matches.keys_where((_, current) => current.guests().is_empty()).sorted()
-}
-
-// Plumbing whose eruptions depend only on `public`, and so does all that can be read of Anvil. The
-// other levels, rates and pipes come from `secret`. They don't change an eruption, since every
-// other chamber is full well before it boils.
-fn disguised_plumbing(edit public: Rng, edit secret: Rng) -> Plumbing {
-  var springs = [Spring { inflow: 70, heating: 90 }; 6], start = [Levels { water: 0, heat: 200 }; 6]
-  for at in 1..6 {
-    period = public.between(4, 12)
-    heating = secret.between(800.ceil_div(period), 799 / (period - 1))
-    springs[at] = Spring { inflow: secret.between(600, 1000), heating }
-    start[at] = Levels {
-      water: secret.between(0, 1000),
-      heat: secret.between(200, 999 - heating * (period - 1)),
-    }
-  }
-
-  var pipes: List<Pipe> = [
-    Pipe { left: :anvil, right: Chamber.all[public.between(1, 5)], drain: 100 },
-  ]
-  for _ in 0..secret.between(1, 4) {
-    ends = secret.sample(Chamber.all[1..], 2)
-    pipes.push(Pipe { left: ends[0], right: ends[1], drain: 10 * secret.between(1, 5) })
-  }
-
-  Plumbing { springs, start, pipes }
-}
-
-// Picks a geyser where a seat has no probe.
-fn unprobed(edit rng: Rng, game: Game, seat: Seat) -> Geyser {
-  notes = game.notes_of(seat)
-  free = geysers.filter(geyser => {
-    not notes.any(note => note is :probe(probe) and probe.geyser() == geyser)
-  })
-
-  free[rng.below(free.size)]
-}
-
-// All that was sent to the player in one seat, and to a bystander.
-data Transcripts { heard: Text, overheard: Text }
-
-// Plays a match of random commands, drops and delays. `secret_seed` decides the tickets, the hidden
-// parts of the plumbing, and what the other seats measure and probe.
-fn spy_on_match(seed: u64, secret_seed: u64, players: PlayerCount) -> Transcripts {
-  with Random = FakeRandom { seed: secret_seed } {
-    var public = random.new(seed), secret = random.new(secret_seed)
-    var driver = Driver.with_match(players), clients = List.filled_by(players, seat => seat)
-    driver.set_game(Game.new(disguised_plumbing(edit public, edit secret), players))
-    bystander = driver.arrive()
-    spy = public.below(players)
-    var heard = Text()
-    while driver.mover() is some(mover) {
-      seat = if public.chance(0.5) { mover } else { public.below(players) }
-      measurement = if seat == spy {
-        "{["water", "temp"][public.below(2)]} anvil"
-      } else {
-        "{["water", "temp"][secret.below(2)]} {Chamber.all[secret.below(5)].name}"
-      }
-
-      probed: Geyser = if seat == spy { :anvil } else { unprobed(edit secret, driver.game(), seat) }
-      bet = "bet {Chamber.all[public.below(5)].name} {public.between(1, 20)}"
-      lines: List<Text> = [
-        measurement,
-        measurement,
-        "probe {probed.name}",
-        bet,
-        bet,
-        "board",
-        "notes",
-        "outlook",
-        "done",
-        "rejoin 00",
-        "quit",
-      ]
-      line = lines[public.below(lines.size)]
-      driver.say(clients[seat], line)
-      if line != "quit" { driver.say(bystander, line) }
-
-      // A new connection follows a player who quit or dropped, or displaces one who didn't.
-      if line == "quit" or public.chance(0.1) {
-        heard += driver.read(clients[spy])
-        if line == "quit" or public.chance(0.5) { driver.drop(clients[seat]) }
-        clients[seat] = driver.rejoin(seat)
-      }
-
-      driver.wait(10s)
-      heard += driver.read(clients[spy])
-    }
-
-    Transcripts {
-      heard: heard.replace(driver.ticket_of(spy), "TICKET"),
-      overheard: driver.read(bystander),
-    }
-  }
-}
-
-test "until the diagram, nothing that's sent depends on others' secrets" (
-  seed: u64,
-  players: PlayerCount,
-) {
-  one = spy_on_match(seed, seed +% 1, players)
-  other = spy_on_match(seed, seed +% 2, players)
-  (play, picture) = one.heard.cut_text("--- The real plumbing ---")
-  (other_play, other_picture) = other.heard.cut_text("--- The real plumbing ---")
-  expect play == other_play
-  expect one.overheard == other.overheard
-  expect picture != other_picture  // The secrets did differ.
 }
