@@ -1,3 +1,4 @@
+import clock { FakeRandom }
 import ./helpers { ann, bob, cat }
 
 const already_done: List<Text> = ["Sorry. You're already done."]
@@ -64,10 +65,6 @@ test "a player is still done when they rejoin" {
 fn final_standings(told: [Text]) -> List<Text> {
   top = told.find("--- Final standings ---") else panic("the match isn't over")
   told[top + 1..top + 4].map(line => line.words().list().join(" "))
-}
-
-fn is_played_out(told: [Text]) -> Bool {
-  told.has("Everyone is done.") and told.last() == "Type join NAME to play again, or quit."
 }
 
 // Everyone makes a move in round 1, and is done on Ann's turn in round 2.
@@ -189,42 +186,6 @@ test "the match plays out when a dropped player's wait runs out" {
   expect is_played_out(told)
 }
 
-// Ann drops with 0.1 s left of her first turn, which runs out at its usual deadline.
-fn after_late_drop() -> Driver {
-  var trio = Driver.trio()
-  trio.wait(59.9s)
-  trio.drop(ann)
-  trio.wait(100ms)
-  for guest in [bob, cat] {
-    expect trio.heard(guest)[..3]
-      == ["ann's connection dropped.", "ann ran out of time.", "ann passes."]
-  }
-
-  trio
-}
-
-test "a player who drops late in their turn can come back for their next" {
-  var trio = after_late_drop()
-  for guest in [bob, cat] { trio.say(guest, "done") }
-  phone = trio.rejoin(ann)
-  expect trio.heard(phone)[1] == "ann is back."
-
-  for guest in [bob, cat] { trio.say(guest, "pass") }
-  expect trio.ask(phone, "bet a 3")[0] == "ann claims Anvil in round 3, to win 45."
-}
-
-test "the players are told who the match is waiting for, once the rest are done" {
-  var trio = after_late_drop()
-  trio.say(bob, "done")
-  for guest in [bob, cat] { expect trio.heard(guest) == ["bob is done."] }
-  trio.say(cat, "done")
-  for guest in [bob, cat] {
-    expect trio.heard(guest) == ["cat is done.", "The match is waiting for ann to rejoin."]
-  }
-
-  expect trio.ask(cat, "done") == already_done
-}
-
 test "each player who's waited for is named, in seat order" {
   var trio = Driver.trio()
   for guest in [cat, ann] { trio.drop(guest) }
@@ -233,26 +194,6 @@ test "each player who's waited for is named, in seat order" {
     "The match is waiting for ann to rejoin.",
     "The match is waiting for cat to rejoin.",
   ]
-}
-
-test "a player who drops late in their turn gets the whole of their next, and no more" {
-  var trio = after_late_drop()
-  are_done = each(false, true)
-  if are_done {
-    for guest in [bob, cat] { trio.say(guest, "done") }
-  }
-
-  for guest in [bob, cat] { trio.say(guest, "pass") }
-  trio.wait(59.9s)
-  expect trio.heard(bob).last() == "Waiting for ann."
-  trio.wait(100ms)
-  told = trio.heard(bob)
-  expect told[..2] == ["ann ran out of time.", "ann passes."] and is_played_out(told) == are_done
-  if are_done { return }
-
-  trio.say(bob, "pass")
-  third_round = trio.ask(cat, "pass")
-  expect third_round.has("ann passes.") and third_round.last() == "Waiting for bob."
 }
 
 test "a dropped player who's done isn't waited for" {
@@ -278,4 +219,47 @@ test "in the last round, a dropped player only counts until they've had their tu
   }
 
   expect is_played_out(trio.heard(bob)) == has_moved
+}
+
+// What each player is sent after some random turns, as the rest are passed by hand or by `done`.
+fn ending(seed: u64, players: PlayerCount, by_hand: Bool) -> List<Text> {
+  with Random = FakeRandom { seed } {
+    var rng = random.new(seed)
+    var driver = Driver.with_match(players)
+    for turn in 0..rng.below(16 * players) {
+      driver.say(turn % players, random_move(edit rng))
+      driver.say(turn % players, "pass")  // In case that was refused.
+    }
+
+    for guest in 0..players { _ = driver.read(guest) }
+    if by_hand {
+      while driver.mover() is some(mover) { driver.say(mover, "pass") }
+    } else {
+      for guest in 0..players { driver.say(guest, "done") }
+    }
+
+    List.filled_by(players, guest => driver.read(guest))
+  }
+}
+
+fn without_prompts(told: Str) -> Text {
+  var kept = List<Text>()
+  for line in told.lines() {
+    if line.starts_with("Your turn") {
+      kept.truncate(kept.find_last_where(top => top.starts_with("Round ")) else panic("no board"))
+    } else if not line.starts_with("Waiting for") {
+      kept.push(line)
+    }
+  }
+
+  "{kept.join("\n")}\n"
+}
+
+test "a match that plays out is told just as if it were passed by hand, but for the prompts" (
+  seed: u64,
+  players: PlayerCount,
+) {
+  offers = List.filled_by(players, seat => "p{seat} is done.\n").join("")
+  expect ending(seed, players, by_hand: false) == ending(seed, players, by_hand: true)
+    .map(told => "{offers}Everyone is done.\n{without_prompts(told)}")
 }

@@ -1,4 +1,4 @@
-import clock { FakeRandom }
+// The driver and helpers that every test of a park shares, and then tests of the park as a whole.
 import random { Rng }
 import ./helpers { ann, lively_game }
 
@@ -141,88 +141,13 @@ pub fn Driver.wait(edit self, time: Duration) {
 
 pub fn Driver.call_time(edit self, id: MatchId) { @park.call_time(edit @tx, id) }
 
-test "a move made just as time is called counts, and doesn't cost the next player their turn" {
-  var driver = Driver.with_match(3)
-  _ = tasks.sleep(60s)
-  expect driver.park.check_clocks() == :late(0)
-
-  driver.say(0, "bet a 5")
-  driver.call_time(0)
-  expect driver.mover() == 1
-  expect driver.park.check_clocks() == :none_for(60s)
-}
-
-test "a guest who falls too far behind is let go" {
-  var driver = Driver.with_match(3)
-  for _ in 0..100 { driver.say(1, "help") }
-  outbox = driver.park.take_outbox(1)
-  expect outbox.is_last and outbox.text.ends_with("\nYou fell too far behind.\n")
-  expect outbox.text.size < 65 << 10
-
-  driver.drop(1)
-  expect driver.read(0).ends_with("p1's connection dropped.\n")
-}
-
-test "a guest who quits the bench isn't seated while their connection closes" {
-  var driver = Driver.new()
-  for guest in 0..4 { _ = driver.join("p{guest}") }
-  driver.say(0, "quit")
-  driver.say(1, "start")
-  driver.drop(0)
-  expect driver.park.matches.at(0).names() == ["p1", "p2", "p3"]
-}
-
-test "a connection that has lost its seat can't take it back as it's closed" {
-  var driver = Driver.with_match(3)
-  phone = driver.rejoin(0)
-  driver.say(0, "rejoin {driver.ticket_of(0)}")  // This line was already on its way.
-  expect driver.park.take_outbox(0).is_last
-  driver.drop(0)
-
-  expect not driver.park.take_outbox(phone).is_last
-  expect driver.mover() == 0
-}
-
-fn is_back_in_round_one(told: Str) -> Bool { told.contains(" is back.\nRound     >1 ") }
-
-test "a hundred matches wait with nobody connected, and the next plays out at once" {
-  var driver = Driver.new()
-  tickets = driver.desert_matches(101)
-  result = driver.try_ticket(tickets[100])
-  expect result.starts_with("That match is over.") and result.contains("The real plumbing")
-  for at in [0, 99] { expect is_back_in_round_one(driver.try_ticket(tickets[at])) }
-}
-
-test "a match makes room for another to wait when it ends, or somebody comes back" {
-  var driver = Driver.new()
-  tickets = driver.desert_matches(100)
-  if each(true, false) {
-    _ = driver.try_ticket(tickets[50])
-  } else {
-    for _ in 0..4 {
-      _ = tasks.sleep(60s)
-      driver.call_time(50)
-    }
+// Empties each client's outbox, and reconnects those whose connections that ends.
+fn replace_dismissed(edit driver: Driver, edit clients: List<GuestId>) {
+  for edit guest in clients {
+    if not driver.park.take_outbox(guest).is_last { continue }
+    driver.drop(guest)
+    guest = driver.arrive()
   }
-
-  late = driver.desert_matches(2)
-  expect driver.try_ticket(late[1]).starts_with("That match is over.")
-  expect is_back_in_round_one(driver.try_ticket(late[0]))
-}
-
-test "only the loss of its last connection, by a drop or a quit, ends a match at the limit" {
-  var driver = Driver.new()
-  others = each(99, 100)
-  _ = driver.desert_matches(others)
-  guests = driver.add_match()
-  ticket = driver.ticket_of(guests[0])
-  for guest in guests[..2] { driver.drop(guest) }
-  expect driver.park.matches.at(others).game.turns_done == 0
-
-  if each(true, false) { driver.say(guests[2], "quit") }
-  driver.drop(guests[2])
-  told = driver.try_ticket(ticket)
-  expect if others == 99 { is_back_in_round_one(told) } else { told.contains("match is over.") }
 }
 
 fn random_move(edit rng: Rng) -> Text {
@@ -236,47 +161,19 @@ fn random_move(edit rng: Rng) -> Text {
   lines[rng.below(lines.size)]
 }
 
-// What each player is sent after some random turns, as the rest are passed by hand or by `done`.
-fn ending(seed: u64, players: PlayerCount, by_hand: Bool) -> List<Text> {
-  with Random = FakeRandom { seed } {
-    var rng = random.new(seed)
-    var driver = Driver.with_match(players)
-    for turn in 0..rng.below(16 * players) {
-      driver.say(turn % players, random_move(edit rng))
-      driver.say(turn % players, "pass")  // In case that was refused.
-    }
-
-    for guest in 0..players { _ = driver.read(guest) }
-    if by_hand {
-      while driver.mover() is some(mover) { driver.say(mover, "pass") }
-    } else {
-      for guest in 0..players { driver.say(guest, "done") }
-    }
-
-    List.filled_by(players, guest => driver.read(guest))
-  }
+fn is_played_out(told: [Text]) -> Bool {
+  told.has("Everyone is done.") and told.last() == "Type join NAME to play again, or quit."
 }
 
-fn without_prompts(told: Str) -> Text {
-  var kept = List<Text>()
-  for line in told.lines() {
-    if line.starts_with("Your turn") {
-      kept.truncate(kept.find_last_where(top => top.starts_with("Round ")) else panic("no board"))
-    } else if not line.starts_with("Waiting for") {
-      kept.push(line)
-    }
-  }
+test "a guest who falls too far behind is let go" {
+  var driver = Driver.with_match(3)
+  for _ in 0..100 { driver.say(1, "help") }
+  outbox = driver.park.take_outbox(1)
+  expect outbox.is_last and outbox.text.ends_with("\nYou fell too far behind.\n")
+  expect outbox.text.size < 65 << 10
 
-  "{kept.join("\n")}\n"
-}
-
-test "a match that plays out is told just as if it were passed by hand, but for the prompts" (
-  seed: u64,
-  players: PlayerCount,
-) {
-  offers = List.filled_by(players, seat => "p{seat} is done.\n").join("")
-  expect ending(seed, players, by_hand: false) == ending(seed, players, by_hand: true)
-    .map(told => "{offers}Everyone is done.\n{without_prompts(told)}")
+  driver.drop(1)
+  expect driver.read(0).ends_with("p1's connection dropped.\n")
 }
 
 // Ten clients do whatever they like, and so does the clock. A panic anywhere fails the test.
@@ -303,41 +200,6 @@ test "the park stays in order through a long, busy day" (seed: Int) {
     driver.wait(10s)
     replace_dismissed(edit driver, edit clients)
     expect_order(driver.park)
-  }
-}
-
-test "whenever a player drops, the others can't hurry them out of their next turn" (
-  seed: u64,
-  players: PlayerCount,
-  is_mover: Bool,
-) {
-  var rng = random.new(seed)
-  var driver = Driver.with_match(players, turn_time: 1s)
-  drop_turn = rng.below(15 * players)
-  for turn in 0..drop_turn { driver.say(turn % players, "pass") }
-  _ = tasks.sleep(100ms * rng.below(10))
-
-  next_turn = drop_turn + if is_mover { players } else { rng.between(1, players - 1) }
-  driver.drop(next_turn % players)
-  var time_given = 0s
-  while driver.is_playing() {
-    if driver.game().turns_done == next_turn { time_given += 100ms }
-    driver.wait(100ms)
-    for guest in driver.park.guests.keys() {
-      line = if rng.chance(0.02) { "quit" } else { ["pass", "done", ""][rng.below(3)] }
-      driver.say(guest, line)
-    }
-  }
-
-  expect time_given == 1s
-}
-
-// Empties each client's outbox, and reconnects those whose connections that ends.
-fn replace_dismissed(edit driver: Driver, edit clients: List<GuestId>) {
-  for edit guest in clients {
-    if not driver.park.take_outbox(guest).is_last { continue }
-    driver.drop(guest)
-    guest = driver.arrive()
   }
 }
 

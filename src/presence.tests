@@ -135,3 +135,138 @@ test "typing to come back counts toward the limit on notices, but going away is 
   expect trio.ask(phone, "notes") == ["cat is back.", "You have no readings."]
   expect trio.heard(ann) == []
 }
+
+// Ann drops with 0.1 s left of her first turn, which runs out at its usual deadline.
+fn after_late_drop() -> Driver {
+  var trio = Driver.trio()
+  trio.wait(59.9s)
+  trio.drop(ann)
+  trio.wait(100ms)
+  for guest in [bob, cat] {
+    expect trio.heard(guest)[..3]
+      == ["ann's connection dropped.", "ann ran out of time.", "ann passes."]
+  }
+
+  trio
+}
+
+test "a player who drops late in their turn can come back for their next" {
+  var trio = after_late_drop()
+  for guest in [bob, cat] { trio.say(guest, "done") }
+  phone = trio.rejoin(ann)
+  expect trio.heard(phone)[1] == "ann is back."
+
+  for guest in [bob, cat] { trio.say(guest, "pass") }
+  expect trio.ask(phone, "bet a 3")[0] == "ann claims Anvil in round 3, to win 45."
+}
+
+test "the players are told who the match is waiting for, once the rest are done" {
+  var trio = after_late_drop()
+  trio.say(bob, "done")
+  for guest in [bob, cat] { expect trio.heard(guest) == ["bob is done."] }
+  trio.say(cat, "done")
+  for guest in [bob, cat] {
+    expect trio.heard(guest) == ["cat is done.", "The match is waiting for ann to rejoin."]
+  }
+
+  expect trio.ask(cat, "done") == ["Sorry. You're already done."]
+}
+
+test "a player who drops late in their turn gets the whole of their next, and no more" {
+  var trio = after_late_drop()
+  are_done = each(false, true)
+  if are_done {
+    for guest in [bob, cat] { trio.say(guest, "done") }
+  }
+
+  for guest in [bob, cat] { trio.say(guest, "pass") }
+  trio.wait(59.9s)
+  expect trio.heard(bob).last() == "Waiting for ann."
+  trio.wait(100ms)
+  told = trio.heard(bob)
+  expect told[..2] == ["ann ran out of time.", "ann passes."] and is_played_out(told) == are_done
+  if are_done { return }
+
+  trio.say(bob, "pass")
+  third_round = trio.ask(cat, "pass")
+  expect third_round.has("ann passes.") and third_round.last() == "Waiting for bob."
+}
+
+test "whenever a player drops, the others can't hurry them out of their next turn" (
+  seed: u64,
+  players: PlayerCount,
+  is_mover: Bool,
+) {
+  var rng = random.new(seed)
+  var driver = Driver.with_match(players, turn_time: 1s)
+  drop_turn = rng.below(15 * players)
+  for turn in 0..drop_turn { driver.say(turn % players, "pass") }
+  _ = tasks.sleep(100ms * rng.below(10))
+
+  next_turn = drop_turn + if is_mover { players } else { rng.between(1, players - 1) }
+  driver.drop(next_turn % players)
+  var time_given = 0s
+  while driver.is_playing() {
+    if driver.game().turns_done == next_turn { time_given += 100ms }
+    driver.wait(100ms)
+    for guest in driver.park.guests.keys() {
+      line = if rng.chance(0.02) { "quit" } else { ["pass", "done", ""][rng.below(3)] }
+      driver.say(guest, line)
+    }
+  }
+
+  expect time_given == 1s
+}
+
+test "a connection that has lost its seat can't take it back as it's closed" {
+  var driver = Driver.with_match(3)
+  phone = driver.rejoin(0)
+  driver.say(0, "rejoin {driver.ticket_of(0)}")  // This line was already on its way.
+  expect driver.park.take_outbox(0).is_last
+  driver.drop(0)
+
+  expect not driver.park.take_outbox(phone).is_last
+  expect driver.mover() == 0
+}
+
+fn is_back_in_round_one(told: Str) -> Bool { told.contains(" is back.\nRound     >1 ") }
+
+test "a hundred matches wait with nobody connected, and the next plays out at once" {
+  var driver = Driver.new()
+  tickets = driver.desert_matches(101)
+  result = driver.try_ticket(tickets[100])
+  expect result.starts_with("That match is over.") and result.contains("The real plumbing")
+  for at in [0, 99] { expect is_back_in_round_one(driver.try_ticket(tickets[at])) }
+}
+
+test "a match makes room for another to wait when it ends, or somebody comes back" {
+  var driver = Driver.new()
+  tickets = driver.desert_matches(100)
+  if each(true, false) {
+    _ = driver.try_ticket(tickets[50])
+  } else {
+    for _ in 0..4 {
+      _ = tasks.sleep(60s)
+      driver.call_time(50)
+    }
+  }
+
+  late = driver.desert_matches(2)
+  expect driver.try_ticket(late[1]).starts_with("That match is over.")
+  expect is_back_in_round_one(driver.try_ticket(late[0]))
+}
+
+test "only the loss of its last connection, by a drop or a quit, ends a match at the limit" {
+  var driver = Driver.new()
+  others = each(99, 100)
+  _ = driver.desert_matches(others)
+  guests = driver.add_match()
+  ticket = driver.ticket_of(guests[0])
+  for guest in guests[..2] { driver.drop(guest) }
+  expect driver.park.matches.at(others).game.turns_done == 0
+
+  if each(true, false) { driver.say(guests[2], "quit") }
+  driver.drop(guests[2])
+  told = driver.try_ticket(ticket)
+  expect if others == 99 { is_back_in_round_one(told) } else { told.contains("match is over.") }
+}
