@@ -6,18 +6,30 @@ part of park
 const bench_notice_limit = WindowLimit { n: 30, per: 1m }
 const match_notice_limit = WindowLimit { n: 10, per: 1m }  // This is for each other player.
 
+// Whether a listener is to hear a notice. One about themselves is free, and any other is counted.
+fn admit_notice(edit heard: Window, limit: WindowLimit, is_own: Bool, now: MonotonicTime) -> Bool {
+  is_own or heard.try_take(limit, now) is :allowed
+}
+
 fn Park.announce_to_bench(edit self, edit tx: Tx, subject: GuestId, news: Str) {
   claim only_tells(old self, self)
 
   var message = "{news} On the bench: {@bench.map(waiter => waiter.name).join(", ")}."
   if min_players <= @bench.size < max_players { message.add(" Type start when everyone is here.") }
-  now = Clock.monotonic()
-  for guest in @bench.map(waiter => waiter.guest) {
-    if guest == subject
-        or @guests.at_to_edit(guest).notices.try_take(bench_notice_limit, now) is :allowed {
-      @tell(edit tx, guest, message)
-    }
+  listeners = @count_bench_notice(subject, Clock.monotonic())
+  for guest in listeners { @tell(edit tx, guest, message) }
+}
+
+// Returns those who are to hear it.
+fn Park.count_bench_notice(edit self, subject: GuestId, now: MonotonicTime) -> List<GuestId> {
+  var listeners = List<GuestId>()
+  for waiter in @bench {
+    guest = waiter.guest
+    edit heard = @guests.at_to_edit(guest).notices
+    if admit_notice(edit heard, bench_notice_limit, guest == subject, now) { listeners.push(guest) }
   }
+
+  listeners
 }
 
 // Says that a player has left, dropped or come back.
@@ -44,10 +56,8 @@ fn Match.count_notice(edit self, subject: Seat, now: MonotonicTime) -> List<Gues
   var listeners = List<GuestId>()
   for seat, player in @players {
     guest = player.guest() else continue
-    edit window = @notices.get_or_insert((seat, subject), Window.new())
-    if seat == subject or window.try_take(match_notice_limit, now) is :allowed {
-      listeners.push(guest)
-    }
+    edit heard = @notices.get_or_insert((seat, subject), Window.new())
+    if admit_notice(edit heard, match_notice_limit, seat == subject, now) { listeners.push(guest) }
   }
 
   listeners
