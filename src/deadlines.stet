@@ -51,14 +51,7 @@ pub fn Park.call_time(edit self, edit tx: Tx, id: MatchId) {
   spec next_turn = late.game.turns_done + late.game.player_count
   prove next_turn % late.game.player_count == mover
   @tell_players(edit tx, id, "{late.players[mover].name} ran out of time.")
-  match @matches.at(id).players[mover].presence {
-    :here(guest) if @matches.at(id).has_gone_quiet(mover) => @mark_away(edit tx, id, mover, guest)
-    :dropped(turn) if turn < @matches.at(id).game.turn() => {
-      @matches.at_to_edit(id).players[mover].presence = :gone
-    }
-    else => {}
-  }
-
+  @note_lateness(edit tx, id, mover)
   prove keeps_games(old self, self) and keeps_players(old self, self, but: :seated(id, mover))
   @pass_for(edit tx, id, mover)
   prove keeps_turns(old self, self, cost_of_lateness(id, old self))

@@ -107,6 +107,17 @@ fn Park.desert(edit self, id: MatchId) {
   @deserted.push_back(id)
 }
 
+// A mover who has run out of time may become away, or use up the wait from an earlier turn's drop.
+fn Park.note_lateness(edit self, edit tx: Tx, id: MatchId, mover: Seat) {
+  match @matches.at(id).players[mover].presence {
+    :here(guest) if @matches.at(id).has_gone_quiet(mover) => @mark_away(edit tx, id, mover, guest)
+    :dropped(turn) if turn < @matches.at(id).game.turn() => {
+      @matches.at_to_edit(id).players[mover].presence = :gone
+    }
+    else => {}
+  }
+}
+
 // Whether a mover who has run out of time typed nothing since their previous turn began. If they're
 // here, that turn ran out too, since they can't have moved or rejoined.
 fn Match.has_gone_quiet(self, mover: Seat) -> Bool {
@@ -143,17 +154,12 @@ fn Park.note_typing(edit self, edit tx: Tx, guest: GuestId) {
 
   :seated(id, seat) = @guests.at(guest).place else return
 
-  // An edit copies the match, so only a player's first line in each turn makes one.
-  turn = @matches.at(id).game.turn()
-  if @matches.at(id).players[seat].last_typed != turn {
-    @matches.at_to_edit(id).players[seat].last_typed = turn
-  }
-
-  if @matches.at(id).players[seat].presence is :away(_) {
-    edit player = @matches.at_to_edit(id).players[seat]
-    player.presence = :here(guest)
-    @announce_to_players(edit tx, id, seat, "{player.name} is back.")
-  }
+  // An edit copies the match, so only a line that changes the record makes one.
+  current = @matches.at(id)
+  was_away = current.players[seat].presence is :away(_)
+  if not was_away and current.players[seat].last_typed == current.game.turn() { return }
+  @matches.at_to_edit(id).mark_here(seat, guest)
+  if was_away { @announce_return(edit tx, id, seat) }
 }
 
 // The server may not have noticed that the old connection is dead, so the ticket displaces it. The
@@ -179,7 +185,7 @@ fn Park.rejoin(edit self, edit tx: Tx, guest: GuestId, ticket: Ticket) {
   if @finished.has(id) { return @show_result(edit tx, guest, id) }
 
   @reseat(edit tx, guest, id, seat)
-  @announce_to_players(edit tx, id, seat, "{@matches.at(id).players[seat].name} is back.")
+  @announce_return(edit tx, id, seat)
   mover = @matches.at(id).game.mover() else panic("a match only waits for a mover")
   if mover != seat { @show_board(edit tx, guest) }
   @tell(edit tx, guest, @matches.at(id).prompt(mover, seat, Clock.monotonic()))
@@ -195,10 +201,7 @@ fn Park.reseat(edit self, edit tx: Tx, guest: GuestId, id: MatchId, seat: Seat) 
     @dismiss(edit tx, displaced, "Your seat was taken back from another connection. Goodbye.")
   }
 
-  turn = @matches.at(id).game.turn()
-  edit player = @matches.at_to_edit(id).players[seat]
-  player.presence = :here(guest)
-  player.last_typed = turn
+  @matches.at_to_edit(id).mark_here(seat, guest)
   @guests.at_to_edit(guest).place = :seated(id, seat)
   prove every other: MatchId {
     other == id or identical(@matches.get(other), (old @matches).get(other))
@@ -207,4 +210,14 @@ fn Park.reseat(edit self, edit tx: Tx, guest: GuestId, id: MatchId, seat: Seat) 
   prove every other: MatchId {
     if @deserted.has(other) { other != id and is_deserted(old @matches, other) }
   }
+}
+
+// Records that a player has just typed or rejoined.
+fn Match.mark_here(edit self, seat: Seat, guest: GuestId) {
+  @players[seat].presence = :here(guest)
+  @players[seat].last_typed = @game.turn()
+}
+
+fn Park.announce_return(edit self, edit tx: Tx, id: MatchId, seat: Seat) {
+  @announce_to_players(edit tx, id, seat, "{@matches.at(id).players[seat].name} is back.")
 }
