@@ -47,7 +47,7 @@ pub fn Park.call_time(edit self, edit tx: Tx, id: MatchId) {
   late = @matches.get(id) else return
   if Clock.monotonic() < late.deadline { return }
 
-  mover = late.game.mover() else panic("a match only waits for a mover")
+  mover = late.mover()
   spec next_turn = late.game.turns_done + late.game.player_count
   prove next_turn % late.game.player_count == mover
   @tell_players(edit tx, id, "{late.players[mover].name} ran out of time.")
@@ -57,5 +57,5 @@ pub fn Park.call_time(edit self, edit tx: Tx, id: MatchId) {
   prove keeps_turns(old self, self, cost_of_lateness(id, old self))
   prove if all_let_it_end(self, id) { others_let_it_end(old self, id, mover) }
   prove if @matches.get(id) is some(now) and is_owed(now, next_turn) { is_owed_a_turn(now, mover) }
-  if @matches.at(id).is_everyone_done() { @play_out(edit tx, id) } else { @proceed(edit tx, id) }
+  @carry_on(edit tx, id, needs_mover: true)
 }

@@ -30,11 +30,8 @@ fn Park.mark_done(edit self, edit tx: Tx, guest: GuestId) {
   edit player = @matches.at_to_edit(id).players[seat]
   player.is_done = true
   @tell_players(edit tx, id, "{player.name} is done.")
-  if @matches.at(id).is_everyone_done() {
-    @play_out(edit tx, id)
-  } else {
-    @explain_wait(edit tx, id)
-  }
+  @explain_wait(edit tx, id)
+  @carry_on(edit tx, id, needs_mover: false)
 }
 
 // Names those who want to play on, if they've all dropped.

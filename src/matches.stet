@@ -25,6 +25,9 @@ fn Match.names(self) -> List<Name> { @players.map(player => player.name) }
 // Those who are connected.
 fn Match.guests(self) -> List<GuestId> { @players.filter_map(player => player.guest()) }
 
+// Whose turn it is. Dusk runs to the end at once, so a match that's waiting always has a mover.
+fn Match.mover(self) -> Seat { @game.mover() else panic("a match only waits for a mover") }
+
 fn Match.board(self) -> Board {
   Board {
     names: @names(),

@@ -216,7 +216,7 @@ fn expect_order(park: Park) {
     expect 0s < current.deadline - Clock.monotonic() <= park.turn_time
     expect current.game.mover() is some(mover)
       and current.players[mover].presence is not (:away(_) | :gone)
-    expect not current.is_everyone_done()
+    expect not current.nobody_wants_to_play_on()
     for seat, player in current.players {
       seats += 1
       guest = player.guest() else continue

@@ -29,7 +29,7 @@ fn Match.wants_to_play_on(self, seat: Seat) -> Bool {
   }
 }
 
-fn Match.is_everyone_done(self) -> Bool {
+fn Match.nobody_wants_to_play_on(self) -> Bool {
   claim result == every seat in 0..@game.player_count { lets_it_end(self, seat) }
 
   every seat in 0..@game.player_count { not @wants_to_play_on(seat) }
@@ -69,11 +69,10 @@ fn Park.vacate(edit self, edit tx: Tx, guest: GuestId, exit: Exit) {
   prove keeps_seats(old self, self, claimant: none, leaver: guest)
   prove keeps_turns(old self, self, cost_of_leaving(guest, exit, old self))
   prove all_let_it_end(self, id) == all_let_it_end(unseated, id)
-  if @matches.at(id).is_everyone_done() { return @play_out(edit tx, id) }
 
   // A mover who's still waited for keeps the deadline that they had.
-  mover = @matches.at(id).game.mover() else panic("a match only waits for a mover")
-  if not @matches.at(id).players[mover].is_waited_for() { @proceed(edit tx, id) }
+  mover = @matches.at(id).mover()
+  @carry_on(edit tx, id, needs_mover: not @matches.at(id).players[mover].is_waited_for())
 }
 
 fn Park.unseat(edit self, guest: GuestId, id: MatchId, seat: Seat, exit: Exit) {
@@ -186,7 +185,7 @@ fn Park.rejoin(edit self, edit tx: Tx, guest: GuestId, ticket: Ticket) {
 
   @reseat(edit tx, guest, id, seat)
   @announce_return(edit tx, id, seat)
-  mover = @matches.at(id).game.mover() else panic("a match only waits for a mover")
+  mover = @matches.at(id).mover()
   if mover != seat { @show_board(edit tx, guest) }
   @tell(edit tx, guest, @matches.at(id).prompt(mover, seat, Clock.monotonic()))
 }

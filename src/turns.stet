@@ -1,6 +1,16 @@
 // Takes a match on to its next mover, or to its end.
 part of park
 
+// Follows a `done`, a player's leaving or a turn that ran out, since each may leave nobody who
+// wants to play on. Otherwise the turn and its deadline stand, unless the match needs a new mover.
+fn Park.carry_on(edit self, edit tx: Tx, id: MatchId, needs_mover: Bool) {
+  if @matches.at(id).nobody_wants_to_play_on() {
+    @play_out(edit tx, id)
+  } else if needs_mover {
+    @proceed(edit tx, id)
+  }
+}
+
 fn Park.play_out(edit self, edit tx: Tx, id: MatchId) {
   claim plays_on(id, old self, self) and not @matches.has(id)
   claim only_passes(id, old self, self)
