@@ -113,6 +113,19 @@ pub fn Basin.next(self) -> Basin {
   Basin { plumbing: copy @plumbing, levels, blown }
 }
 
+// Runs the plumbing from its start for so many turns, and lists those in which each chamber blows.
+pub fn Plumbing.blow_turns(self, turn_count: Int) -> List<List<Int>> {
+  var trial = Basin.new(self), turns = List.filled(chamber_count, List<Int>())
+  for turn in 1..=turn_count {
+    trial = trial.next()
+    for at, has_blown in trial.blown {
+      if has_blown { turns[at].push(turn) }
+    }
+  }
+
+  turns
+}
+
 // An eruption sets back the chamber at either end of a pipe, by at least that pipe's drain.
 pub proof fn eruption_sets_back_neighbor(basin: Basin, pipe: Pipe, one: Chamber, other: Chamber) {
   require basin.plumbing.pipes.has(pipe), pipe.joins(one, other)

@@ -1,5 +1,5 @@
 // The rules of one match. It knows seats, but not names, connections or the clock.
-part forecast, passing, probes, secrecy
+part passing, probes, reading_forecast, secrecy
 
 import ./basin {
   Basin, Chamber, Geyser, Level, Pipe, Plumbing, Rate, are_distinct, are_neighbors, has_pipe,

@@ -74,26 +74,18 @@ fn make_pipe(edit rng: Rng, one: Chamber, other: Chamber) -> Pipe {
 // A match is dull if neighbors drain a chamber so often that it hardly ever blows, or if the
 // chambers wait so long for heat that the pipes make no difference.
 fn is_lively(plumbing: Plumbing, player_count: PlayerCount) -> Bool {
-  piped = forecast(plumbing, player_count)
-  plugged = forecast(Plumbing { ..plumbing, pipes: [] }, player_count)
-  piped.all(rounds => rounds.size >= min_blows)
-    and Chamber.all.count(chamber => piped[Int(chamber)] != plugged[Int(chamber)]) >= min_delayed
+  turn_count = last_round * player_count
+  piped = plumbing.blow_turns(turn_count)
+  if piped.any(turns => turns.size < min_blows) { return false }
+
+  plugged = Plumbing { ..plumbing, pipes: [] }.blow_turns(turn_count)
+  delayed = Chamber.all.count(chamber => {
+    rounds_of(piped[Int(chamber)], player_count) != rounds_of(plugged[Int(chamber)], player_count)
+  })
+
+  delayed >= min_delayed
 }
 
-// For each chamber, the rounds in which it will blow. The plumbing's starting levels are taken to
-// be those after `turns_done`.
-pub fn forecast(
-  plumbing: Plumbing,
-  player_count: PlayerCount,
-  turns_done: Size = 0,
-) -> List<List<Int>> {
-  var trial = Basin.new(plumbing), rounds = List.filled(basin.chamber_count, List<Int>())
-  for turn in turns_done + 1..=last_round * player_count {
-    trial = trial.next()
-    for at, has_blown in trial.blown {
-      if has_blown { rounds[at].push(round_of(turn, player_count)) }
-    }
-  }
-
-  rounds
+fn rounds_of(turns: [Int], player_count: PlayerCount) -> List<Int> {
+  turns.map(turn => round_of(turn, player_count))
 }

@@ -6,9 +6,8 @@ import ./basin {
   boiling, chamber_count, cold, drained, full, geysers, known_pipes_drain_alike,
 }
 import ./book { Eruption }
-import ./calendar { PlayerCount }
+import ./calendar { PlayerCount, last_round, round_of }
 import ./game { Gauge, Note, Probe, Reading, basin_after, is_true_note, misses_nothing, real_level }
-import ./geology
 
 // Only a player's own notes and what everyone has seen go in here, so an outlook can't correct
 // itself from anything hidden.
@@ -23,12 +22,12 @@ pub data Knowledge {
 pub data Prospect { geyser: Geyser, water: Level?, heat: Level?, due: List<Int> }
 
 pub fn Knowledge.outlook(self) -> List<Prospect> {
-  rounds = geology.forecast(@supposed_plumbing(), @player_count, @turns_done)
+  turns_ahead = @supposed_plumbing().blow_turns(last_round * @player_count - @turns_done)
   geysers.map(geyser => Prospect {
     geyser,
     water: @estimate(geyser, :water)?.level,
     heat: @estimate(geyser, :temperature)?.level,
-    due: rounds[Int(geyser)],
+    due: turns_ahead[Int(geyser)].map(ahead => round_of(@turns_done + ahead, @player_count)),
   })
 }
 

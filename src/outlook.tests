@@ -1,6 +1,7 @@
 import random
 import ./basin { Basin }
 import ./game { Game, Move }
+import ./geology
 import ./helpers { ann, bob, cat }
 import ./park { Driver, after_moves }
 
