@@ -1,5 +1,25 @@
-// Proves that an outlook has the real levels of a probed geyser.
+// Proves that an outlook has the real levels of a probed geyser. None of this runs in the server.
 part of outlook
+
+// A seat's outlook has the real water and heat of each geyser that it has probed. Nothing calls
+// this: it's only here to be proved, and the rest of the file leads up to it.
+pub proof fn outlook_is_real(current: Game, seat: Seat, geyser: Geyser) {
+  spec real = real_basin(current)
+
+  require has_probe(current, seat, geyser), are_distinct(real.plumbing.pipes)
+
+  claim if current.knowledge_of(seat) returns knowledge and knowledge.outlook() returns prospects {
+    prospect = prospects[Int(geyser)]
+    levels = real.levels[Int(geyser)]
+    prospect.geyser == geyser and prospect.water == levels.water and prospect.heat == levels.heat
+  }
+
+  prove if current.knowledge_of(seat) returns knowledge {
+    every note in knowledge.notes {
+      if note is :probe(probe) { is_informed(knowledge, probe, real.plumbing) }
+    }
+  }
+}
 
 // Whether the notes and eruptions are those of this plumbing, and the notes have this probe and all
 // of its reports.

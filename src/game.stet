@@ -120,6 +120,9 @@ pub spec fn basin_after(plumbing: Plumbing, turns: Int) -> Basin {
   if turns <= 0 { Basin.new(plumbing) } else { basin_after(plumbing, turns - 1).next() }
 }
 
+// The hidden basin, for proofs in other modules. Code can't call a spec function.
+pub spec fn real_basin(game: Game) -> Basin { game.basin }
+
 spec fn is_in_order(eruptions: [Eruption]) -> Bool {
   every later in 0..eruptions.size {
     every earlier in 0..later {

@@ -6,8 +6,11 @@ import ./basin {
   boiling, chamber_count, cold, drained, full, geysers, known_pipes_drain_alike,
 }
 import ./book { Eruption }
-import ./calendar { PlayerCount, last_round, round_of }
-import ./game { Gauge, Note, Probe, Reading, basin_after, is_true_note, misses_nothing, real_level }
+import ./calendar { PlayerCount, Seat, last_round, round_of }
+import ./game {
+  Game, Gauge, Note, Probe, Reading, basin_after, has_probe, is_true_note, misses_nothing,
+  real_basin, real_level,
+}
 
 // Only a player's own notes and what everyone has seen go in here, so an outlook can't correct
 // itself from anything hidden.

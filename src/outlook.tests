@@ -1,6 +1,6 @@
 import random
 import ./basin { Basin }
-import ./game { Game, Move }
+import ./game { Move }
 import ./geology
 import ./helpers { ann, bob, cat }
 import ./park { Driver, after_moves }

@@ -20,6 +20,11 @@ spec fn has_probed(seat: Seat, geyser: Geyser, notes: [Note]) -> Bool {
   }
 }
 
+// Whether a seat has a probe at a geyser, for proofs that can't see a game's notes.
+pub spec fn has_probe(game: Game, seat: Seat, geyser: Geyser) -> Bool {
+  has_probed(seat, geyser, game.notes)
+}
+
 spec fn probe_count(seat: Seat, notes: [Note]) -> Int {
   notes.count(note => note is :probe(probe) and probe.water.owner == seat)
 }
@@ -148,22 +153,4 @@ fn Probe.feel(self, neighbor: Chamber, now: Basin) -> Report? {
   if not now.has_blown(neighbor) { return none }
   pipe = try now.plumbing.pipes.first_where(each => each.joins(@geyser(), neighbor))
   Report { owner: @owner(), geyser: @geyser(), neighbor, drain: pipe.drain }
-}
-
-// A seat's outlook has the real water and heat of each geyser that it has probed.
-pub fn outlook_is_real(game: Game, seat: Seat, geyser: Geyser) -> Bool {
-  proved require has_probed(seat, geyser, game.notes), are_distinct(game.basin.plumbing.pipes)
-
-  claim result
-
-  knowledge = game.knowledge_of(seat)
-  prove every note in game.notes {
-    if note is :probe(probe) and probe.owner() == seat {
-      is_informed(knowledge, probe, game.basin.plumbing)
-    }
-  }
-
-  prospect = knowledge.outlook()[Int(geyser)]
-  real = game.basin.levels[Int(geyser)]
-  prospect.geyser == geyser and prospect.water == real.water and prospect.heat == real.heat
 }
