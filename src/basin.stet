@@ -100,9 +100,9 @@ pub fn Basin.next(self) -> Basin {
   }
 
   spec undrained = levels
-  for done, pipe in @plumbing.pipes {
+  for index, pipe in @plumbing.pipes {
     invariant every at in 0..chamber_count {
-      levels[at].water == max(undrained[at].water - drained(at, @plumbing.pipes[..done], blown), 0)
+      levels[at].water == max(undrained[at].water - drained(at, @plumbing.pipes[..index], blown), 0)
         and levels[at].heat == undrained[at].heat
     }
 

@@ -8,7 +8,8 @@ pub const stake = 10
 pub type Lead = Int where 1 <= it < last_round
 pub type Prize = Int where stake < it <= 100
 
-// A blind guess comes in about one time in seven, so at best a guesser breaks even.
+// A blind guess comes in about one time in seven, so guessing at random loses coins. Some blind
+// bets do gain a little: one on round 4 or 5, claimed in round 1, returns about 12 coins for 10.
 const prizes: [Prize; 19] = [
   45, 50, 54, 57, 59, 60, 61, 62, 63, 64, 65, 66, 67, 68, 69, 70, 71, 72, 73,
 ]

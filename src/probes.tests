@@ -97,7 +97,7 @@ test "reports follow eruptions and settlements, in board order" {
   expect trio.heard(cat) == ["ann lowers a probe."] + news + ["Waiting for bob."]
 }
 
-test "a probe works while its owner is away" {
+test "a probe works after its owner has quit" {
   var trio = Driver.trio()
   trio.say(ann, "probe d")
   trio.say(ann, "quit")
@@ -106,6 +106,19 @@ test "a probe works while its owner is away" {
   expect trio.heard(phone).last() == "Waiting for bob."
   expect trio.ask(phone, "notes")
     == dragon_readings + [anvil_report, cavern_report, cauldron_report]
+}
+
+test "a probe works while its owner is away" {
+  var trio = after_moves(["probe d"])
+  for round in 3..=4 {
+    trio.wait(60s)
+    trio.pass_until(round)
+  }
+
+  expect trio.heard(ann).has("ann is away.")
+  trio.pass_until(9)
+  told = trio.heard(ann)
+  expect reports_in(told) == [cauldron_report] and not told.has("ann is back.")
 }
 
 test "notes give readings and reports in the order that they arose" {

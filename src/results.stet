@@ -28,10 +28,10 @@ fn Park.close_match(edit self, edit tx: Tx, id: MatchId) {
 
   ended = copy @matches.at(id)
   @tell_players(edit tx, id, ended.closing())
-  for done, player in ended.players {
+  for player_seat, player in ended.players {
     invariant every guest: GuestId {
       if place_of(self, guest) is some(:seated(at, seat)) {
-        place_of(old self, guest) == place_of(self, guest) and (at != id or seat >= done)
+        place_of(old self, guest) == place_of(self, guest) and (at != id or seat >= player_seat)
       }
     }
 
@@ -49,10 +49,10 @@ fn Park.close_match(edit self, edit tx: Tx, id: MatchId) {
 fn Park.forget_oldest_result(edit self) {
   id = @finish_order.pop_front() else panic("there's a result")
   players = copy @finished.at(id).players
-  for done, player in players {
+  for player_seat, player in players {
     invariant every ticket: Ticket {
       if @tickets.get(ticket) is some((at, seat)) {
-        (old self).tickets.get(ticket) == (at, seat) and (at != id or seat >= done)
+        (old self).tickets.get(ticket) == (at, seat) and (at != id or seat >= player_seat)
       }
     }
 
