@@ -1,6 +1,6 @@
 // The state that all connections share: who is here, and what each has yet to be told.
 part bench, broadcast, deadlines, done, matches, notices, presence, requests, results, turns
-part discretion, fair_play  // These are only for proofs.
+part changes, discretion, fair_play, owed_turns  // These are only for proofs.
 
 import random
 import rate_limit { Window, WindowLimit }
