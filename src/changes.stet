@@ -60,7 +60,7 @@ spec fn keeps_players(was: Park, now: Park, but: Place?) -> Bool {
 spec fn only_tells(was: Park, now: Park) -> Bool {
   identical(now.matches, was.matches)
     and identical(now.tickets, was.tickets)
-    and every guest: GuestId { place_of(now, guest) == place_of(was, guest) }
+    and keeps_places(was, now)
 }
 
 // Whether a seat's player is as they were, except that they're here and have typed in this turn.
@@ -102,7 +102,7 @@ spec fn plays_on(id: MatchId, was: Park, now: Park) -> Bool {
 }
 
 // Whether nothing has been bought in a match, be it still in progress or among the results.
-spec fn only_passes(id: MatchId, was: Park, now: Park) -> Bool {
+spec fn buys_nothing(id: MatchId, was: Park, now: Park) -> Bool {
   earlier = was.matches.get(id) else return true
   later = (now.matches.get(id) else now.finished.get(id)) else return true
   only_passed(earlier.game, later.game)

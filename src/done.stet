@@ -16,7 +16,7 @@ fn Park.mark_done(edit self, edit tx: Tx, guest: GuestId) {
   claim if fails { identical(self, old self) }
 
   // It costs no coins.
-  claim if place_of(old self, guest) is some(:seated(id, _)) { only_passes(id, old self, self) }
+  claim if place_of(old self, guest) is some(:seated(id, _)) { buys_nothing(id, old self, self) }
   claim before Game.play(_, _, move) { move is :pass }
 
   claim makes_nobody_done(old self, self, but: guest)

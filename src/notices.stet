@@ -42,6 +42,7 @@ fn Park.announce_to_players(edit self, edit tx: Tx, id: MatchId, subject: Seat, 
   claim (old @matches).get(id) is some(was)
     and @matches.get(id) is some(now)
     and identical(now, Match { ..was, notices: now.notices })
+  claim identical(@tickets, old @tickets)
   claim keeps_places(old self, self) and keeps_games(old self, self)
   claim keeps_players(old self, self, but: none)
 

@@ -81,11 +81,12 @@ spec fn cost_of_leaving(guest: GuestId, exit: Exit, park: Park) -> Forfeit {
     other == seat or player_at(park.matches, id, other)?.presence is not some(:here(_) | :away(_))
   }
 
+  // README.md promises 100. This isn't `max_deserted`, so that a slip in that can't change both.
   if is_last and park.deserted.size() >= 100 { return :all_turns(id) }
   current = park.matches.get(id) else return :no_turn
-  is_waited_for =
+  wants_more =
     exit is :drop and is_owed_a_turn(current, seat) and current.players.get(seat)?.is_done == false
-  if others_let_it_end(park, id, seat) and not is_waited_for { return :all_turns(id) }
+  if others_let_it_end(park, id, seat) and not wants_more { return :all_turns(id) }
   if exit is :quit { :own_turns(id, seat) } else { :no_turn }
 }
 

@@ -13,12 +13,12 @@ fn Park.carry_on(edit self, edit tx: Tx, id: MatchId, needs_mover: Bool) {
 
 fn Park.play_out(edit self, edit tx: Tx, id: MatchId) {
   claim plays_on(id, old self, self) and not @matches.has(id)
-  claim only_passes(id, old self, self)
+  claim buys_nothing(id, old self, self)
   claim before Game.play(_, _, move) { move is :pass }
 
   @tell_players(edit tx, id, "Everyone is done.")
   while @matches.at(id).game.mover() is some(mover) {
-    invariant plays_on(id, old self, self) and only_passes(id, old self, self)
+    invariant plays_on(id, old self, self) and buys_nothing(id, old self, self)
 
     @pass_for(edit tx, id, mover)
   }
@@ -33,7 +33,7 @@ fn Park.proceed(edit self, edit tx: Tx, id: MatchId) {
     has_moved_on(id, old self, self)
   }
 
-  claim only_passes(id, old self, self)
+  claim buys_nothing(id, old self, self)
   claim before Game.play(_, _, move) { move is :pass }
 
   // Dusk runs on to the end.
@@ -41,7 +41,7 @@ fn Park.proceed(edit self, edit tx: Tx, id: MatchId) {
 
   while not @matches.at(id).game.is_over() {
     invariant plays_on(id, old self, self) and keeps_turns(old self, self, :no_turn)
-    invariant only_passes(id, old self, self)
+    invariant buys_nothing(id, old self, self)
 
     match @matches.at(id).game.mover() {
       none => @report_turn(edit tx, id, @matches.at_to_edit(id).game.linger())
@@ -58,8 +58,8 @@ fn Park.proceed(edit self, edit tx: Tx, id: MatchId) {
 }
 
 fn Park.pass_for(edit self, edit tx: Tx, id: MatchId, mover: Seat) {
-  claim plays_on(id, old self, self) and only_passes(id, old self, self)
-  claim every guest: GuestId { place_of(self, guest) == place_of(old self, guest) }
+  claim plays_on(id, old self, self) and buys_nothing(id, old self, self)
+  claim keeps_places(old self, self)
   claim @matches.get(id) is some(now)
     and (old @matches).get(id) is some(was)
     and now.game.turns_done == was.game.turns_done + 1
