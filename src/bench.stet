@@ -4,8 +4,8 @@ part of park
 data Waiter { guest: GuestId, name: Name }
 
 fn Park.join(edit self, edit tx: Tx, guest: GuestId, name: Name) {
-  claim keeps_matches(old self, self) and makes_nobody_done(old self, self, but: none)
-  claim keeps_attendance(old self, self)
+  claim is_fair(old self, self, :harmless)
+  claim keeps_matches(old self, self)
 
   if @has_joined(guest) { fail Refusal.already_joined }
   if @bench.any(waiter => waiter.name == name) { fail Refusal.name_taken }
@@ -24,8 +24,8 @@ fn Park.leave_bench(edit self, edit tx: Tx, guest: GuestId) {
 
 // Seats everyone on the bench, in the order that they joined.
 fn Park.start_match(edit self, edit tx: Tx) {
-  claim keeps_matches(old self, self) and makes_nobody_done(old self, self, but: none)
-  claim keeps_attendance(old self, self)
+  claim is_fair(old self, self, :harmless)
+  claim keeps_matches(old self, self)
 
   player_count = PlayerCount.of(@bench.size) else fail Refusal.too_few
   var rng = random.new(Random.bytes(8).load_le64(0))

@@ -56,6 +56,11 @@ spec fn keeps_players(was: Park, now: Park, but: Place?) -> Bool {
   }
 }
 
+// Whether the places, games and players are as they were, apart from any player in this place.
+spec fn stands_still(was: Park, now: Park, but: Place?) -> Bool {
+  keeps_places(was, now) and keeps_games(was, now) and keeps_players(was, now, but)
+}
+
 // Whether the matches, the tickets and everyone's place are as they were.
 spec fn only_tells(was: Park, now: Park) -> Bool {
   identical(now.matches, was.matches)

@@ -2,6 +2,8 @@
 part of park
 
 fn Park.mark_done(edit self, edit tx: Tx, guest: GuestId) {
+  claim is_fair(old self, self, :says_done(guest))
+
   // It ends the match exactly if the others are done, and otherwise leaves the turn as it was.
   claim if place_of(old self, guest) is some(:seated(id, seat))
       and player_at(old @matches, id, seat)?.is_done == false {
@@ -18,12 +20,6 @@ fn Park.mark_done(edit self, edit tx: Tx, guest: GuestId) {
   // It costs no coins.
   claim if place_of(old self, guest) is some(:seated(id, _)) { buys_nothing(id, old self, self) }
   claim before Game.play(_, _, move) { move is :pass }
-
-  claim makes_nobody_done(old self, self, but: guest)
-  claim keeps_attendance(old self, self)
-  claim keeps_turns(old self, self, cost_of_done(guest, old self))
-  claim keeps_seats(old self, self, claimant: none, leaver: none)
-    and keeps_deadlines(old self, self)
 
   (id, seat) = @seat_of(guest)
   if @matches.at(id).players[seat].is_done { fail Refusal.already_done }

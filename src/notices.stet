@@ -43,8 +43,7 @@ fn Park.announce_to_players(edit self, edit tx: Tx, id: MatchId, subject: Seat, 
     and @matches.get(id) is some(now)
     and identical(now, Match { ..was, notices: now.notices })
   claim identical(@tickets, old @tickets)
-  claim keeps_places(old self, self) and keeps_games(old self, self)
-  claim keeps_players(old self, self, but: none)
+  claim stands_still(old self, self, but: none)
 
   listeners = @matches.at_to_edit(id).count_notice(subject, Clock.monotonic())
   for guest in listeners { @tell(edit tx, guest, notice) }

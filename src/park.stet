@@ -133,9 +133,7 @@ pub fn Park.arrive(edit self, edit tx: Tx) -> GuestId {
 }
 
 pub fn Park.depart(edit self, edit tx: Tx, guest: GuestId) {
-  claim keeps_turns(old self, self, cost_of_leaving(guest, :drop, old self))
-  claim makes_nobody_done(old self, self, but: none)
-  claim keeps_attendance(old self, self)
+  claim is_fair(old self, self, :leaves(guest, :drop))
   claim before Game.play(_, _, move) { move is :pass }
 
   // A guest who quit or was displaced is already back at the gate, so any other has dropped.
@@ -153,15 +151,11 @@ fn Park.leave(edit self, edit tx: Tx, guest: GuestId, exit: Exit) {
 
 // Carries out a line that a guest typed, or tells them why not.
 pub fn Park.hear(edit self, edit tx: Tx, guest: GuestId, line: [u8]) {
-  // Only a move, a quit or the last `done` costs anyone a turn.
-  claim if command.parse(line) returns :move(_) {
-    keeps_turns(old self, self, cost_of_moving(guest, old self))
-  } else if command.parse(line) returns :quit {
-    keeps_turns(old self, self, cost_of_leaving(guest, :quit, old self))
-  } else if command.parse(line) returns :done {
-    keeps_turns(old self, self, cost_of_done(guest, old self))
+  // Whatever is typed is fair play, and a line that isn't a command is harmless.
+  claim if command.parse(line) returns typed {
+    is_fair(old self, self, act_of(guest, typed))
   } else {
-    keeps_turns(old self, self, :no_turn)
+    is_fair(old self, self, :harmless)
   }
 
   // Coins are only spent on the move that was typed, and for the seat of the guest who typed it.
@@ -172,24 +166,7 @@ pub fn Park.hear(edit self, edit tx: Tx, guest: GuestId, line: [u8]) {
         and typed == move)
   }
 
-  // A seat only changes hands to a guest who typed its ticket, and only empties if its guest quits.
-  claim if command.parse(line) returns :rejoin(ticket) {
-    keeps_seats(old self, self, claimant: (guest, ticket), leaver: none)
-  } else if command.parse(line) returns :quit {
-    keeps_seats(old self, self, claimant: none, leaver: guest)
-  } else {
-    keeps_seats(old self, self, claimant: none, leaver: none)
-  }
-
-  // A player only comes to be done by typing that themselves.
-  claim if command.parse(line) returns :done {
-    makes_nobody_done(old self, self, but: guest)
-  } else {
-    makes_nobody_done(old self, self, but: none)
-  }
-
-  // No line makes anyone away, and any that isn't blank shows that its player is there.
-  claim keeps_attendance(old self, self)
+  // Any line that isn't blank shows that its player is there.
   claim if (old @guests).get(guest)?.outbox.is_last == false
       and not line.trim().is_empty()
       and place_of(old self, guest) is some(:seated(id, seat))
@@ -211,26 +188,10 @@ pub fn Park.hear(edit self, edit tx: Tx, guest: GuestId, line: [u8]) {
 }
 
 fn Park.obey(edit self, edit tx: Tx, guest: GuestId, request: Command) {
-  claim keeps_turns(old self, self, match request {
-    :move(_) => cost_of_moving(guest, old self)
-    :quit => cost_of_leaving(guest, :quit, old self)
-    :done => cost_of_done(guest, old self)
-    else => :no_turn
-  })
-
+  claim is_fair(old self, self, act_of(guest, request))
   claim before Game.play(game, seat, move) {
     move is :pass or (is_seat_of(guest, game, seat, old self) and request == :move(move))
   }
-
-  claim match request {
-    :rejoin(ticket) => keeps_seats(old self, self, claimant: (guest, ticket), leaver: none)
-    :quit => keeps_seats(old self, self, claimant: none, leaver: guest)
-    else => keeps_seats(old self, self, claimant: none, leaver: none)
-  }
-
-  claim makes_nobody_done(old self, self, but: if request is :done { guest } else { none })
-  claim keeps_attendance(old self, self)
-  claim keeps_deadlines(old self, self)
 
   match request {
     :join(name) => @join(edit tx, guest, name)

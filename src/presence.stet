@@ -36,7 +36,7 @@ fn Match.nobody_wants_to_play_on(self) -> Bool {
 }
 
 fn Park.vacate(edit self, edit tx: Tx, guest: GuestId, exit: Exit) {
-  claim keeps_turns(old self, self, cost_of_leaving(guest, exit, old self))
+  claim is_fair(old self, self, :leaves(guest, exit))
 
   // A quit earns no wait, and nor does a drop by a player who's away.
   claim if place_of(old self, guest) is some(:seated(id, seat)) {
@@ -51,10 +51,6 @@ fn Park.vacate(edit self, edit tx: Tx, guest: GuestId, exit: Exit) {
   }
 
   claim before Game.play(_, _, move) { move is :pass }
-  claim makes_nobody_done(old self, self, but: none)
-  claim keeps_attendance(old self, self)
-  claim keeps_seats(old self, self, claimant: none, leaver: guest)
-    and keeps_deadlines(old self, self)
 
   :seated(id, seat) = @guests.at(guest).place else panic("the guest is seated")
   @unseat(guest, id, seat, exit)
@@ -66,8 +62,7 @@ fn Park.vacate(edit self, edit tx: Tx, guest: GuestId, exit: Exit) {
   spec unseated = self
   @announce_to_players(edit tx, id, seat, notice)
   prove keeps_games(old self, self)
-  prove keeps_seats(old self, self, claimant: none, leaver: guest)
-  prove keeps_turns(old self, self, cost_of_leaving(guest, exit, old self))
+  prove is_fair(old self, self, :leaves(guest, exit))
   prove all_let_it_end(self, id) == all_let_it_end(unseated, id)
 
   // A mover who's still waited for keeps the deadline that they had.
@@ -78,10 +73,8 @@ fn Park.vacate(edit self, edit tx: Tx, guest: GuestId, exit: Exit) {
 fn Park.unseat(edit self, guest: GuestId, id: MatchId, seat: Seat, exit: Exit) {
   proved require place_of(self, guest) == :seated(id, seat)
 
-  claim keeps_games(old self, self) and makes_nobody_done(old self, self, but: none)
-  claim keeps_attendance(old self, self)
-  claim keeps_seats(old self, self, claimant: none, leaver: guest)
-  claim keeps_turns(old self, self, cost_of_leaving(guest, exit, old self))
+  claim is_fair(old self, self, :leaves(guest, exit))
+  claim keeps_games(old self, self)
   claim has_left(id, seat, exit, old self, self)
   claim if all_let_it_end(self, id) { cost_of_leaving(guest, exit, old self) == :all_turns(id) }
   claim if exit is :quit and others_let_it_end(old self, id, seat) { all_let_it_end(self, id) }
@@ -126,8 +119,7 @@ fn Match.has_gone_quiet(self, mover: Seat) -> Bool {
 fn Park.mark_away(edit self, edit tx: Tx, id: MatchId, seat: Seat, guest: GuestId) {
   proved require player_at(@matches, id, seat)?.presence == :here(guest)
 
-  claim keeps_places(old self, self) and keeps_games(old self, self)
-  claim keeps_players(old self, self, but: :seated(id, seat))
+  claim stands_still(old self, self, but: :seated(id, seat))
   claim player_at(old @matches, id, seat) is some(earlier)
     and player_at(@matches, id, seat) == Player { ..earlier, presence: :away(guest) }
 
@@ -139,15 +131,12 @@ fn Park.mark_away(edit self, edit tx: Tx, id: MatchId, seat: Seat, guest: GuestI
 
 // Any line shows that a player is there, even one that's then refused.
 fn Park.note_typing(edit self, edit tx: Tx, guest: GuestId) {
-  claim keeps_places(old self, self) and keeps_games(old self, self)
-  claim keeps_players(old self, self, but: place_of(self, guest))
+  claim is_fair(old self, self, :harmless)
+  claim stands_still(old self, self, but: place_of(self, guest))
   claim if place_of(self, guest) is some(:seated(id, seat)) {
     is_heard_from(guest, id, seat, old self, self)
   }
 
-  claim keeps_turns(old self, self, :no_turn) and makes_nobody_done(old self, self, but: none)
-  claim keeps_attendance(old self, self)
-  claim keeps_seats(old self, self, claimant: none, leaver: none)
   claim cost_of_done(guest, self) == cost_of_done(guest, old self)
   claim cost_of_leaving(guest, :quit, self) == cost_of_leaving(guest, :quit, old self)
 
@@ -164,10 +153,7 @@ fn Park.note_typing(edit self, edit tx: Tx, guest: GuestId) {
 // The server may not have noticed that the old connection is dead, so the ticket displaces it. The
 // clock isn't restarted, or a player could hold up the match by rejoining again and again.
 fn Park.rejoin(edit self, edit tx: Tx, guest: GuestId, ticket: Ticket) {
-  claim keeps_turns(old self, self, :no_turn) and keeps_deadlines(old self, self)
-  claim keeps_seats(old self, self, claimant: (guest, ticket), leaver: none)
-  claim makes_nobody_done(old self, self, but: none)
-  claim keeps_attendance(old self, self)
+  claim is_fair(old self, self, :rejoins(guest, ticket))
 
   // Rejoining counts as typing.
   claim if succeeds and place_of(self, guest) is some(:seated(id, seat)) {
@@ -185,6 +171,9 @@ fn Park.rejoin(edit self, edit tx: Tx, guest: GuestId, ticket: Ticket) {
 
   @reseat(edit tx, guest, id, seat)
   @announce_return(edit tx, id, seat)
+  prove keeps_games(old self, self) and keeps_players(old self, self, but: :seated(id, seat))
+  prove is_heard_from(guest, id, seat, old self, self)
+  prove is_fair(old self, self, :rejoins(guest, ticket))
   mover = @matches.at(id).mover()
   if mover != seat { @show_board(edit tx, guest) }
   @tell(edit tx, guest, @matches.at(id).prompt(mover, seat, Clock.monotonic()))
@@ -193,6 +182,7 @@ fn Park.rejoin(edit self, edit tx: Tx, guest: GuestId, ticket: Ticket) {
 fn Park.reseat(edit self, edit tx: Tx, guest: GuestId, id: MatchId, seat: Seat) {
   claim keeps_games(old self, self) and keeps_players(old self, self, but: :seated(id, seat))
   claim is_heard_from(guest, id, seat, old self, self)
+  claim place_of(self, guest) == :seated(id, seat)
 
   @deserted.remove(id)
   if @matches.at(id).players[seat].guest() is some(displaced) {

@@ -7,6 +7,8 @@ fn Park.seat_of(self, guest: GuestId) -> (MatchId, Seat) {
 }
 
 fn Park.make_move(edit self, edit tx: Tx, guest: GuestId, move: Move) {
+  claim is_fair(old self, self, :moves(guest))
+
   // The turn ends exactly if the rules allow this move from the guest's seat.
   claim if place_of(old self, guest) is some(:seated(id, seat))
       and (old @matches).get(id) is some(was) {
@@ -25,12 +27,6 @@ fn Park.make_move(edit self, edit tx: Tx, guest: GuestId, move: Move) {
     later.is_done == (earlier.is_done and (move is :pass or not has_moved_on(id, old self, self)))
   }
 
-  claim makes_nobody_done(old self, self, but: none)
-  claim keeps_attendance(old self, self)
-  claim keeps_turns(old self, self, cost_of_moving(guest, old self))
-  claim keeps_seats(old self, self, claimant: none, leaver: none)
-    and keeps_deadlines(old self, self)
-
   (id, seat) = @seat_of(guest)
   events = @matches.at_to_edit(id).game.play(seat, move) catch foul {
     return @refuse(edit tx, guest, foul.advice)
@@ -38,6 +34,8 @@ fn Park.make_move(edit self, edit tx: Tx, guest: GuestId, move: Move) {
 
   if move is not :pass { @matches.at_to_edit(id).players[seat].is_done = false }
   @report_turn(edit tx, id, events)
+  prove keeps_turns(old self, self, :this_turn(id, seat))
+  prove is_fair(old self, self, :moves(guest))
   @proceed(edit tx, id)
 }
 

@@ -4,6 +4,23 @@ part of park
 // Follows a `done`, a player's leaving or a turn that ran out, since each may leave nobody who
 // wants to play on. Otherwise the turn and its deadline stand, unless the match needs a new mover.
 fn Park.carry_on(edit self, edit tx: Tx, id: MatchId, needs_mover: Bool) {
+  claim if all_let_it_end(old self, id) {
+    not @matches.has(id)
+  } else if needs_mover {
+    keeps_turns(old self, self, :no_turn)
+  } else {
+    identical(self, old self)
+  }
+
+  claim if needs_mover
+      and (old @matches).get(id) is some(was)
+      and not is_owed(was, was.game.turns_done) {
+    has_moved_on(id, old self, self)
+  }
+
+  claim plays_on(id, old self, self) and buys_nothing(id, old self, self)
+  claim before Game.play(_, _, move) { move is :pass }
+
   if @matches.at(id).nobody_wants_to_play_on() {
     @play_out(edit tx, id)
   } else if needs_mover {
