@@ -1,18 +1,49 @@
 # Betting on the Geysers
 
-A wagering game for three to eight players, over TCP. Five geysers share hidden plumbing, so one eruption delays another. Buy private readings, bet on who erupts when, and see the real plumbing at the end.
+This is a wagering game for three to eight friends, who play it from their terminals. Five geysers share hidden plumbing, so one eruption delays another. You buy private readings to work out when each will erupt, and bet on that before the others do. The richest player wins, and the match closes with a diagram of the real plumbing.
+
+## Hosting a match
+One person builds the server and starts it:
 
     stet build
-    tmp/main --listen 127.0.0.1:9000 --turn-time 60s
+    tmp/main --listen 127.0.0.1:9000 --turn-time 5m
 
-Each player connects with a line-by-line client, such as `nc 127.0.0.1 9000`, and types `join NAME`. Once three have joined, any of them can type `start`, and eight start at once. Later arrivals gather for another match.
+It prints `listening on 127.0.0.1:9000`. That address only takes players on the same machine, so use `0.0.0.0:9000` to let in others on your network. The turn time is how long a player has to move. It has to be at least a second, and it's a minute if you leave it out. The server exits with code 2 if an option is missing or wrong, and with code 1 if its port is in use.
+
+Each player connects with a line-by-line client, such as `nc`, and types `join NAME`. Once three are waiting on the bench, any of them can type `start`, and eight start at once. Later arrivals gather for another match.
 
 There's one bench, so friends who want a match to themselves run their own server. The game is for a network that its players trust, so nothing is encrypted or saved.
+
+## A short match
+Start the server as above, and run `nc 127.0.0.1 9000` in three more terminals. Then type these lines, in this order.
+
+| In terminal | Type | The answer includes |
+|-|-|-|
+| 1 | `join ann` | `ann sits down. On the bench: ann.` |
+| 2 | `join bob` | `bob sits down. On the bench: ann, bob.` |
+| 3 | `join cat` | `cat sits down. On the bench: ann, bob, cat. Type start when everyone is here.` |
+| 1 | `start` | `The match begins: ann, bob, cat.` |
+| 1 | `water dragon` | `Reading in round 1: Dragon is 5.3% full, and gains 18.0% a round.` |
+| 2 | `bet anvil 4` | `bob claims Anvil in round 4, to win 54.` |
+| 3 | `pass` | `cat passes.` |
+| 1 | `done` | `ann is done.` |
+| 2 | `done` | `bob is done.` |
+| 3 | `done` | `Everyone is done.` |
+
+The rest of the match then plays out at once. Everyone is sent the standings, between the closing board and the diagram:
+
+    --- Final standings ---
+      cat          100 coins
+      ann          99 coins
+      bob          90 coins
+    cat wins the match.
+
+Each match has new plumbing, so the numbers in ann's reading vary. So do the standings: if Anvil erupts in round 4, bob wins with 144 coins. The other answers in the table are always the same. Of the lines that aren't shown, the eruptions and rumbles, their marks on the board, the result of bob's slip and the diagram also vary with the plumbing, and each player's ticket is random.
 
 ## How to play
 Anvil, Bellows, Cauldron, Dragon and Ember each have a chamber that fills and heats after every turn. A geyser erupts when its chamber is 100% full and at 100 C. It starts again empty at 20 C, and drains 10% to 30% from each chamber that it's piped to. A sixth chamber, the cavern, does the same but only rumbles.
 
-You start with 100 coins, and get one turn in each of 16 rounds. The geysers run on to round 20, and then the richest player wins.
+You start with 100 coins, and get one turn in each of 16 rounds. The geysers run on to round 20, and then the richest player wins. A turn is one of the moves below. A geyser's first letter will do for its name, and capitals and extra spaces make no difference. The others see your bets, but of a reading they're only told that you took one.
 
 | On your turn | Cost | What you get |
 |-|-|-|
@@ -56,7 +87,7 @@ A probed geyser's levels are always the real ones, though its due rounds can sti
 ## When you're done
 `done` offers to pass all your remaining turns. It's free, at any time in a match, and all the players are told. It isn't a move, so while others want to play on, your turns come as usual. Taking a reading, lowering a probe or claiming a slip takes the offer back, and nothing else does.
 
-As soon as everyone who's connected is done or away, the match plays out to its end, with no more prompts. The eruptions, payouts and standings are the same as if you'd all passed each turn by hand.
+As soon as everyone who's connected is done or away, and no dropped player has to be waited for, the match plays out to its end with no more prompts. The eruptions, payouts and standings are the same as if you'd all passed each turn by hand.
 
 A player who has dropped, isn't done and has a turn left still gets their wait. Turns go on as usual until that runs out, and then the match plays out if the rest are still done. If a `done` leaves only such players wanting to play on, you're all told who the match is waiting for.
 
@@ -70,7 +101,7 @@ Type any command to come back. Any line that isn't blank counts as typing, even 
 
 A drop earns one wait. If it's your turn, the clock runs on to the same deadline. Either way, your next turn gets its whole clock, if you have one. Rejoin during one of those turns, and you play it with the time that's left. If its time runs out, you pass. Once the wait is over, your turns pass at once until you rejoin. A new drop then earns a new wait. `quit` earns none, and nor does a drop while you're away, but your ticket still works. If you're done, the match may play out before you're back.
 
-That holds even if everyone drops together, with one limit. A match that loses its last connection, while 100 others already wait with nobody connected, plays out to its end at once.
+That holds even if everyone drops together, with one limit. A match that loses its last connection, by a drop or a `quit`, while 100 others already wait with nobody connected, plays out to its end at once.
 
 Once your match is over, `rejoin TICKET` shows its closing board, standings and diagram. That works for the last 100 matches to end.
 

@@ -616,3 +616,36 @@ test "a silent match ends after six turn times, and nobody is away in the next" 
     expect receive("ann").starts_with("ann ran out of time.\nann passes.\n")
   })
 }
+
+test "the short match in README.md runs as shown" with scenarios {
+  with_server(() => {
+    for (player, line, answer) in [
+      ("ann", "join ann", "ann sits down. On the bench: ann.\n"),
+      ("bob", "join bob", "bob sits down. On the bench: ann, bob.\n"),
+      (
+        "cat",
+        "join cat",
+        "cat sits down. On the bench: ann, bob, cat. Type start when everyone is here.\n",
+      ),
+      ("ann", "start", "The match begins: ann, bob, cat.\n"),
+      ("ann", "water dragon", "Reading in round 1: Dragon is "),
+      ("bob", "bet anvil 4", "bob claims Anvil in round 4, to win 54.\n"),
+      ("cat", "pass", "cat passes.\n"),
+      ("ann", "done", "ann is done.\n"),
+      ("bob", "done", "bob is done.\n"),
+      ("cat", "done", "Everyone is done.\n"),
+    ] {
+      expect say(player, line).contains(answer)
+    }
+
+    told = receive("ann")
+    others = "  cat          100 coins\n  ann          99 coins\n"
+    standings = if told.contains("bob wins 54 on Anvil in round 4!") {
+      "  bob          144 coins\n{others}bob wins the match.\n"
+    } else {
+      "{others}  bob          90 coins\ncat wins the match.\n"
+    }
+
+    expect told.contains("--- Final standings ---\n{standings}")
+  })
+}
