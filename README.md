@@ -106,63 +106,47 @@ That holds even if everyone drops together, with one limit. A match that loses i
 Once your match is over, `rejoin TICKET` shows its closing board, standings and diagram. That works for the last 100 matches to end.
 
 ## What's proved
-These hold whatever moves are made and whatever is typed, with one gap that they share. That a line is read as it was meant, and that the server then runs that command, is only tested. So a rule on what a move, `done` or `quit` brings about is proved from the point where it's run.
+`stet prove --thorough` proves these rules for any moves and commands, once a line has been read as one. Indexes and number ranges are checked at run time. A failed check drops the change that it was in, and the proofs are about the changes that pass.
 
 **Geysers**
-- A match's rules never change the plumbing, and the chambers depend only on it and the number of turns played.
-- A chamber blows exactly when it has enough water and heat. Any other gains what its spring brings, and then loses what its pipes to blown chambers drain.
-- The match records each eruption once, in order, and no others.
+- The plumbing never changes, and the chambers depend only on it and the number of turns played.
+- A chamber blows exactly when it has enough water and heat, and then drains its neighbors. The match records every eruption once, and no others.
 
 **Slips and coins**
-- A slip goes to the seat that claimed it, is never sold twice, and never changes its owner or terms.
-- A slip is won exactly if its geyser erupts in its round, and is otherwise lost when that round ends. Once settled, it stays so.
-- A won slip pays the prize that's given above, and an open or lost one pays nothing. For the same round, an earlier bet has a larger prize.
-- A move is accepted exactly if it's that seat's turn, they can pay, any slip is free and for a later round, and any probe is one of their three and their first at that geyser. A refused move changes nothing. Nobody goes into debt, or pays for another's move. A probe's readings and reports cost nothing more. The prices, the starting coins, the totals that players are shown and which reason a refusal gives are only tested.
-- A turn's events are its move, and then just its eruptions, settled slips and probe reports, in that order. Rounds 17 to 20 add no slip, reading or probe. That every event then reaches every player who should hear it is only tested.
+- A slip belongs for good to the player who claimed it, and is settled once. It pays the prize that's given above exactly if its geyser erupts in its round, and an earlier bet pays more.
+- A move is accepted exactly if the rules allow it, and a refused move leaves the game as it was. Nobody goes into debt, or pays for another's move.
 
-**Readings**
-- A reading has its true turn, level and rate. A water reading has a tide mark exactly if a neighbor has blown, and it gives the real pipe to the last that did. Which it names in a tie is only tested.
-- A reading names the round and turn in which the chamber would be full or boiling. The level does rise that way until the geyser erupts or its water is drained, and the geyser never erupts sooner. The rest of the reading's sentence is only tested.
-
-**Probes and the outlook**
-- A probe's two readings are true in the same way, and every report gives a real pipe and its full drain.
-- A probe's owner has a report for each neighbor that has blown since it was lowered. That each comes just once, no sooner and in board order is only tested.
-- For a geyser that a player has probed, their outlook's water and heat are the real ones. Its other levels, its due rounds and its wording are only tested.
-- Showing an outlook changes no match, clock or seat, and tells nobody but the player who asked.
+**Readings and probes**
+- The levels, rates and pipes in readings, tide marks and reports are the real ones. A geyser's next eruption never comes before the turn that a reading names.
+- A probe misses no neighbor that blows, and an outlook has a probed geyser's real water and heat. Showing an outlook changes no match.
 
 **Secrets**
-- The levels, rates and pipes are secret, and so is what each player measured or probed. A refusal depends on none of that, except that it may remind you of your own probe. Apart from private readings and reports, a turn's events give away only which chambers blew.
-- The board and the prompts depend on no secret and no ticket. Your notes come only from your own readings and reports, and your outlook only from those and what's public.
-- A reading or a probe's report is only put into words in the account of a turn and in notes, and a player is only sent those of their own seat. The line that others are told is the same whatever was measured, or wherever a probe was lowered, and they're told nothing of a report.
-- A ticket is only spelled out to the player in its seat. That tickets differ is only tested. Each is 16 random bytes, but nothing checks that they're hard to guess.
-- A match gives out its plumbing only once it's over, and only in its closing lines.
-- A result that's shown for a ticket is that of the ticket's own match, and goes only to whoever typed it. That the last 100 are kept and shown, and who is sent the closing lines as a match ends, are only tested.
-- These proofs are about each kind of message. That no secret shows in any other line, or in which messages are sent and in what order, is only tested. Nothing checks how long a reply takes.
+- Readings, reports, notes and outlooks only go to their owner. An outlook depends only on that player's notes and on what's public.
+- The board, the prompts, a refused move and the public news of a turn give away no level, rate or pipe, nor what anyone else measured or probed.
+- A ticket is only spelled out to its player. The diagram is only given out once its match is over, and a ticket shows no other match's.
 
 **Seats and the clock**
-- A connection speaks only as itself, and a seat has one connection at most. Once a match has begun, a command only gives a seat to someone who typed its ticket. Nothing that's typed on a connection has any effect once the server has decided to close it.
-- A command can only buy the reading, probe or slip that it asks for, and only for whoever typed it.
-- A player who's connected and not away, or has dropped and is still waited for, only loses a turn by moving, quitting or running out of time, or by being done when nobody wants to play on. The one exception is a match that loses its last connection while 100 others have none. That such a match does play out is only tested. So is that nobody can get another player disconnected, as by flooding them with notices.
-- A player only becomes away as their turn runs out, and then exactly if they're connected and have neither typed nor rejoined since their previous turn began. Any line that isn't blank brings them back, and so does rejoining. One who drops while they're away isn't waited for.
-- A dropped player's wait outlasts the turn in which they dropped, and is used up when a later turn of theirs runs out.
-- Running out of time costs a player just that turn, unless it makes them away, uses up their wait or leaves nobody who wants to play on. That turns then pass at once, like those of a player who has quit, is only tested.
-- A move ends the turn exactly if the rules allow it.
-- A deadline stays as it is until its turn ends, however often anyone drops, rejoins or comes back by typing. When the server checks the clock, the match moves on exactly if the deadline has come. That a deadline is one turn's time away, and that the server checks then, are only tested.
+- Nobody can move for another player, or take their seat without its ticket.
+- A player who's connected and not away, or has dropped and is still waited for, only loses a turn by moving, quitting or running out of time, by being done when nobody wants to play on, or by the limit of 100 waiting matches.
+- A deadline stays as it is until its turn ends. When the server checks the clock, the match moves on exactly if the deadline has come.
+- A player only becomes away as their turn runs out, if they've typed nothing since their previous turn began. Typing or rejoining brings them back.
+- A dropped player's wait outlasts the turn in which they dropped.
 
 **Being done**
-- A player only comes to be done by typing `done` themselves, so nobody is as a match begins. An accepted reading, probe or slip takes the offer back, and a pass or a refused move doesn't. That nothing else takes it back, such as a drop, a rejoin or running out of time, is only tested.
-- `done` ends the match exactly if nobody else wants to play on, and otherwise leaves the game and its deadline as they were. A player wants to if they aren't done, and are either connected and not away, or still waited for with a turn left. The match also ends if the last who wasn't done quits. That it ends when their wait runs out, they become away, or they drop with no turn left, is only tested.
-- Typing `done` and playing out buy no reading, probe or slip, and keep the plumbing. Any two ways of ending a match like that, such as passing by hand, give the same eruptions, settled slips and coins. What the players are told as it plays out is only tested.
+- A player only comes to be done by typing `done`. That costs nothing, and ends the match exactly if nobody else wants to play on. A reading, a probe or a slip takes it back.
+- A match that plays out has the same eruptions, settled slips and coins as one that's passed by hand.
 
 ## What's only tested
-- Whole matches, and the mover's outlook in each turn, against plain models.
-- Whose turn it is and how long they have, against a plain schedule, as players go quiet, drop, quit, rejoin and say that they're done. The schedule also says when they're told who's away, and who the match is waiting for.
-- The limits on notices of who comes and goes, and that `help` warns of the ways in which a drop can cost you the match.
-- All that each player is sent as a match plays out, against the same match passed by hand.
-- That random plumbing is connected and lively, that measuring beats guessing, and that probes and an outlook beat watching the board.
-- Reading commands, the wording, the drawing of the board, and the standings.
-- The closing diagram. A test reads it as a player would, runs that plumbing, and expects each eruption, level, tide mark and report that the player heard.
-- All that one player and a bystander are sent before the diagram, including refusals, drops and rejoins. It has to be the same in two matches whose tickets, hidden plumbing and other players' readings and probes differ.
-- Players who act at once, 200 real connections, and both limits of 100 on the built server.
+`stet test --thorough --scripts` checks these, by examples, plain models and runs of the built server with 200 connections.
 
-Indexes and number ranges are checked at run time, and the proofs are about the changes that pass those checks. A failed check drops the change that it was in.
+- A line is read as it was meant, and its command is then run. Each message is worded rightly, and reaches everyone who should hear it.
+- The prices and the starting coins are those given above. The board, the standings and the diagram are drawn truly, and a refusal gives the right reason.
+- A probe reports each neighbor just once, and in order. An outlook's due rounds, and its levels for a geyser that isn't probed, follow the rules above.
+- No secret shows in any other line, or in which messages are sent and when. Tickets differ from one another.
+- A deadline is one turn's time away, and the server checks the clock then. The turns of a player who's away, has quit or is no longer waited for pass at once.
+- A match plays out when a drop or the clock leaves nobody who wants to play on, or when 100 others already wait. The last 100 results are kept.
+- A drop, a rejoin or running out of time leaves a player done.
+- Notices of who comes and goes are limited, so that a flood of them can't get a player disconnected. Players who act at the same moment get answers that agree.
+- Random plumbing is connected, and its pipes change when geysers erupt. Measuring beats guessing at random, and probes beat watching the board.
+
+Two things are neither proved nor tested. Nothing checks that a ticket's 16 random bytes are hard to guess, or that the time a reply takes gives nothing away.
