@@ -43,7 +43,9 @@ Each match has new plumbing, so the numbers in ann's reading vary. So do the sta
 ## How to play
 Anvil, Bellows, Cauldron, Dragon and Ember each have a chamber that fills and heats after every turn. A geyser erupts when its chamber is 100% full and at 100 C. It starts again empty at 20 C, and drains 10% to 30% from each chamber that it's piped to. A sixth chamber, the cavern, does the same but only rumbles.
 
-You start with 100 coins, and get one turn in each of 16 rounds. The geysers run on to round 20, and then the richest player wins. A turn is one of the moves below. A geyser's first letter will do for its name, and capitals and extra spaces make no difference. The others see your bets, but of a reading they're only told that you took one.
+You start with 100 coins, and get one turn in each of 16 rounds. The geysers run on to round 20, and then the richest player wins.
+
+A turn is one of the moves below. A geyser's first letter will do for its name, and capitals and extra spaces make no difference. The others see your bets, but of a reading they're only told that you took one.
 
 | On your turn | Cost | What you get |
 |-|-|-|
@@ -122,7 +124,7 @@ Once your match is over, `rejoin TICKET` shows its closing board, standings and 
 
 **Secrets**
 - Readings, reports, notes and outlooks only go to their owner. An outlook depends only on that player's notes and on what's public.
-- The board, the prompts, a refused move and the public news of a turn give away no level, rate or pipe, nor what anyone else measured or probed.
+- The board, the prompts, a refused move and the public news of a turn give away nothing of the plumbing but which chambers blew. Nor do they show what anyone else measured or probed.
 - A ticket is only spelled out to its player. The diagram is only given out once its match is over, and a ticket shows no other match's.
 
 **Seats and the clock**
@@ -142,7 +144,7 @@ Once your match is over, `rejoin TICKET` shows its closing board, standings and 
 - A line is read as it was meant, and its command is then run. Each message is worded rightly, and reaches everyone who should hear it.
 - The prices and the starting coins are those given above. The board, the standings and the diagram are drawn truly, and a refusal gives the right reason.
 - A probe reports each neighbor just once, and in order. An outlook's due rounds, and its levels for a geyser that isn't probed, follow the rules above.
-- No secret shows in any other line, or in which messages are sent and when. Tickets differ from one another.
+- No secret shows in any other line, or in which messages are sent and in what order. Tickets differ from one another.
 - A deadline is one turn's time away, and the server checks the clock then. The turns of a player who's away, has quit or is no longer waited for pass at once.
 - A match plays out when a drop or the clock leaves nobody who wants to play on, or when 100 others already wait. The last 100 results are kept.
 - A drop, a rejoin or running out of time leaves a player done.
