@@ -52,7 +52,6 @@ pub fn Park.call_time(edit self, edit tx: Tx, id: MatchId) {
   prove next_turn % late.game.player_count == mover
   @tell_players(edit tx, id, "{late.players[mover].name} ran out of time.")
   @note_lateness(edit tx, id, mover)
-  prove keeps_games(old self, self) and keeps_players(old self, self, but: :seated(id, mover))
   @pass_for(edit tx, id, mover)
   prove keeps_turns(old self, self, cost_of_lateness(id, old self))
   prove if all_let_it_end(self, id) { others_let_it_end(old self, id, mover) }

@@ -101,6 +101,11 @@ fn Park.desert(edit self, id: MatchId) {
 
 // A mover who has run out of time may become away, or use up the wait from an earlier turn's drop.
 fn Park.note_lateness(edit self, edit tx: Tx, id: MatchId, mover: Seat) {
+  claim stands_still(old self, self, but: :seated(id, mover))
+  claim (old @matches).get(id) is some(was)
+    and player_at(old @matches, id, mover) is some(earlier)
+    and player_at(@matches, id, mover) == after_running_out(earlier, was.game)
+
   match @matches.at(id).players[mover].presence {
     :here(guest) if @matches.at(id).has_gone_quiet(mover) => @mark_away(edit tx, id, mover, guest)
     :dropped(turn) if turn < @matches.at(id).game.turn() => {
@@ -147,7 +152,10 @@ fn Park.note_typing(edit self, edit tx: Tx, guest: GuestId) {
   was_away = current.players[seat].presence is :away(_)
   if not was_away and current.players[seat].last_typed == current.game.turn() { return }
   @matches.at_to_edit(id).mark_here(seat, guest)
+  prove stands_still(old self, self, but: :seated(id, seat))
   if was_away { @announce_return(edit tx, id, seat) }
+  prove stands_still(old self, self, but: :seated(id, seat))
+  prove is_heard_from(guest, id, seat, old self, self)
 }
 
 // The server may not have noticed that the old connection is dead, so the ticket displaces it. The
